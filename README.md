@@ -1,0 +1,3 @@
+# unitsum
+
+Writes a fraction as a sum of distinct unit fractions.

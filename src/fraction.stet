@@ -1,0 +1,44 @@
+// The fraction that is to be expanded.
+import big { Nat }
+import system
+
+// A fraction above zero, as it was written, so it needn't be in lowest terms.
+pub data Fraction { numerator: Nat, denominator: Nat }
+  where not numerator.is_zero() and not denominator.is_zero()
+
+pub Fraction is Shown {
+  fn text(self) -> Text { "{@numerator}/{@denominator}" }
+}
+
+pub table ParseError | message: LogLine {
+  malformed          | "write the fraction as two whole numbers above zero, as in 5/121"
+  zero_numerator     | "zero isn't a sum of unit fractions"
+  zero_denominator   | "the denominator can't be zero"
+}
+
+// Reads "5/121", or a whole number such as "2".
+pub fn parse(text: Str) -> Fraction {
+  (above, below) = text.cut('/')
+  numerator = parse_number(above)
+  denominator = parse_number(below else "1")
+  if denominator.is_zero() { fail ParseError.zero_denominator }
+  if numerator.is_zero() { fail ParseError.zero_numerator }
+  Fraction { numerator, denominator }
+}
+
+fn parse_number(text: Str) -> Nat {
+  Nat.parse_decimal(text.trim(), system.no_limit) else fail ParseError.malformed
+}
+
+pub fn Fraction.lowest_terms(self) -> Fraction {
+  common = @numerator.gcd(@denominator)
+  Fraction { numerator: quotient(@numerator, common), denominator: quotient(@denominator, common) }
+}
+
+// Divides, and rounds down.
+pub fn quotient(dividend: Nat, divisor: Nat) -> Nat {
+  require not divisor.is_zero()
+  claim result.value() == dividend.value() / divisor.value()
+
+  (dividend.div_rem(divisor) else panic("the divisor isn't zero")).quotient
+}
