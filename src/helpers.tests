@@ -1,0 +1,15 @@
+// Short ways for tests to write numbers and expansions.
+import big { Nat }
+import ./expansion { Expansion }
+import ./fraction
+
+pub fn nat(n: Int) -> Nat { Nat.from_u64(u64(n)) }
+
+pub fn expansion_of(target: Str, denominators: [Int]) -> Expansion {
+  Expansion.of(fraction.parse(target), denominators.map(n => nat(n)))
+}
+
+// Returns the denominators, as in "2 3 12".
+pub fn spelled(expansion: Expansion) -> Text {
+  expansion.terms.map(term => "{term.denominator}").join(" ")
+}
