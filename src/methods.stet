@@ -1,0 +1,141 @@
+// The methods that write a fraction down directly, with no search.
+import big { Nat }
+import ./expansion { Expansion }
+import ./fraction { Fraction, quotient }
+
+pub table Method | title: Str {
+  greedy         | "greedy"
+  odd_greedy     | "odd greedy"
+  engel          | "Engel"
+  binary         | "binary"
+  golomb         | "Golomb"
+}
+
+// Why a method gave no expansion.
+pub type Refusal = too_many_digits | even_denominator
+
+// Fails once the denominators have more than `max_digits` digits between them. Some limit is
+// needed, since a greedy denominator can have twice the digits of the one before it.
+pub fn expand(method: Method, target: Fraction, max_digits: Size) -> Expansion {
+  claim if succeeds { result.target == target }
+
+  lowest = target.lowest_terms()
+  var draft = Draft { above: lowest.numerator, below: lowest.denominator, digits_left: max_digits }
+  match method {
+    :greedy => draft.greedy()
+    :odd_greedy => draft.odd_greedy()
+    :engel => draft.engel()
+    :binary => draft.binary()
+    :golomb => draft.golomb()
+  }
+
+  Expansion.of(target, draft.denominators)
+}
+
+const one = Nat.from_u64(1)
+
+// The denominators that have been written, and the fraction above/below that a method works on.
+type Draft { above: Nat, below: Nat, digits_left: Size, denominators: List<Nat> = [] }
+
+fn Draft.write(edit self, take denominator: Nat) {
+  @digits_left =
+    Size.of(@digits_left - denominator.decimal().size) else fail Refusal.too_many_digits
+  @denominators.push(denominator)
+}
+
+// Writes 1/denominator, and subtracts it. Reducing the rest would cost more than it saves.
+fn Draft.take_off(edit self, denominator: Nat) {
+  @write(denominator)
+  @above = difference(@above.mul(denominator), @below)
+  @below = @below.mul(denominator)
+}
+
+// The least denominator above those written so far whose unit fraction fits in what's left.
+fn Draft.first_fit(self) -> Nat {
+  fitting = ceiling(@below, @above)
+  unused = if @denominators.last() is some(last) { last.add(one) } else { one }
+  if fitting.compare(unused) > 0 { fitting } else { unused }
+}
+
+// Always takes the largest unit fraction that fits.
+fn Draft.greedy(edit self) {
+  while not @above.is_zero() { @take_off(@first_fit()) }
+}
+
+// The same, with odd denominators only. Their sum always has an odd denominator too.
+fn Draft.odd_greedy(edit self) {
+  if not @below.is_odd() { fail Refusal.even_denominator }
+  while not @above.is_zero() {
+    fit = @first_fit()
+    @take_off(if fit.is_odd() { fit } else { fit.add(one) })
+  }
+}
+
+// The methods below need a fraction under 1. From any other, this takes 1/1, 1/2 and so on while
+// they fit. What's left is smaller than each of those, so its terms can't repeat one.
+fn Draft.make_proper(edit self) {
+  if @above.compare(@below) < 0 { return }
+
+  var next = one
+  while @above.mul(next).compare(@below) >= 0 {
+    @take_off(next)
+    next = next.add(one)
+  }
+
+  common = @above.gcd(@below)
+  (@above, @below) = (quotient(@above, common), quotient(@below, common))
+}
+
+// Greedy, where each denominator has to be a multiple of the one before.
+fn Draft.engel(edit self) {
+  @make_proper()
+
+  var denominator = one
+  while not @above.is_zero() {
+    factor = ceiling(@below, @above)
+    denominator = denominator.mul(factor)
+    @write(denominator)
+    @above = difference(@above.mul(factor), @below)
+  }
+}
+
+// Writes p/q as s/2^k + r/(q 2^k), where r < q <= 2^k, and splits s and r into powers of two.
+// Every denominator is below 2 q^2.
+fn Draft.binary(edit self) {
+  @make_proper()
+
+  places = difference(@below, one).bit_length()
+  split = @above.shl(places).div_rem(@below) else panic("a denominator isn't zero")
+  for bit in 0..places {
+    if split.quotient.has_bit(bit) { @write(one.shl(places - bit)) }
+    if split.remainder.has_bit(bit) { @write(@below.shl(places - bit)) }
+  }
+}
+
+// Closes in on p/q from both sides, down the Stern-Brocot tree. Two successive lower bounds, with
+// denominators m and n, differ by exactly 1/(m n). Every denominator is below q^2.
+fn Draft.golomb(edit self) {
+  @make_proper()
+
+  // These are the bounds' denominators. Each bound's distance from p/q, times q and its own
+  // denominator, is kept in @above for the lower one and in `gap` for the upper one.
+  var lower = one, upper = Nat.zero(), gap = @below
+  while not @above.is_zero() {
+    moves = quotient(difference(gap, one), @above)
+    upper = upper.add(moves.mul(lower))
+    gap = difference(gap, moves.mul(@above))
+
+    next = lower.add(upper)
+    @write(lower.mul(next))
+    lower = next
+    @above = difference(@above, gap)
+  }
+}
+
+fn difference(larger: Nat, smaller: Nat) -> Nat {
+  larger.checked_sub(smaller) else panic("a method took more than was left")
+}
+
+fn ceiling(dividend: Nat, divisor: Nat) -> Nat {
+  quotient(difference(dividend.add(divisor), one), divisor)
+}
