@@ -1,18 +1,32 @@
-// unitsum FRACTION
+// unitsum FRACTION [OPTIONS]
+//
+// Exits with 0 if it printed an expansion, 1 if its limits left it with none, and 2 for a mistake
+// in the command line.
 import cli
 import io
 import ./fraction
+import ./ranking { Order }
+import ./report
 
-// Writes a fraction as a sum of distinct unit fractions.
+// Writes a fraction as a sum of distinct unit fractions, in several ways, and ranks them.
 data Options {
-  fraction: Text,  // the fraction to expand, such as 5/121
+  fraction: Text,             // the fraction to expand, such as 5/121
+  rank: Order = :length,      // what to rank the expansions by
+  no_working: Bool,           // leave out the working over a common denominator
+  max_digits: Size = 10_000,  // stop a direct method once its denominators total more digits
 }
 
-Options is cli.Cli { fraction as "FRACTION" }
+Options is cli.Cli { fraction as "FRACTION", rank as "--rank" }
 
 fn main() -> u8 {
   options = cli.read<Options>("unitsum") catch e { return cli.report(e) }
   target = fraction.parse(options.fraction) catch e { return io.report(2, "unitsum: {e.message}") }
-  Console.print("{target.lowest_terms()}")
-  0
+  comparison = report.compare(target, report.Settings {
+    order: options.rank,
+    shows_working: not options.no_working,
+    max_digits: options.max_digits,
+  })
+
+  Console.print(comparison.text)
+  if comparison.has_expansion { 0 } else { io.report(1, "unitsum: no expansion within the limits") }
 }
