@@ -1,5 +1,6 @@
 // Short ways for tests to write numbers and expansions.
 import big { Nat }
+import ./budget { Budget }
 import ./expansion { Expansion }
 import ./fraction
 
@@ -13,3 +14,5 @@ pub fn expansion_of(target: Str, denominators: [Int]) -> Expansion {
 pub fn spelled(expansion: Expansion) -> Text {
   expansion.terms.map(term => "{term.denominator}").join(" ")
 }
+
+pub fn ample_budget() -> Budget { Budget { steps_left: Int.max_value() } }
