@@ -125,6 +125,11 @@ pub inline fn Whole.mul_mod(self, other: Whole, modulus: Whole) -> Whole {
   @mul(other).rem(modulus)
 }
 
+pub inline fn Whole.pow(self, exponent: Size) -> Whole {
+  if self is :word(n) and n.checked_pow(exponent) is some(power) { return :word(power) }
+  from_nat(@to_nat().pow(exponent))
+}
+
 pub fn Whole.pow_mod(self, exponent: Whole, modulus: Whole) -> Whole {
   :word(bits) = exponent else return from_nat(
     big.pow_mod(@to_nat(), exponent.to_nat(), modulus.to_nat()) else panic("no modulus")

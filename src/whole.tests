@@ -19,6 +19,7 @@ test "arithmetic agrees with long integers" (x: (Shape, u64), y: (Shape, u64), z
   expect left.add(right) == from_nat(a.add(b))
   expect left.add(right).sub(right) == left
   expect left.mul(right) == from_nat(a.mul(b))
+  expect left.pow(Int(y.1 % 70)) == from_nat(a.pow(Int(y.1 % 70)))
   expect left.gcd(right) == from_nat(a.gcd(b))
 
   division = a.div_rem(m) else return

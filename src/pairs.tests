@@ -1,0 +1,72 @@
+import ./budget { OutOfBudget }
+import ./helpers { ample_budget }
+import ./primes
+
+fn solve(a: Whole, b: Whole, is_usable: fn(Pair) -> Bool) -> Pair? {
+  var budget = ample_budget(), solver = Solver.new()
+  solver.gentlest_pair(a, b, primes.factorize(b, edit budget), edit budget, is_usable)
+}
+
+fn pair(smaller: Int, larger: Int) -> Pair {
+  Pair { smaller: whole.of(smaller), larger: whole.of(larger) }
+}
+
+// Tries every x, and returns the solutions with the gentlest first.
+fn plain_pairs(a: Int, b: Int) -> List<Pair> {
+  var found = List<Pair>()
+  for x in reverse 1..=2 * b / a {
+    rest = a * x - b
+    if rest > 0 and b * x % rest == 0 and x < b * x / rest { found.push(pair(x, b * x / rest)) }
+  }
+
+  found
+}
+
+// Refuses each solution once it has been given, until there are no more.
+fn all_pairs(a: Int, b: Int) -> List<Pair> {
+  var found = List<Pair>()
+  loop {
+    next = solve(whole.of(a), whole.of(b), offered => not found.has(offered)) else return found
+    found.push(next)
+  }
+}
+
+expect all_pairs(1, 6) == [pair(10, 15), pair(9, 18), pair(8, 24), pair(7, 42)]
+expect all_pairs(3, 7) == []
+expect all_pairs(2, 1) == []  // 1/1 + 1/1 repeats a denominator.
+
+test "finds every pair of each small fraction, gentlest first" {
+  for b in 1..=60 {
+    for a in 1..=2 * b {
+      if a.gcd(b) == 1 { expect all_pairs(a, b) == plain_pairs(a, b) }
+    }
+  }
+}
+
+test "finds every pair when the denominator has many divisors" {
+  for a in [17, 19, 101, 323, 1009, 4999] {
+    b = each(5040, 30030, 720720 / 16)
+    expect all_pairs(a, b) == plain_pairs(a, b)
+  }
+}
+
+test "finds a planted pair, even when a and b are long" (m: u32, n: u32, scale: u16) {
+  x = whole.of(Int(m) + 1).pow(2).mul(whole.of(Int(scale) + 1))
+  y = whole.of(Int(m) + Int(n) + 2).pow(2).mul(whole.of(Int(scale) + 1))
+  common = x.add(y).gcd(x.mul(y))
+  planted = Pair { smaller: x, larger: y }
+  expect solve(x.add(y).div(common), x.mul(y).div(common), offered => offered == planted) == planted
+}
+
+test "too many divisors use up the budget" {
+  var ample = ample_budget(), budget = Budget { steps_left: 100 }, solver = Solver.new()
+  b = whole.of(6469693230)
+  factors = primes.factorize(b, edit ample)
+  expect solver.gentlest_pair(
+    whole.of(1000003),
+    b,
+    factors,
+    edit budget,
+    _ => true,
+  ) fails OutOfBudget {}
+}
