@@ -1,0 +1,23 @@
+// A slow and obvious search, which shares nothing with the real one.
+
+// Returns the least largest denominator of any expansion of p/q that has exactly `length` terms,
+// with denominators from `least` to `most`. It returns none if there's no such expansion.
+pub fn least_largest(p: Int, q: Int, length: Int, least: Int = 1, most: Int = 1 << 60) -> Int? {
+  if p <= 0 { return none }
+  if length == 1 {
+    return if q % p == 0 and least <= q / p <= most { q / p } else { none }
+  }
+
+  var best: Int? = none
+  for d in max(least, q / p)..=min(most, length * q / p) {
+    common = (p * d - q).gcd(q * d)
+    limit = if best is some(found) { found - 1 } else { most }
+    best = least_largest((p * d - q) / common, q * d / common, length - 1, d + 1, limit) else best
+  }
+
+  best
+}
+
+expect least_largest(3, 7, 2) is none
+expect least_largest(3, 7, 3) == 28
+expect least_largest(1, 1, 3) == 6
