@@ -10,9 +10,11 @@ import ./report
 
 // Writes a fraction as a sum of distinct unit fractions, in several ways, and ranks them.
 data Options {
-  fraction: Text,             // the fraction to expand, such as 5/121
-  rank: Order = :length,      // what to rank the expansions by
-  no_working: Bool,           // leave out the working over a common denominator
+  fraction: Text,  // the fraction to expand, such as 5/121
+  rank: Order = :length,  // what to rank the expansions by
+  no_working: Bool,  // leave out the working over a common denominator
+  extra_terms: Size = 2,  // how many terms beyond its first find the search may use to be gentler
+  budget: Size = 300_000_000,  // the steps that the search may take
   max_digits: Size = 10_000,  // stop a direct method once its denominators total more digits
 }
 
@@ -25,6 +27,8 @@ fn main() -> u8 {
     order: options.rank,
     shows_working: not options.no_working,
     max_digits: options.max_digits,
+    budget: options.budget,
+    extra_terms: options.extra_terms,
   })
 
   Console.print(comparison.text)

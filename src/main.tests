@@ -7,12 +7,17 @@ test "the expansions are printed in order, with their working" with scenarios {
   expected = """
     Expansions of 22/24 = 11/12, ranked by length
 
-    1. greedy: 3 terms, largest denominator 12
+    1. search: 3 terms, largest denominator 6 [shortest, gentlest of up to 5 terms]
+       22/24 = 1/2 + 1/4 + 1/6
+             = (6 + 3 + 2)/12
+             = 11/12
+
+    2. greedy: 3 terms, largest denominator 12 [shortest]
        22/24 = 1/2 + 1/3 + 1/12
              = (6 + 4 + 1)/12
              = 11/12
 
-    2. Engel, binary: 4 terms, largest denominator 24
+    3. Engel, binary: 4 terms, largest denominator 24
        22/24 = 1/2 + 1/4 + 1/8 + 1/24
              = (12 + 6 + 3 + 1)/24
              = 22/24
@@ -20,6 +25,11 @@ test "the expansions are printed in order, with their working" with scenarios {
     No expansion from:
       odd greedy: it needs an odd denominator
       Golomb: stopped after 10 digits (--max-digits)
+
+    Search:
+      1 to 2 terms: ruled out
+      3 terms: found one with largest denominator 6
+      4 to 5 terms: nothing gentler
 
     """
   with_tool(() => {
@@ -35,18 +45,56 @@ fn headings(arguments: Str) -> List<Text> {
 
 test "--rank chooses the order" with scenarios {
   with_tool(() => {
-    expect headings("5/31 --rank length") == [
+    expect headings("5/31 --budget 0 --rank length") == [
       "1. Engel: 3 terms, largest denominator 1736",
       "2. binary: 4 terms, largest denominator 992",
       "3. Golomb: 5 terms, largest denominator 775",
       "4. greedy, odd greedy: 5 terms, largest denominator of 16 digits",
     ]
-    expect headings("5/31 --rank denominator") == [
+    expect headings("5/31 --budget 0 --rank denominator") == [
       "1. Golomb: 5 terms, largest denominator 775",
       "2. binary: 4 terms, largest denominator 992",
       "3. Engel: 3 terms, largest denominator 1736",
       "4. greedy, odd greedy: 5 terms, largest denominator of 16 digits",
     ]
+  })
+}
+
+fn search_summary(arguments: Str) -> List<Text> {
+  output = run_command(arguments).stdout
+  (output.cut_text("\nSearch:\n").1 else "").lines().map(line => "{line.trim()}")
+}
+
+test "--extra-terms says how far to look for something gentler" with scenarios {
+  with_tool(() => {
+    expect search_summary("3/7 --extra-terms 0")
+      == ["1 to 2 terms: ruled out", "3 terms: found one with largest denominator 28"]
+    expect headings("3/7 --extra-terms 1 --rank denominator")[..2] == [
+      "1. search: 4 terms, largest denominator 21 [gentlest of up to 4 terms]",
+      "2. search: 3 terms, largest denominator 28 [shortest, gentlest of up to 3 terms]",
+    ]
+    expect search_summary("1/7") == ["1 term: found one with largest denominator 7"]
+  })
+}
+
+test "a stopped search says so, and nothing longer is called shortest" with scenarios {
+  with_tool(() => {
+    summary = search_summary("732/733 --budget 30000")
+    expect summary.has("6 terms: stopped by its budget (--budget), so not ruled out")
+    expect not run_command("732/733 --budget 30000").stdout.contains("shortest")
+
+    expect search_summary("5/121 --budget 0") == [
+      "1 term: ruled out",
+      "2 terms: stopped by its budget (--budget) while factoring the denominator, so not ruled out",
+    ]
+  })
+}
+
+test "a find that came before the stop is shortest, but not gentlest" with scenarios {
+  with_tool(() => {
+    expect search_summary("31/311 --budget 30000")[1]
+      .ends_with(", then stopped by its budget (--budget)")
+    expect headings("31/311 --budget 30000")[0].ends_with(" [shortest]")
   })
 }
 
@@ -60,7 +108,7 @@ test "--no-working prints only the sums" with scenarios {
 
 test "limits that leave no expansion give exit code 1" with scenarios {
   with_tool(() => {
-    outcome = run_command("5/121 --max-digits 1")
+    outcome = run_command("5/121 --max-digits 1 --budget 0")
     expect outcome.exit_code == 1 and outcome.stderr == "unitsum: no expansion within the limits\n"
     expect outcome.stdout.contains("greedy: stopped after 1 digit (--max-digits)")
   })

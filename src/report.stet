@@ -1,11 +1,20 @@
 // Runs each method on a fraction, and words the comparison.
 import big { Nat }
 import ./expansion { Expansion }
+import ./findings { Findings }
 import ./fraction { Fraction }
 import ./methods { Method, Refusal }
 import ./ranking { Entry, Order }
+import ./search
 
-pub data Settings { order: Order, shows_working: Bool, max_digits: Size }
+pub data Settings {
+  order: Order,
+  shows_working: Bool,
+  max_digits: Size,
+  budget: Size,
+  extra_terms: Size,
+}
+
 pub data Report { text: Text, has_expansion: Bool }
 
 pub fn compare(target: Fraction, settings: Settings) -> Report {
@@ -19,12 +28,16 @@ pub fn compare(target: Fraction, settings: Settings) -> Report {
     ranking.add(edit entries, settings.order, expansion, method.title)
   }
 
+  findings = search.search(target, settings.budget, settings.extra_terms)
+  for find in findings.finds { ranking.add(edit entries, settings.order, find, "search") }
+
   var paragraphs: List<Text> = [heading(target, settings.order)]
   for at, entry in entries {
-    paragraphs.push(describe(at + 1, entry, settings.shows_working))
+    paragraphs.push(describe(at + 1, entry, findings, settings.shows_working))
   }
 
   if not refusals.is_empty() { paragraphs.push("No expansion from:\n{refusals.join("\n")}") }
+  paragraphs.push("Search:\n{search_lines(findings).join("\n")}")
 
   Report { text: paragraphs.join("\n\n"), has_expansion: not entries.is_empty() }
 }
@@ -42,16 +55,27 @@ fn explain(refusal: Refusal, max_digits: Size) -> Text {
   }
 }
 
-fn describe(rank: Int, entry: Entry, shows_working: Bool) -> Text {
+fn describe(rank: Int, entry: Entry, findings: Findings, shows_working: Bool) -> Text {
   expansion = entry.expansion
   largest = brief(expansion.largest_denominator())
+  size = "{terms(expansion.length())}, largest denominator {largest}"
   var lines: List<Text> = [
-    "{rank}. {entry.sources.join(", ")}: {terms(expansion.length())}, largest denominator {largest}",
+    "{rank}. {entry.sources.join(", ")}: {size}{labels(expansion, findings)}",
     "   {expansion.target} = {expansion.terms.map(term => "1/{term.denominator}").join(" + ")}",
   ]
 
   if shows_working and expansion.length() > 1 { lines.append(working(expansion)) }
   lines.join("\n")
+}
+
+fn labels(expansion: Expansion, findings: Findings) -> Text {
+  var earned = List<Text>()
+  if findings.is_shortest(expansion) { earned.push("shortest") }
+  if findings.gentlest_up_to(expansion) is some(most) and most > 1 {
+    earned.push("gentlest of up to {terms(most)}")
+  }
+
+  if earned.is_empty() { "" } else { " [{earned.join(", ")}]" }
 }
 
 fn working(expansion: Expansion) -> List<Text> {
@@ -61,6 +85,42 @@ fn working(expansion: Expansion) -> List<Text> {
     "{margin} = ({parts})/{expansion.common_denominator}",
     "{margin} = {expansion.total_parts()}/{expansion.common_denominator}",
   ]
+}
+
+// Each length that had a find or was stopped gets a line, and so does each run of the others.
+fn search_lines(findings: Findings) -> List<Text> {
+  var notable = (findings.stopped + findings.finds.map(find => find.length())).sorted()
+  notable.dedup()
+
+  var lines = List<Text>(), next = 1
+  for length in notable {
+    if next < length { lines.push(empty_run(findings, next, length - 1)) }
+    lines.push("  {terms(length)}: {outcome(findings, length)}")
+    next = length + 1
+  }
+
+  if next <= findings.lengths_tried {
+    lines.push(empty_run(findings, next, findings.lengths_tried))
+  }
+
+  lines
+}
+
+fn empty_run(findings: Findings, first: Int, last: Int) -> Text {
+  lengths = if first == last { terms(last) } else { "{first.with_commas()} to {terms(last)}" }
+  follows_find = findings.finds.any(find => find.length() < first)
+  "  {lengths}: {if follows_find { "nothing gentler" } else { "ruled out" }}"
+}
+
+fn outcome(findings: Findings, length: Int) -> Text {
+  stop = "stopped by its budget (--budget)"
+  if findings.finds.first_where(find => find.length() == length) is some(find) {
+    found = "found one with largest denominator {brief(find.largest_denominator())}"
+    return if findings.is_finished(length) { found } else { "{found}, then {stop}" }
+  }
+
+  activity = if findings.is_factored { "" } else { " while factoring the denominator" }
+  "{stop}{activity}, so not ruled out"
 }
 
 fn terms(count: Int) -> Text { count.with_noun("term", "terms") }

@@ -14,7 +14,7 @@ const shares = 3
 // Stops `extra_terms` lengths after the first find, or when it has used `steps`.
 pub fn search(target: Fraction, steps: Size, extra_terms: Size) -> Findings {
   lowest = target.lowest_terms()
-  rest = Rest { a: whole.from_nat(lowest.numerator), b: whole.from_nat(lowest.denominator) }
+  rest = Rest { a: whole.from_nat(lowest.numerator), b: whole.from_nat(copy lowest.denominator) }
 
   // One term needs no search. If it's enough, every other term would be smaller, and so less
   // gentle.
