@@ -1,6 +1,11 @@
 // Searches the expansions of one length, depth first, for the one with the least largest
 // denominator. Nothing is skipped unless it can't lead to a better expansion, so a walk that ends
 // without one has ruled it out.
+//
+// Each level chooses the least denominator that's still to come among the multiples of a *stride*.
+// A stride of 1 goes through the terms in order. But a prime power of the rest's denominator has to
+// divide one of them, so it can be the stride too, and under a cap it often has far fewer
+// multiples.
 import ./budget { Budget }
 import ./pairs { Pair, Solver }
 import ./primes { Factor }
@@ -9,11 +14,18 @@ import ./whole { Whole, one }
 // What's left to expand, which is a/b in lowest terms.
 pub data Rest { a: Whole, b: Whole }
 
+// No later term may be a multiple of `stride` unless it's above `denominator`. That keeps the
+// denominators distinct, and means that the walk reaches each set of them only once.
+data Choice { denominator: Whole, stride: Whole }
+
+// The multiples of `stride` from `first` to `last`.
+data Candidates { first: Whole, last: Whole, stride: Whole }
+
 pub type Walk {
   pub budget: Budget,
   pub readonly best: List<Whole>? = none,  // These are denominators, in no particular order.
   cap: Whole? = none,                      // No denominator may be above this.
-  path: List<Whole> = [],
+  path: List<Choice> = [],
   solver: Solver = Solver.new(),
   known_primes: List<Whole> = [],  // This is scratch space.
 }
@@ -35,8 +47,9 @@ const steps_per_term = 12
 
 fn Walk.descend(edit self, rest: Rest, earlier_factors: [Factor], terms_left: Int) {
   @budget.spend(steps_per_term, rest.b)
-  (first, last) = @next_range(rest, terms_left) else return
+  in_order = @candidates_in_order(rest, terms_left) else return
   factors = @factorize(rest.b, earlier_factors)
+  Candidates { first, last, stride } = @fewest_candidates(in_order, factors) else return
 
   if terms_left == 2 {
     @finish(rest, factors)
@@ -44,45 +57,76 @@ fn Walk.descend(edit self, rest: Rest, earlier_factors: [Factor], terms_left: In
   }
 
   var denominator = copy first
-  while not last.is_below(denominator) and @is_within_cap(denominator) {
-    @path.push(denominator)
-    @descend(rest.minus_unit(denominator), factors, terms_left - 1)
-    _ = @path.pop()
-    denominator = denominator.add(one)
+  while not last.is_below(denominator) and @can_improve_with(denominator) {
+    @budget.spend(@path.size + 1, denominator)
+    if is_open(@path, denominator) {
+      @path.push(Choice { denominator, stride })
+      @descend(rest.minus_unit(denominator), factors, terms_left - 1)
+      _ = @path.pop()
+    }
+
+    denominator = denominator.add(stride)
   }
 }
 
-fn Walk.is_within_cap(self, denominator: Whole) -> Bool {
-  not (@cap is some(cap) and cap.is_below(denominator))
+// Each find lowers the cap, perhaps to below a denominator that's already on the path.
+fn Walk.can_improve_with(self, denominator: Whole) -> Bool {
+  some(cap) = @cap else return true
+  not cap.is_below(denominator) and not @path.any(choice => cap.is_below(choice.denominator))
 }
 
-// Returns the range of the least denominator that's still to come, or none if it's empty.
-fn Walk.next_range(self, rest: Rest, terms_left: Int) -> (Whole, Whole)? {
+fn is_open(path: [Choice], denominator: Whole) -> Bool {
+  path.all(
+    choice => choice.denominator.is_below(denominator) or not choice.stride.divides(denominator)
+  )
+}
+
+// Returns what the least denominator that's still to come could be, or none if nothing.
+fn Walk.candidates_in_order(self, rest: Rest, terms_left: Int) -> Candidates? {
   Rest { a, b } = rest
   count = whole.of(terms_left)
 
+  // The product of the denominators is a multiple of b. This seldom excludes more than three.
+  if @cap is some(cap) and terms_left <= 3 and cap.pow(terms_left).is_below(b) { return none }
+
   // Its term is less than the whole rest, and more than an equal share of it.
-  var first = b.div(a).add(one), last = b.mul(count).sub(one).div(a)
-  if @path.last() is some(previous) { first = first.max(previous.add(one)) }
+  var first = b.div(a).add(one)
+  last = b.mul(count).sub(one).div(a)
+  if @path.last_where(choice => choice.stride == one) is some(previous) {
+    first = first.max(previous.denominator.add(one))
+  }
 
   if @cap is some(cap) {
-    // Each term is at least 1/cap, and only one can equal that.
+    // It has to leave enough for the other terms. Each is at least 1/cap, and they can't all be.
     room = a.mul(cap)
     if not b.mul(count).is_below(room) { return none }
     first = first.max(b.mul(cap).ceil_div(room.sub(b.mul(count.sub(one)))))
-
-    // The product of the denominators is a multiple of b.
-    if terms_left <= 3 and cap.pow(terms_left).is_below(b) { return none }
   }
 
-  if last.is_below(first) { none } else { (first, last) }
+  if last.is_below(first) { none } else { Candidates { first, last, stride: one } }
+}
+
+// Returns the multiples of b's largest prime power, if there are fewer of those than of `in_order`.
+// It returns none if there aren't any.
+fn Walk.fewest_candidates(self, in_order: Candidates, factors: [Factor]) -> Candidates? {
+  some(cap) = @cap else return in_order
+
+  var stride = one
+  for factor in factors { stride = stride.max(factor.prime.pow(factor.exponent)) }
+  first = in_order.first.ceil_div(stride).mul(stride)
+  if cap.is_below(first) { return none }
+
+  has_fewer = cap.sub(first).div(stride).is_below(in_order.last.sub(in_order.first))
+  if has_fewer { Candidates { first, last: cap, stride } } else { in_order }
 }
 
 // Each prime of b comes from the rest before it, or from the term that was taken off that.
 fn Walk.factorize(edit self, b: Whole, earlier_factors: [Factor]) -> List<Factor> {
   @known_primes.clear()
   for factor in earlier_factors { @known_primes.push(factor.prime) }
-  if @path.last() is some(latest) { primes.add_primes(latest, edit @known_primes, edit @budget) }
+  if @path.last() is some(latest) {
+    primes.add_primes(latest.denominator, edit @known_primes, edit @budget)
+  }
 
   var factors = List<Factor>()
   primes.factorize_over(b, edit @known_primes, edit factors, edit @budget)
@@ -94,13 +138,16 @@ fn Walk.finish(edit self, rest: Rest, factors: [Factor]) {
     is_usable(offered, @path, @cap)
   }) else return
 
-  @best = @path + [pair.smaller, pair.larger]
-  @cap = pair.larger.sub(one)
+  var largest = pair.larger
+  for choice in @path { largest = largest.max(choice.denominator) }
+  @best = @path.map(choice => choice.denominator) + [pair.smaller, pair.larger]
+  @cap = largest.sub(one)
 }
 
-fn is_usable(pair: Pair, path: [Whole], cap: Whole?) -> Bool {
+fn is_usable(pair: Pair, path: [Choice], cap: Whole?) -> Bool {
   not (cap is some(most) and most.is_below(pair.larger))
-    and path.all(earlier => earlier.is_below(pair.smaller))
+    and is_open(path, pair.smaller)
+    and is_open(path, pair.larger)
 }
 
 // Only a divisor of what the two denominators share can cancel (Knuth, section 4.5.1).

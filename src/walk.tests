@@ -49,3 +49,21 @@ test "a walk that runs out of budget fails" {
   factors = [Factor { prime: whole.of(11), exponent: 2 }]
   expect walk.run(Rest { a: whole.of(5), b: whole.of(121) }, factors, 3, none) fails OutOfBudget {}
 }
+
+test "a large prime in the denominator cuts a capped walk short" {
+  var walk = Walk.new(Budget { steps_left: 100_000 })
+  factors = [Factor { prime: whole.of(997), exponent: 1 }]
+  walk.run(Rest { a: whole.of(3), b: whole.of(997) }, factors, 5, whole.of(12960))
+  expect walk.best is none
+}
+
+// Here the walk mixes strides of 1 with prime powers.
+test "five and six terms under a cap agree with a plain search" {
+  for q in [7, 11, 13, 16, 18, 21, 25, 27, 35] {
+    for p in 1..q {
+      if p.gcd(q) != 1 { continue }
+      expect (p, q, walked(p, q, 5, 70)) == (p, q, model.least_largest(p, q, 5, most: 70))
+      expect (p, q, walked(p, q, 6, 42)) == (p, q, model.least_largest(p, q, 6, most: 42))
+    }
+  }
+}
