@@ -13,11 +13,11 @@ import ./whole { Whole, one }
 
 pub data Pair { smaller: Whole, larger: Whole }
 
-// This limits memory. Past it, the other side just has more residues to look up.
-const max_table_size = 1 << 18
+// This limits memory. If there are more residues to look up, they're made a block at a time.
+const max_block_size = 1 << 18
 
 // Holds only scratch space, so that solving doesn't allocate.
-pub type Solver { table: Table = Table {}, odometer: Odometer = Odometer {} }
+pub type Solver { table: Table = Table {}, block: List<u64> = [] }
 
 pub fn Solver.new() -> Solver { Solver {} }
 
@@ -31,51 +31,81 @@ pub fn Solver.gentlest_pair(
   edit budget: Budget,
   is_usable: fn(Pair) -> Bool,
 ) -> Pair? {
-  (split, table_size) = balanced_split(factors)
-  (tabled, streamed) = (factors[..split], factors[split..])
-  budget.spend(factors.size, b)
-  (s, t) = (product(tabled), product(streamed))
+  (tabled, sought) = cut(factors, balanced_split(factors))
+  (inner, outer) = cut(sought, fitting_in_block(sought))
+  budget.spend(2 * factors.size + 4, b)
+  (s, t) = (product(tabled), product(sought))
 
-  budget.spend(table_size, a)
-  @table.reset(table_size)
-  @odometer.each_residue(tabled, t.rem(a), a, (_, residue) => @table.add(residue))
+  list_residues(tabled, t.rem(a), a, edit @table.keys, edit budget)
+  @table.link_keys()
 
   // The nearer u is to b, the gentler the pair.
   var best: Pair? = none, best_u = whole.zero
-  minus_s = a.sub(s.rem(a)).rem(a)
-  @odometer.each_residue(streamed, minus_s, a, (f_index, residue) => {
-    budget.spend(1, a)
-    @table.each_index_of(residue, e_index => {
-      budget.spend(2 * factors.size + 1, b)
-      u = divisor_at(tabled, e_index).mul(cofactor_at(streamed, f_index))
-      if not best_u.is_below(u) or not u.is_below(b) { return }
+  minus_s = a.sub(s.rem(a))
+  for outer_index in 0..divisor_count(outer) {
+    budget.spend(2 * outer.size, b)
+    start = minus_s.mul(divisor_at(outer, outer_index)).rem(a)
+    list_residues(inner, start, a, edit @block, edit budget)
 
-      x = u.add(b).div(a)
-      pair = Pair { smaller: x, larger: b.mul(x).div(u) }
-      if is_usable(pair) { (best, best_u) = (pair, u) }
-    })
-  })
+    for inner_index, key in @block {
+      @table.each_index_of(key, tabled_index => {
+        budget.spend(2 * factors.size + 4, b)
+        u = divisor_at(tabled, tabled_index)
+          .mul(cofactor_at(inner, inner_index))
+          .mul(cofactor_at(outer, outer_index))
+        if not best_u.is_below(u) or not u.is_below(b) { return }
+
+        // A key is only the low word of a long residue, so it can match by chance.
+        (x, :word(0)) = u.add(b).div_rem(a) else return
+        pair = Pair { smaller: x, larger: b.mul(x).div(u) }
+        if is_usable(pair) { (best, best_u) = (pair, u) }
+      })
+    }
+  }
 
   best
+}
+
+inline fn cut(factors: [Factor], at: Size) -> ([Factor], [Factor]) {
+  (factors[..at], factors[at..])
 }
 
 // How many different powers of the prime divide b^2.
 inline fn radix(factor: Factor) -> Int { 2 * factor.exponent + 1 }
 
-// Returns how many of the factors go in the table, and how many divisors their square has.
-fn balanced_split(factors: [Factor]) -> (Size, Size) {
+// How many divisors the factors' square has. No budget can pay for as many as the largest Int, so
+// the count may stop there.
+inline fn divisor_count(factors: [Factor]) -> Int {
+  var count = 1
+  for factor in factors { count = count.saturating_mul(radix(factor)) }
+  count
+}
+
+// Returns how many of the first factors fit in a block.
+fn fitting_in_block(factors: [Factor]) -> Size {
+  var count = 1
+  for at, factor in factors {
+    count *= radix(factor)
+    if count > max_block_size { return at }
+  }
+
+  factors.size
+}
+
+// Returns how many of the factors go in the table, so that the two sides are about the same size.
+fn balanced_split(factors: [Factor]) -> Size {
   var low = 0, high = factors.size, low_count = 1, high_count = 1
   while low < high {
-    if low_count <= high_count and low_count * radix(factors[low]) <= max_table_size {
+    if low_count <= high_count and low_count * radix(factors[low]) <= max_block_size {
       low_count *= radix(factors[low])
       low += 1
     } else {
       high -= 1
-      high_count = min(high_count * radix(factors[high]), max_table_size)
+      high_count = high_count.saturating_mul(radix(factors[high]))
     }
   }
 
-  (low, low_count)
+  low
 }
 
 inline fn product(factors: [Factor]) -> Whole {
@@ -109,65 +139,83 @@ inline fn product_by_digits(
   total
 }
 
-// A wheel's residue is that of the current divisor, leaving out the primes of the wheels below it.
-data Wheel { turns_left: Int, residue: Whole }
-type Odometer { wheels: List<Wheel> = [] }
-
-// Visits each divisor of the factors' square in order of index, and passes on its product with
-// `start`, modulo `modulus`. That takes one multiplication for each.
-inline fn Odometer.each_residue<E>(
-  edit self,
+// Sets `keys` to the low word of `start` times each divisor of the factors' square, modulo
+// `modulus`, in order of index. Each is a prime times the one that's a `period` before it.
+fn list_residues(
   factors: [Factor],
   start: Whole,
   modulus: Whole,
-  visit: fn(Size, Whole) fails E,
+  edit keys: List<u64>,
+  edit budget: Budget,
 ) {
-  @wheels.clear()
-  for factor in factors {
-    @wheels.push(Wheel { turns_left: 2 * factor.exponent, residue: start })
+  count = divisor_count(factors)
+  budget.spend(count, modulus)
+  keys.clear()
+
+  if modulus is :word(m) and m < 1 << 63 {
+    keys.grow_to(count, start.low_word())
+
+    var period = 1
+    for factor in factors {
+      multiplier = factor.prime.rem(modulus).low_word()
+      multiply_onward(edit keys[..period * radix(factor)], period, multiplier, m)
+      period *= radix(factor)
+    }
+
+    return
   }
 
-  var index = 0, residue = copy start
-  loop {
-    visit(index, residue)
-    index += 1
-
-    at = @wheels.find_where(wheel => wheel.turns_left > 0) else return
-    residue = @wheels[at].residue.mul_mod(factors[at].prime, modulus)
-    @wheels[at] = Wheel { turns_left: @wheels[at].turns_left - 1, residue }
-    for below in 0..at {
-      @wheels[below] = Wheel { turns_left: 2 * factors[below].exponent, residue }
+  var residues: List<Whole> = [start]
+  for factor in factors {
+    period = residues.size
+    for at in period..period * radix(factor) {
+      residues.push(residues[at - period].mul_mod(factor.prime, modulus))
     }
   }
+
+  for residue in residues { keys.push(residue.low_word()) }
 }
 
-// A hash table from residues to the order in which they were added. A link is one more than an
-// index into `slots`, and 0 ends a chain.
-type Table { heads: List<u32> = [], slots: List<Slot> = [], hash_bits: Int = 1 }
-data Slot { residue: Whole, next: u32 }
+// Shoup's multiplication: one division up front gives each quotient, to within 1.
+inline fn multiply_onward(edit residues: [u64], period: Size, multiplier: u64, modulus: u64) {
+  require multiplier < modulus < 1 << 63
 
-fn Table.reset(edit self, size: Size) {
-  @hash_bits = u64(size).bit_width() + 2
+  (scaled, _) = multiplier.div_wide(0, modulus)
+  for at in period..residues.size {
+    residue = residues[at - period]
+    rough = residue *% multiplier -% residue.mul_high(scaled) *% modulus
+    residues[at] = min(rough, rough -% modulus)
+  }
+}
+
+// A hash table that gives the indexes at which a key appears in `keys`. A link is one more than an
+// index, and 0 ends a chain.
+type Table { keys: List<u64> = [], heads: List<u32> = [], links: List<u32> = [], shift: Shift = 63 }
+type Shift = Int where 0 <= it < 64
+
+// Most lookups miss, and they're only quick if most buckets are empty.
+const spare_hash_bits = 3
+
+fn Table.link_keys(edit self) {
+  hash_bits = u64(@keys.size).bit_width() + spare_hash_bits
+  @shift = 64 - hash_bits
   @heads.clear()
-  @heads.grow_to(1 << @hash_bits, 0)
-  @slots.clear()
+  @heads.grow_to(1 << hash_bits, 0)
+  @links.grow_to(@keys.size, 0)
+
+  for at, key in @keys {
+    edit head = @heads[bucket(key, @shift)]
+    @links[at] = head
+    head = u32(at + 1)
+  }
 }
 
-inline fn Table.bucket(self, residue: Whole) -> Size {
-  Int((residue.low_word() *% 0x9e37_79b9_7f4a_7c15) >> (64 - @hash_bits))
-}
+inline fn bucket(key: u64, shift: Shift) -> u64 { (key *% 0x9e37_79b9_7f4a_7c15) >> shift }
 
-inline fn Table.add(edit self, residue: Whole) {
-  bucket = @bucket(residue)
-  @slots.push(Slot { residue, next: @heads[bucket] })
-  @heads[bucket] = u32(@slots.size)
-}
-
-inline fn Table.each_index_of<E>(self, residue: Whole, visit: fn(Size) fails E) {
-  var link = @heads[@bucket(residue)]
+inline fn Table.each_index_of<E>(self, key: u64, visit: fn(Size) fails E) {
+  var link = @heads[bucket(key, @shift)]
   while link != 0 {
-    slot = @slots[link - 1]
-    if slot.residue == residue { visit(link - 1) }
-    link = slot.next
+    if @keys[link - 1] == key { visit(link - 1) }
+    link = @links[link - 1]
   }
 }

@@ -50,12 +50,32 @@ test "finds every pair when the denominator has many divisors" {
   }
 }
 
+fn finds_planted(x: Whole, y: Whole) -> Bool {
+  common = x.add(y).gcd(x.mul(y))
+  planted = Pair { smaller: x.min(y), larger: x.max(y) }
+  solve(x.add(y).div(common), x.mul(y).div(common), offered => offered == planted) == planted
+}
+
 test "finds a planted pair, even when a and b are long" (m: u32, n: u32, scale: u16) {
   x = whole.of(Int(m) + 1).pow(2).mul(whole.of(Int(scale) + 1))
   y = whole.of(Int(m) + Int(n) + 2).pow(2).mul(whole.of(Int(scale) + 1))
-  common = x.add(y).gcd(x.mul(y))
-  planted = Pair { smaller: x, larger: y }
-  expect solve(x.add(y).div(common), x.mul(y).div(common), offered => offered == planted) == planted
+  expect finds_planted(x, y)
+}
+
+test "finds a planted pair when a is on either side of 2^63 and 2^64" {
+  expect finds_planted(whole.of(2).pow(each(61, 62, 63, 64)), whole.of(3).pow(each(38, 39, 40)))
+}
+
+test "finds a planted pair when the residues take several blocks" {
+  first_half = whole.of(2 * 5 * 11 * 17 * 23 * 31 * 41 * 47 * 59 * 67 * 73)
+  second_half = whole.of(3 * 7 * 13 * 19 * 29 * 37 * 43 * 53 * 61 * 71 * 79)
+  expect finds_planted(first_half.mul(whole.of(83)), second_half)
+  expect finds_planted(first_half, second_half.mul(whole.of(83)))
+}
+
+// Here u = 1 has u + b = 0 modulo 2^64, but not modulo a.
+test "a match in the low word alone isn't a solution" {
+  expect solve(whole.of(2).pow(65), :word(u64.max_value()), _ => true) is none
 }
 
 test "too many divisors use up the budget" {
