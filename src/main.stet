@@ -5,6 +5,7 @@
 import cli
 import io
 import ./fraction
+import ./methods
 import ./ranking { Order }
 import ./report
 
@@ -15,6 +16,7 @@ data Options {
   no_working: Bool,  // leave out the working over a common denominator
   extra_terms: Size = 2,  // how many terms beyond its first find the search may use to be gentler
   budget: Size = 300_000_000,  // the steps that the search may take
+  max_terms: Size = 100,  // stop a direct method once it has more terms
   max_digits: Size = 10_000,  // stop a direct method once its denominators total more digits
 }
 
@@ -26,7 +28,7 @@ fn main() -> u8 {
   comparison = report.compare(target, report.Settings {
     order: options.rank,
     shows_working: not options.no_working,
-    max_digits: options.max_digits,
+    limits: methods.Limits { digits: options.max_digits, terms: options.max_terms },
     budget: options.budget,
     extra_terms: options.extra_terms,
   })

@@ -106,6 +106,13 @@ test "--no-working prints only the sums" with scenarios {
   })
 }
 
+test "a method with too many terms says so, until the limit is raised" with scenarios {
+  with_tool(() => {
+    expect run_command("119/120").stdout.contains("Golomb: stopped after 100 terms (--max-terms)")
+    expect run_command("119/120 --max-terms 119").stdout.contains("Golomb: 119 terms")
+  })
+}
+
 test "limits that leave no expansion give exit code 1" with scenarios {
   with_tool(() => {
     outcome = run_command("5/121 --max-digits 1 --budget 0")

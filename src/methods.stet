@@ -12,15 +12,18 @@ pub table Method | title: Str {
 }
 
 // Why a method gave no expansion.
-pub type Refusal = too_many_digits | even_denominator
+pub type Refusal = too_many_digits | too_many_terms | even_denominator
 
-// Fails once the denominators have more than `max_digits` digits between them. Some limit is
-// needed, since a greedy denominator can have twice the digits of the one before it.
-pub fn expand(method: Method, target: Fraction, max_digits: Size) -> Expansion {
+// A method needs limits, since a greedy denominator can have twice the digits of the one before it,
+// and Golomb's method takes q - 1 terms for (q - 1)/q. The digits are those of all the
+// denominators.
+pub data Limits { digits: Size, terms: Size }
+
+pub fn expand(method: Method, target: Fraction, limits: Limits) -> Expansion {
   claim if succeeds { result.target == target }
 
   lowest = target.lowest_terms()
-  var draft = Draft { above: lowest.numerator, below: lowest.denominator, digits_left: max_digits }
+  var draft = Draft { above: lowest.numerator, below: lowest.denominator, left: limits }
   match method {
     :greedy => draft.greedy()
     :odd_greedy => draft.odd_greedy()
@@ -35,11 +38,12 @@ pub fn expand(method: Method, target: Fraction, max_digits: Size) -> Expansion {
 const one = Nat.from_u64(1)
 
 // The denominators that have been written, and the fraction above/below that a method works on.
-type Draft { above: Nat, below: Nat, digits_left: Size, denominators: List<Nat> = [] }
+type Draft { above: Nat, below: Nat, left: Limits, denominators: List<Nat> = [] }
 
 fn Draft.write(edit self, take denominator: Nat) {
-  @digits_left =
-    Size.of(@digits_left - denominator.decimal().size) else fail Refusal.too_many_digits
+  @left.terms = Size.of(@left.terms - 1) else fail Refusal.too_many_terms
+  @left.digits =
+    Size.of(@left.digits - denominator.decimal().size) else fail Refusal.too_many_digits
   @denominators.push(denominator)
 }
 

@@ -1,8 +1,10 @@
 import ./fraction
 import ./helpers { nat, spelled }
 
-fn written(method: Method, target: Str, max_digits: Size = 10_000) -> Text {
-  spelled(expand(method, fraction.parse(target), max_digits))
+const roomy = Limits { digits: 100_000, terms: 1000 }
+
+fn written(method: Method, target: Str, digits: Size = 10_000, terms: Size = 1000) -> Text {
+  spelled(expand(method, fraction.parse(target), Limits { digits, terms }))
 }
 
 test "well-known expansions" {
@@ -38,8 +40,13 @@ test "the limit on digits is exact" {
   expect written(each(Method.all), "1000000", 500) fails :too_many_digits
 }
 
+test "the limit on terms is exact" {
+  expect written(:golomb, "4/5", terms: 4) == "2 6 12 20"
+  expect written(:golomb, "4/5", terms: 3) fails :too_many_terms
+}
+
 test "greedy takes 31/311 to a denominator of over 500 digits" {
-  expansion = expand(:greedy, fraction.parse("31/311"), 10_000)
+  expansion = expand(:greedy, fraction.parse("31/311"), roomy)
   expect expansion.length() == 10
   expect expansion.largest_denominator().decimal().size > 500
 }
@@ -49,20 +56,22 @@ test "each method keeps its promise on every small fraction" {
   for q in 2..=40 {
     for p in 1..q {
       target = Fraction { numerator: nat(p), denominator: nat(q) }
-      expect expand(:greedy, target, 10_000).length() <= p
-      expect expand(:binary, target, 10_000).largest_denominator().compare(nat(2 * q * q)) < 0
-      expect expand(:golomb, target, 10_000).largest_denominator().compare(nat(q * q)) < 0
+      expect expand(:greedy, target, roomy).length() <= p
+      expect expand(:binary, target, roomy).largest_denominator().compare(nat(2 * q * q)) < 0
+      expect expand(:golomb, target, roomy).largest_denominator().compare(nat(q * q)) < 0
 
-      chain = expand(:engel, target, 10_000).terms.map(term => term.denominator)
+      chain = expand(:engel, target, roomy).terms.map(term => term.denominator)
       for i in 1..chain.size { expect chain[i].gcd(chain[i - 1]) == chain[i - 1] }
 
       if q % 2 == 1 and q < 20 {
-        expect expand(:odd_greedy, target, 100_000).terms.all(term => term.denominator.is_odd())
+        expect expand(:odd_greedy, target, roomy).terms.all(term => term.denominator.is_odd())
       }
     }
   }
 }
 
 test "any fraction gets a checked expansion or a refusal" (method: Method, target: Fraction) {
-  _ = expand(method, target, 1000) catch e { expect e == :too_many_digits or method == :odd_greedy }
+  _ = expand(method, target, Limits { ..roomy, digits: 1000 }) catch e {
+    expect e == :too_many_digits or method == :odd_greedy
+  }
 }

@@ -21,16 +21,17 @@ pub type Solver { table: Table = Table {}, block: List<u64> = [] }
 
 pub fn Solver.new() -> Solver { Solver {} }
 
-// Returns the solution with the least `larger`, among those that `is_usable` accepts. The fraction
-// a/b has to be in lowest terms, and `factors` are b's.
-pub fn Solver.gentlest_pair(
+// Offers every solution, apart from those that are harsher than one that `accept` has taken. So the
+// last that it takes is the gentlest that it would. The fraction a/b has to be in lowest terms, and
+// `factors` are b's.
+pub fn Solver.offer_pairs(
   edit self,
   a: Whole,
   b: Whole,
   factors: [Factor],
   edit budget: Budget,
-  is_usable: fn(Pair) -> Bool,
-) -> Pair? {
+  accept: fn(Pair) -> Bool,
+) {
   (tabled, sought) = cut(factors, balanced_split(factors))
   (inner, outer) = cut(sought, fitting_in_block(sought))
   budget.spend(2 * factors.size + 4, b)
@@ -39,15 +40,16 @@ pub fn Solver.gentlest_pair(
   list_residues(tabled, t.rem(a), a, edit @table.keys, edit budget)
   @table.link_keys()
 
-  // The nearer u is to b, the gentler the pair.
-  var best: Pair? = none, best_u = whole.zero
+  // The nearer u is to b, the gentler the pair. The loops begin with the largest f, where u is
+  // below b, so that they find something even if the budget stops them early.
+  var best_u = whole.zero
   minus_s = a.sub(s.rem(a))
-  for outer_index in 0..divisor_count(outer) {
+  for outer_index in reverse 0..divisor_count(outer) {
     budget.spend(2 * outer.size, b)
     start = minus_s.mul(divisor_at(outer, outer_index)).rem(a)
     list_residues(inner, start, a, edit @block, edit budget)
 
-    for inner_index, key in @block {
+    for inner_index, key in reverse @block {
       @table.each_index_of(key, tabled_index => {
         budget.spend(2 * factors.size + 4, b)
         u = divisor_at(tabled, tabled_index)
@@ -57,13 +59,10 @@ pub fn Solver.gentlest_pair(
 
         // A key is only the low word of a long residue, so it can match by chance.
         (x, :word(0)) = u.add(b).div_rem(a) else return
-        pair = Pair { smaller: x, larger: b.mul(x).div(u) }
-        if is_usable(pair) { (best, best_u) = (pair, u) }
+        if accept(Pair { smaller: x, larger: b.mul(x).div(u) }) { best_u = u }
       })
     }
   }
-
-  best
 }
 
 inline fn cut(factors: [Factor], at: Size) -> ([Factor], [Factor]) {

@@ -3,8 +3,13 @@ import ./helpers { ample_budget }
 import ./primes
 
 fn solve(a: Whole, b: Whole, is_usable: fn(Pair) -> Bool) -> Pair? {
-  var budget = ample_budget(), solver = Solver.new()
-  solver.gentlest_pair(a, b, primes.factorize(b, edit budget), edit budget, is_usable)
+  var budget = ample_budget(), solver = Solver.new(), last_taken: Pair? = none
+  solver.offer_pairs(a, b, primes.factorize(b, edit budget), edit budget, offered => {
+    if is_usable(offered) { last_taken = offered }
+    is_usable(offered)
+  })
+
+  last_taken
 }
 
 fn pair(smaller: Int, larger: Int) -> Pair {
@@ -82,7 +87,7 @@ test "too many divisors use up the budget" {
   var ample = ample_budget(), budget = Budget { steps_left: 100 }, solver = Solver.new()
   b = whole.of(6469693230)
   factors = primes.factorize(b, edit ample)
-  expect solver.gentlest_pair(
+  expect solver.offer_pairs(
     whole.of(1000003),
     b,
     factors,

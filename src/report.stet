@@ -3,14 +3,14 @@ import big { Nat }
 import ./expansion { Expansion }
 import ./findings { Findings }
 import ./fraction { Fraction }
-import ./methods { Method, Refusal }
+import ./methods { Limits, Method, Refusal }
 import ./ranking { Entry, Order }
 import ./search
 
 pub data Settings {
   order: Order,
   shows_working: Bool,
-  max_digits: Size,
+  limits: Limits,
   budget: Size,
   extra_terms: Size,
 }
@@ -20,8 +20,8 @@ pub data Report { text: Text, has_expansion: Bool }
 pub fn compare(target: Fraction, settings: Settings) -> Report {
   var entries = List<Entry>(), refusals = List<Text>()
   for method in Method.all {
-    expansion = methods.expand(method, target, settings.max_digits) catch refusal {
-      refusals.push("  {method.title}: {explain(refusal, settings.max_digits)}")
+    expansion = methods.expand(method, target, settings.limits) catch refusal {
+      refusals.push("  {method.title}: {explain(refusal, settings.limits)}")
       continue
     }
 
@@ -48,10 +48,11 @@ fn heading(target: Fraction, order: Order) -> Text {
   "Expansions of {name}, ranked by {order.title}"
 }
 
-fn explain(refusal: Refusal, max_digits: Size) -> Text {
+fn explain(refusal: Refusal, limits: Limits) -> Text {
   match refusal {
     :even_denominator => "it needs an odd denominator"
-    :too_many_digits => "stopped after {max_digits.with_noun("digit", "digits")} (--max-digits)"
+    :too_many_terms => "stopped after {terms(limits.terms)} (--max-terms)"
+    :too_many_digits => "stopped after {limits.digits.with_noun("digit", "digits")} (--max-digits)"
   }
 }
 

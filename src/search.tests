@@ -52,7 +52,7 @@ test "no label is ever false, whatever the budget" (p: u8, q: u8, steps: u16, ex
 
   var candidates = copy findings.finds
   for method in [Method.greedy, :engel, :binary, :golomb] {
-    candidates.push(methods.expand(method, target, 1000))
+    candidates.push(methods.expand(method, target, methods.Limits { digits: 1000, terms: 100 }))
   }
 
   for expansion in candidates {
@@ -81,4 +81,11 @@ test "with enough budget, the first find is called shortest and the last gentles
       expect findings.gentlest_up_to(last) == first.length() + 2
     }
   }
+}
+
+// The denominator is the product of the first 20 primes, and has millions of pairs.
+test "a pair is kept when the budget runs out among the divisors" {
+  findings = search(fraction.parse("73/557940830126698960967415390"), 3_000_000, 0)
+  expect findings.stopped == [2] and findings.finds.map(find => find.length()) == [2]
+  expect findings.is_shortest(findings.finds[0])
 }

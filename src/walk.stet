@@ -133,15 +133,17 @@ fn Walk.factorize(edit self, b: Whole, earlier_factors: [Factor]) -> List<Factor
   factors
 }
 
+// Each pair is kept as it comes, since the budget may run out before the solver has seen them all.
 fn Walk.finish(edit self, rest: Rest, factors: [Factor]) {
-  pair = @solver.gentlest_pair(rest.a, rest.b, factors, edit @budget, offered => {
-    is_usable(offered, @path, @cap)
-  }) else return
+  @solver.offer_pairs(rest.a, rest.b, factors, edit @budget, pair => {
+    if not is_usable(pair, @path, @cap) { return false }
 
-  var largest = pair.larger
-  for choice in @path { largest = largest.max(choice.denominator) }
-  @best = @path.map(choice => choice.denominator) + [pair.smaller, pair.larger]
-  @cap = largest.sub(one)
+    var largest = pair.larger
+    for choice in @path { largest = largest.max(choice.denominator) }
+    @best = @path.map(choice => choice.denominator) + [pair.smaller, pair.larger]
+    @cap = largest.sub(one)
+    true
+  })
 }
 
 fn is_usable(pair: Pair, path: [Choice], cap: Whole?) -> Bool {
