@@ -10,7 +10,23 @@ pub table Order | title: Str {
 pub data Entry { expansion: Expansion, sources: List<Text> }
 
 // Each order breaks its ties by the other.
+spec fn outranks(a: Expansion, b: Expansion, order: Order) -> Bool {
+  (a_largest, b_largest) = (a.largest_denominator().value(), b.largest_denominator().value())
+  match order {
+    :length => a.length() < b.length() or (a.length() == b.length() and a_largest < b_largest)
+    :denominator => a_largest < b_largest or (a_largest == b_largest and a.length() < b.length())
+  }
+}
+
+pub spec fn is_ranked(entries: [Entry], order: Order) -> Bool {
+  every i in 1..entries.size {
+    not outranks(entries[i].expansion, entries[i - 1].expansion, order)
+  }
+}
+
 fn comes_before(a: Expansion, b: Expansion, order: Order) -> Bool {
+  claim result == outranks(a, b, order)
+
   by_length = (a.length() - b.length()).sign()
   by_denominator = a.largest_denominator().compare(b.largest_denominator())
   match order {
@@ -21,6 +37,8 @@ fn comes_before(a: Expansion, b: Expansion, order: Order) -> Bool {
 
 // Adds an expansion in its place, which is after any that it ties with.
 pub fn add(edit entries: List<Entry>, order: Order, take expansion: Expansion, source: Str) {
+  claim if is_ranked(old entries, order) { is_ranked(entries, order) }
+
   if entries.find_where(entry => entry.expansion.terms == expansion.terms) is some(at) {
     entries[at].sources.push(source)
     return
