@@ -17,3 +17,20 @@
 5. A search or a method that was stopped by its limit says so, and what it skipped is never reported
    as ruled out.
 6. The expansions are listed in the order that I asked for.
+
+## Other rules
+
+- The fraction is `p/q` or a whole number, in decimal digits. Zero, signs, decimals and mixed numbers
+  are refused.
+- The sums show the fraction as it was typed, but every method works on its lowest terms.
+- The working is over the least common denominator of the terms, and is left out for a single term.
+- An expansion that several methods give is listed once, under all their names.
+- For a fraction of 1 or more, Engel, binary and Golomb first take 1/1, 1/2 and so on while they fit.
+- Odd greedy applies only if the denominator is odd in lowest terms.
+- The search lists one expansion for a length, and only if it's gentler than its shorter finds. It
+  doesn't split a fraction that is already a unit fraction.
+- The budget counts steps and not time, so the same command always prints the same thing.
+- Factoring the denominator may use the whole budget, but one length may use only a third. After a
+  stopped length the search goes on to longer ones, while any budget is left.
+- A heading or the search's summary gives just the size of a denominator of over 15 digits. The sums
+  always have every digit.
