@@ -1,7 +1,6 @@
 // The search's numbers. Most fit in a machine word, where arithmetic needs no allocation. The rest
 // move to a long integer, so that the search never has to skip a branch because of an overflow.
 import big { Nat }
-import hint
 
 // A whole number, 0 or more. Each has just one form, so `==` compares values.
 pub type Whole = word(u64) | long(Frozen<Long>)
@@ -53,7 +52,6 @@ pub inline fn Whole.low_word(self) -> u64 {
 
 // Calls `f` on the two numbers as long integers, and copies neither if it's one already.
 fn widened<R: Owned>(a: Whole, b: Whole, f: fn(Nat, Nat) -> R) -> R {
-  hint.no_inline()
   match a {
     :long(x) => if b is :long(y) { f(x.nat, y.nat) } else { f(x.nat, b.to_nat()) }
     :word(_) => if b is :long(y) { f(a.to_nat(), y.nat) } else { f(a.to_nat(), b.to_nat()) }
