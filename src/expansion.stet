@@ -95,7 +95,10 @@ pub fn Expansion.total_parts(self) -> Nat {
 
 pub fn Expansion.length(self) -> Size { @terms.size }
 
+pub spec fn Expansion.largest(self) -> Int { @terms[@terms.size - 1].denominator.value() }
+
 pub fn Expansion.largest_denominator(self) -> Nat {
+  claim result.value() == @largest()
   claim every term in @terms { term.denominator.value() <= result.value() }
   claim any term in @terms { term.denominator == result }
 

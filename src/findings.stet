@@ -39,15 +39,21 @@ pub fn Findings.is_shortest(self, expansion: Expansion) -> Bool {
     and @finds.all(find => find.length() >= expansion.length())
 }
 
+// Whether the record shows every length up to `most` finished, with nothing gentler found.
+spec fn Findings.shows_gentlest(self, expansion: Expansion, most: Int) -> Bool {
+  expansion.length() <= most
+    and every length in 1..=most { @is_finished(length) }
+    and every find in @finds {
+      if find.length() <= most { find.largest() >= expansion.largest() }
+    }
+}
+
 // Returns the greatest n for which the expansion is known to have the least largest denominator of
 // all those with up to n terms, if it has no more terms than that itself.
 pub fn Findings.gentlest_up_to(self, expansion: Expansion) -> Int? {
-  claim if result is some(most) {
-    expansion.length() <= most
-      and every length in 1..=most { @is_finished(length) }
-      and every find in @finds {
-        if find.length() <= most { not is_gentler(find, expansion) }
-      }
+  claim if result is some(most) { @shows_gentlest(expansion, most) }
+  claim every n: Int {
+    if @shows_gentlest(expansion, n) { result is some(most) and n <= most }
   }
 
   var most = @finished_run()
@@ -59,7 +65,7 @@ pub fn Findings.gentlest_up_to(self, expansion: Expansion) -> Int? {
 }
 
 fn is_gentler(a: Expansion, b: Expansion) -> Bool {
-  claim result == (a.largest_denominator().value() < b.largest_denominator().value())
+  claim result == (a.largest() < b.largest())
 
   a.largest_denominator().compare(b.largest_denominator()) < 0
 }
