@@ -1,5 +1,6 @@
 // Puts the expansions in order, with each listed once.
-import ./expansion { Expansion }
+import ./expansion { Expansion, Term }
+import ./fraction { Fraction }
 
 pub table Order | title: Str {
   length        | "length"
@@ -11,7 +12,7 @@ pub data Entry { expansion: Expansion, sources: List<Text> }
 
 // Each order breaks its ties by the other.
 spec fn outranks(a: Expansion, b: Expansion, order: Order) -> Bool {
-  (a_largest, b_largest) = (a.largest_denominator().value(), b.largest_denominator().value())
+  (a_largest, b_largest) = (a.largest(), b.largest())
   match order {
     :length => a.length() < b.length() or (a.length() == b.length() and a_largest < b_largest)
     :denominator => a_largest < b_largest or (a_largest == b_largest and a.length() < b.length())
@@ -35,9 +36,35 @@ fn comes_before(a: Expansion, b: Expansion, order: Order) -> Bool {
   }
 }
 
+// Whether these terms are listed under this name.
+pub spec fn lists(entries: [Entry], terms: [Term], source: Str) -> Bool {
+  any entry in entries { entry.expansion.terms == terms and entry.sources.has(source) }
+}
+
+pub spec fn has_no_repeats(entries: [Entry]) -> Bool {
+  every j in 0..entries.size {
+    every i in 0..j { entries[i].expansion.terms != entries[j].expansion.terms }
+  }
+}
+
+pub spec fn all_expand(entries: [Entry], target: Fraction) -> Bool {
+  every entry in entries { entry.expansion.target == target }
+}
+
 // Adds an expansion in its place, which is after any that it ties with.
 pub fn add(edit entries: List<Entry>, order: Order, take expansion: Expansion, source: Str) {
   claim if is_ranked(old entries, order) { is_ranked(entries, order) }
+  claim if has_no_repeats(old entries) { has_no_repeats(entries) }
+  claim if all_expand(old entries, expansion.target) { all_expand(entries, expansion.target) }
+
+  // It lists this expansion under this name, and loses or invents no other.
+  claim lists(entries, expansion.terms, source)
+  claim every terms: List<Term> {
+    every name: Text {
+      lists(entries, terms, name)
+        == (lists(old entries, terms, name) or (terms == expansion.terms and name == source))
+    }
+  }
 
   if entries.find_where(entry => entry.expansion.terms == expansion.terms) is some(at) {
     entries[at].sources.push(source)
