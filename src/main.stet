@@ -4,6 +4,7 @@
 // in the command line.
 import cli
 import io
+import ./comparison
 import ./fraction
 import ./methods
 import ./ranking { Order }
@@ -25,14 +26,14 @@ Options is cli.Cli { fraction as "FRACTION", rank as "--rank" }
 fn main() -> u8 {
   options = cli.read<Options>("unitsum") catch e { return cli.report(e) }
   target = fraction.parse(options.fraction) catch e { return io.report(2, "unitsum: {e.message}") }
-  comparison = report.compare(target, report.Settings {
+  settings = comparison.Settings {
     order: options.rank,
-    shows_working: not options.no_working,
     limits: methods.Limits { digits: options.max_digits, terms: options.max_terms },
     budget: options.budget,
     extra_terms: options.extra_terms,
-  })
+  }
 
-  Console.print(comparison.text)
-  if comparison.has_expansion { 0 } else { io.report(1, "unitsum: no expansion within the limits") }
+  output = report.compare(target, settings, not options.no_working)
+  Console.print(output.text)
+  if output.has_expansion { 0 } else { io.report(1, "unitsum: no expansion within the limits") }
 }

@@ -1,45 +1,39 @@
-// Runs each method on a fraction, and words the comparison.
+// Words the comparison of a fraction's expansions.
 import big { Nat }
+import ./comparison { Comparison, Settings }
 import ./expansion { Expansion }
 import ./findings { Findings }
 import ./fraction { Fraction }
-import ./methods { Limits, Method, Refusal }
+import ./methods { Limits, Refusal }
 import ./ranking { Entry, Order }
-import ./search
-
-pub data Settings {
-  order: Order,
-  shows_working: Bool,
-  limits: Limits,
-  budget: Size,
-  extra_terms: Size,
-}
 
 pub data Report { text: Text, has_expansion: Bool }
 
-pub fn compare(target: Fraction, settings: Settings) -> Report {
-  var entries = List<Entry>(), refusals = List<Text>()
-  for method in Method.all {
-    expansion = methods.expand(method, target, settings.limits) catch refusal {
-      refusals.push("  {method.title}: {explain(refusal, settings.limits)}")
-      continue
-    }
-
-    ranking.add(edit entries, settings.order, expansion, method.title)
+pub fn compare(target: Fraction, settings: Settings, shows_working: Bool) -> Report {
+  // It describes each entry of this fraction's ranking in turn, and nothing else.
+  claim last Comparison.of returned made and describe.calls.size == made.entries.size
+  claim before describe(rank, entry, findings, _) {
+    last Comparison.of returned made
+      and made.target == target
+      and made.order == settings.order
+      and rank == describe.calls.size + 1
+      and made.entries.get(rank - 1) == entry
+      and made.findings == findings
   }
 
-  findings = search.search(target, settings.budget, settings.extra_terms)
-  for find in findings.finds { ranking.add(edit entries, settings.order, find, "search") }
-
+  compared = Comparison.of(target, settings)
   var paragraphs: List<Text> = [heading(target, settings.order)]
-  for at, entry in entries {
-    paragraphs.push(describe(at + 1, entry, findings, settings.shows_working))
+  for at, entry in compared.entries {
+    paragraphs.push(describe(at + 1, entry, compared.findings, shows_working))
   }
 
+  refusals = compared.refusals.map(
+    refused => "  {refused.method.title}: {explain(refused.reason, settings.limits)}"
+  )
   if not refusals.is_empty() { paragraphs.push("No expansion from:\n{refusals.join("\n")}") }
-  paragraphs.push("Search:\n{search_lines(findings).join("\n")}")
+  paragraphs.push("Search:\n{search_lines(compared.findings).join("\n")}")
 
-  Report { text: paragraphs.join("\n\n"), has_expansion: not entries.is_empty() }
+  Report { text: paragraphs.join("\n\n"), has_expansion: not compared.entries.is_empty() }
 }
 
 fn heading(target: Fraction, order: Order) -> Text {

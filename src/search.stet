@@ -13,6 +13,8 @@ const shares = 3
 
 // Stops `extra_terms` lengths after the first find, or when it has used `steps`.
 pub fn search(target: Fraction, steps: Size, extra_terms: Size) -> Findings {
+  claim every find in result.finds { find.target == target }
+
   lowest = target.lowest_terms()
   rest = Rest { a: whole.from_nat(lowest.numerator), b: whole.from_nat(copy lowest.denominator) }
 
