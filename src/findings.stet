@@ -1,4 +1,5 @@
 // What the search established, and which expansions that lets us call shortest or gentlest.
+import big { Nat }
 import ./expansion { Expansion }
 
 // The search tries each length in turn, and looks for an expansion that's gentler than any that it
@@ -68,4 +69,84 @@ fn is_gentler(a: Expansion, b: Expansion) -> Bool {
   claim result == (a.largest() < b.largest())
 
   a.largest_denominator().compare(b.largest_denominator()) < 0
+}
+
+// What the summary says of a length. A find is given by its largest denominator.
+pub type Outcome = ruled_out | nothing_gentler | found(Nat) | found_then_stopped(Nat) | stopped
+
+pub fn Findings.outcome(self, length: Int) -> Outcome {
+  claim (result is :stopped | :found_then_stopped(_)) == not @is_finished(length)
+  claim (result is :ruled_out)
+    == (@is_finished(length) and every find in @finds { find.length() > length })
+  claim if result is :found(largest) | :found_then_stopped(largest) {
+    any find in @finds {
+      find.length() == length and find.largest() == largest.value()
+    }
+  } else {
+    every find in @finds { find.length() != length }
+  }
+
+  if @finds.first_where(find => find.length() == length) is some(find) {
+    largest = find.largest_denominator()
+    return if @is_finished(length) { :found(largest) } else { :found_then_stopped(largest) }
+  }
+
+  if not @is_finished(length) { return :stopped }
+  if @finds.any(find => find.length() < length) { :nothing_gentler } else { :ruled_out }
+}
+
+pub proof fn shortest_matches_the_summary(findings: Findings, expansion: Expansion) {
+  claim findings.is_shortest(expansion)
+    == every length in 1..expansion.length() { findings.outcome(length) is :ruled_out }
+}
+
+// The lengths from `first` to `last` all had this outcome.
+pub data Row { first: Int, last: Int, outcome: Outcome }
+
+// Each length that had a find or was stopped gets a row, and so does each run of the others.
+pub fn Findings.summary(self) -> List<Row> {
+  claim covers(result, @lengths_tried)
+  claim every row in result {
+    every length in row.first..=row.last { @outcome(length) == row.outcome }
+  }
+
+  var rows = List<Row>(), first = 1
+  while first <= @lengths_tried {
+    invariant covers(rows, first - 1) and 1 <= first <= @lengths_tried + 1
+    invariant every row in rows {
+      every length in row.first..=row.last { @outcome(length) == row.outcome }
+    }
+
+    last = @end_of_row(first)
+    rows.push(Row { first, last, outcome: @outcome(first) })
+    first = last + 1
+  }
+
+  rows
+}
+
+// A large fraction rules out millions of lengths, so this doesn't look at each.
+fn Findings.end_of_row(self, first: Int) -> Int {
+  require first <= @lengths_tried
+  claim first <= result <= @lengths_tried
+  claim result == first or every length in @stopped { not first <= length <= result }
+  claim result == first or every find in @finds { not first <= find.length() <= result }
+
+  var last = @lengths_tried
+  for length in @stopped {
+    if length >= first { last = min(last, length - 1) }
+  }
+
+  for find in @finds {
+    if find.length() >= first { last = min(last, find.length() - 1) }
+  }
+
+  max(first, last)
+}
+
+// The rows have each length from 1 to `most` once, in order.
+spec fn covers(rows: [Row], most: Int) -> Bool {
+  (rows.last()?.last else 0) == most and every i, row in rows {
+    row.first <= row.last and row.first == if i == 0 { 1 } else { rows[i - 1].last + 1 }
+  }
 }

@@ -1,4 +1,4 @@
-import ./helpers { expansion_of }
+import ./helpers { expansion_of, nat }
 
 fn three_terms() -> Expansion { expansion_of("8/15", [3, 6, 30]) }
 fn two_terms() -> Expansion { expansion_of("8/15", [2, 30]) }
@@ -18,4 +18,16 @@ test "gentlest reaches as far as the first stop or gentler find" {
   expect findings.gentlest_up_to(three_terms()) == 3  // A tie is as gentle.
   expect findings.gentlest_up_to(gentle()) == 5
   expect Findings { ..findings, stopped: [4] }.gentlest_up_to(gentle()) is none
+}
+
+test "the summary joins only the lengths that were finished with no find" {
+  findings = Findings { lengths_tried: 9, stopped: [4, 5, 6], finds: [three_terms(), gentle()] }
+  expect findings.summary() == [
+    Row { first: 1, last: 2, outcome: :ruled_out },
+    Row { first: 3, last: 3, outcome: :found(nat(30)) },
+    Row { first: 4, last: 4, outcome: :found_then_stopped(nat(15)) },
+    Row { first: 5, last: 5, outcome: :stopped },
+    Row { first: 6, last: 6, outcome: :stopped },
+    Row { first: 7, last: 9, outcome: :nothing_gentler },
+  ]
 }

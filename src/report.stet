@@ -2,7 +2,7 @@
 import big { Nat }
 import ./comparison { Comparison, Settings }
 import ./expansion { Expansion }
-import ./findings { Findings }
+import ./findings { Findings, Outcome, Row }
 import ./fraction { Fraction }
 import ./methods { Limits, Refusal }
 import ./ranking { Entry, Order }
@@ -31,7 +31,9 @@ pub fn compare(target: Fraction, settings: Settings, shows_working: Bool) -> Rep
     refused => "  {refused.method.title}: {explain(refused.reason, settings.limits)}"
   )
   if not refusals.is_empty() { paragraphs.push("No expansion from:\n{refusals.join("\n")}") }
-  paragraphs.push("Search:\n{search_lines(compared.findings).join("\n")}")
+
+  summary = compared.findings.summary().map(row => summary_line(row, compared.findings.is_factored))
+  paragraphs.push("Search:\n{summary.join("\n")}")
 
   Report { text: paragraphs.join("\n\n"), has_expansion: not compared.entries.is_empty() }
 }
@@ -82,40 +84,29 @@ fn working(expansion: Expansion) -> List<Text> {
   ]
 }
 
-// Each length that had a find or was stopped gets a line, and so does each run of the others.
-fn search_lines(findings: Findings) -> List<Text> {
-  var notable = (findings.stopped + findings.finds.map(find => find.length())).sorted()
-  notable.dedup()
-
-  var lines = List<Text>(), next = 1
-  for length in notable {
-    if next < length { lines.push(empty_run(findings, next, length - 1)) }
-    lines.push("  {terms(length)}: {outcome(findings, length)}")
-    next = length + 1
-  }
-
-  if next <= findings.lengths_tried {
-    lines.push(empty_run(findings, next, findings.lengths_tried))
-  }
-
-  lines
+fn summary_line(row: Row, is_factored: Bool) -> Text {
+  from = if row.first == row.last { "" } else { "{row.first.with_commas()} to " }
+  "  {from}{terms(row.last)}: {verdict(row.outcome, is_factored)}"
 }
 
-fn empty_run(findings: Findings, first: Int, last: Int) -> Text {
-  lengths = if first == last { terms(last) } else { "{first.with_commas()} to {terms(last)}" }
-  follows_find = findings.finds.any(find => find.length() < first)
-  "  {lengths}: {if follows_find { "nothing gentler" } else { "ruled out" }}"
-}
+fn verdict(outcome: Outcome, is_factored: Bool) -> Text {
+  claim (result == "ruled out") == (outcome is :ruled_out)
+  claim (result == "nothing gentler") == (outcome is :nothing_gentler)
+  claim if outcome is :stopped { result.starts_with("stopped by its budget") }
+  claim if outcome is :found_then_stopped(_) {
+    result.ends_with("stopped by its budget (--budget)")
+  }
 
-fn outcome(findings: Findings, length: Int) -> Text {
+  found = "found one with largest denominator"
   stop = "stopped by its budget (--budget)"
-  if findings.finds.first_where(find => find.length() == length) is some(find) {
-    found = "found one with largest denominator {brief(find.largest_denominator())}"
-    return if findings.is_finished(length) { found } else { "{found}, then {stop}" }
+  activity = if is_factored { "" } else { " while factoring the denominator" }
+  match outcome {
+    :ruled_out => "ruled out"
+    :nothing_gentler => "nothing gentler"
+    :found(largest) => "{found} {brief(largest)}"
+    :found_then_stopped(largest) => "{found} {brief(largest)}, then {stop}"
+    :stopped => "{stop}{activity}, so not ruled out"
   }
-
-  activity = if findings.is_factored { "" } else { " while factoring the denominator" }
-  "{stop}{activity}, so not ruled out"
 }
 
 fn terms(count: Int) -> Text { count.with_noun("term", "terms") }
