@@ -5,18 +5,31 @@ import random
 import re
 import subprocess
 import sys
+from collections import namedtuple
 from fractions import Fraction
-from math import prod
+from math import inf, prod
 
 if hasattr(sys, "set_int_max_str_digits"):
     sys.set_int_max_str_digits(0)
 
 ENTRY = re.compile(
-    r"(?P<rank>\d+)\. [\w, ]+: (?P<length>[\d,]+) terms?, largest denominator "
+    r"(?P<rank>\d+)\. (?P<sources>[\w, ]+): (?P<length>[\d,]+) terms?, largest denominator "
     r"(?P<largest>\d+|of [\d,]+ digits)(?: \[(?P<labels>.*)\])?\n"
     r" +(?P<target>\S+) = (?P<sum>.*)"
     r"(?:\n += \((?P<parts>.*)\)/(?P<common>\d+)\n += (?P<total>\d+)/(?P=common))?"
 )
+ROW = re.compile(r"  (?:(?P<first>[\d,]+) to )?(?P<last>[\d,]+) terms?: (?P<verdict>.*)")
+STOP = r"stopped by its budget \(--budget\)"
+FOUND = re.compile(rf"found one with largest denominator (?P<largest>.*?)(?P<stop>, then {STOP})?")
+STOPPED = re.compile(rf"{STOP}( while factoring the denominator)?, so not ruled out")
+METHODS = ["Engel", "Golomb", "binary", "greedy", "odd greedy"]
+
+Entry = namedtuple("Entry", "rank sources denominators length largest labels")
+
+
+def brief(number):
+    digits = str(number)
+    return digits if len(digits) <= 15 else f"of {len(digits):,} digits"
 
 
 def exists(rest, length, least, most):
@@ -29,7 +42,7 @@ def exists(rest, length, least, most):
 
 
 def audit_entry(text, target, checks_labels):
-    """Returns the entry's length and largest denominator."""
+    """Returns the Entry that the text describes."""
     entry = ENTRY.fullmatch(text)
     denominators = [int(term.removeprefix("1/")) for term in entry["sum"].split(" + ")]
     length, largest = len(denominators), max(denominators)
@@ -37,7 +50,7 @@ def audit_entry(text, target, checks_labels):
     assert sum(Fraction(1, d) for d in denominators) == target == Fraction(entry["target"])
     assert len(set(denominators)) == length
     assert entry["length"] == f"{length:,}"
-    assert entry["largest"] in (str(largest), f"of {len(str(largest)):,} digits")
+    assert entry["largest"] == brief(largest)
 
     if length > 1:
         common = int(entry["common"])
@@ -47,10 +60,51 @@ def audit_entry(text, target, checks_labels):
 
     labels = entry["labels"] or ""
     if checks_labels and "shortest" in labels:
-        assert not any(exists(target, n, 1, float("inf")) for n in range(1, length))
+        assert not any(exists(target, n, 1, inf) for n in range(1, length))
     if checks_labels and (gentlest := re.search(r"gentlest of up to (\d+)", labels)):
         assert not any(exists(target, n, 1, largest - 1) for n in range(1, int(gentlest[1]) + 1))
-    return length, largest
+    sources = entry["sources"].split(", ")
+    return Entry(int(entry["rank"]), sources, tuple(denominators), length, largest, labels)
+
+
+def audit_summary(lines, entries, target, checks_labels):
+    """Checks the summary against the listed expansions, and their labels against the summary."""
+    finds = {entry.length: entry.largest for entry in entries if "search" in entry.sources}
+    tried = finished = ruled_out = 0
+    gentlest = inf
+    for line in lines:
+        row = ROW.fullmatch(line)
+        first, last = (int(n.replace(",", "")) for n in (row["first"] or row["last"], row["last"]))
+        assert tried + 1 == first <= last
+        tried = last
+
+        if found := FOUND.fullmatch(row["verdict"]):
+            assert first == last and finds[last] < gentlest
+            gentlest = finds.pop(last)
+            assert found["largest"] == brief(gentlest)
+            if found["stop"]:
+                continue
+        elif STOPPED.fullmatch(row["verdict"]):
+            continue
+        else:
+            assert row["verdict"] == ("ruled out" if gentlest == inf else "nothing gentler")
+
+        # These lengths were finished, so they have nothing gentler than the finds so far.
+        assert not any(first <= e.length <= last and e.largest < gentlest for e in entries)
+        if checks_labels:
+            assert not any(exists(target, n, 1, gentlest - 1) for n in range(first, last + 1))
+        if first == finished + 1:
+            finished = last
+        if first == ruled_out + 1 and row["verdict"] == "ruled out":
+            ruled_out = last
+
+    assert not finds
+    for entry in entries:
+        labels = ["shortest"] if entry.length <= ruled_out + 1 else []
+        most = min([finished] + [e.length - 1 for e in entries if e.largest < entry.largest])
+        if most >= max(entry.length, 2):
+            labels.append(f"gentlest of up to {most:,} terms")
+        assert entry.labels == ", ".join(labels)
 
 
 def audit(fraction, *options, checks_labels=False):
@@ -58,13 +112,25 @@ def audit(fraction, *options, checks_labels=False):
     print(fraction[:60], *options)
     command = [os.environ["PROGRAM"], fraction, *options]
     run = subprocess.run(command, capture_output=True, text=True, timeout=120)
-    entries = [text for text in run.stdout.split("\n\n") if text[0].isdigit()]
+    listing, summary = run.stdout.split("\n\nSearch:\n")
+    target = Fraction(fraction)
+    texts = [text for text in listing.split("\n\n") if text[0].isdigit()]
+    entries = [audit_entry(text, target, checks_labels) for text in texts]
     assert run.returncode == (0 if entries else 1), run.stderr
 
-    keys = [audit_entry(text, Fraction(fraction), checks_labels) for text in entries]
+    keys = [(entry.length, entry.largest) for entry in entries]
     if "denominator" in options:
         keys = [key[::-1] for key in keys]
     assert keys == sorted(keys)
+    assert [entry.rank for entry in entries] == list(range(1, len(entries) + 1))
+    assert len({entry.denominators for entry in entries}) == len(entries)
+
+    # Each method either gives an expansion or says why it didn't.
+    named = [name for entry in entries for name in entry.sources if name != "search"]
+    refused = re.findall(r"^  (.*?): ", listing.partition("No expansion from:")[2], re.M)
+    assert sorted(named + refused) == METHODS
+
+    audit_summary(summary.splitlines(), entries, target, checks_labels)
     return run.stdout
 
 
@@ -76,6 +142,13 @@ for q in range(2, 24):
         output = audit(f"{p}/{q}", "--rank", order, "--extra-terms", "1", checks_labels=True)
         assert "shortest" in output and "stopped by its budget" not in output
         audit(f"{p}/{q}", "--budget", str(rng.randrange(3000)), checks_labels=True)
+
+# These budgets stop the search at each of its stages, and the plain search can still follow it.
+for _ in range(300):
+    q = rng.randrange(24, 100)
+    budget = rng.randrange(2 ** rng.randrange(4, 14))
+    fraction = f"{rng.randrange(q // 8, q)}/{q}"
+    audit(fraction, "--budget", str(budget), "--extra-terms", "1", checks_labels=True)
 
 for digits in range(3, 40):
     q = rng.randrange(10 ** (digits - 1), 10**digits)
