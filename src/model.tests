@@ -1,4 +1,6 @@
 // A slow and obvious search, which shares nothing with the real one.
+import big { Nat }
+import ./helpers { nat }
 
 // Returns the least largest denominator of any expansion of p/q that has exactly `length` terms,
 // with denominators from `least` to `most`. It returns none if there's no such expansion.
@@ -21,3 +23,22 @@ pub fn least_largest(p: Int, q: Int, length: Int, least: Int = 1, most: Int = 1 
 expect least_largest(3, 7, 2) is none
 expect least_largest(3, 7, 3) == 28
 expect least_largest(1, 1, 3) == 6
+
+// The same for numbers of any size, by trying every choice from `allowed`, which is in rising
+// order.
+pub fn least_largest_among(p: Nat, q: Nat, length: Int, allowed: [Nat]) -> Nat? {
+  for at, largest in allowed {
+    rest = p.mul(largest).checked_sub(q) else continue
+    is_expansion = if length == 1 {
+      rest.is_zero()
+    } else {
+      least_largest_among(rest, q.mul(largest), length - 1, allowed[..at]) is not none
+    }
+
+    if is_expansion { return largest }
+  }
+
+  none
+}
+
+expect least_largest_among(nat(3), nat(7), 3, List.filled_by(99, i => nat(i + 1))) == nat(28)

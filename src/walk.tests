@@ -1,3 +1,4 @@
+import big { Nat }
 import ./budget { OutOfBudget }
 import ./expansion { Expansion }
 import ./fraction { Fraction }
@@ -65,5 +66,76 @@ test "five and six terms under a cap agree with a plain search" {
       expect (p, q, walked(p, q, 5, 70)) == (p, q, model.least_largest(p, q, 5, most: 70))
       expect (p, q, walked(p, q, 6, 42)) == (p, q, model.least_largest(p, q, 6, most: 42))
     }
+  }
+}
+
+// The sum of these unit fractions, in lowest terms.
+fn sum_of(planted: [Nat]) -> Fraction {
+  var above = nat(0), below = nat(1)
+  for n in planted { (above, below) = (above.mul(n).add(below), below.mul(n)) }
+  Fraction { numerator: above, denominator: below }.lowest_terms()
+}
+
+// Like `walked`, for the sum of the planted terms, whose denominator may be too hard to factor
+// whole.
+fn walked_to(planted: [Nat], cap: Nat?) -> Nat? {
+  target = sum_of(planted)
+  rest = Rest { a: whole.from_nat(target.numerator), b: whole.from_nat(target.denominator) }
+
+  var walk = Walk.new(ample_budget()), known = List<Whole>(), factors = List<Factor>()
+  for n in planted {
+    primes.add_primes(whole.from_nat(n), edit known, edit walk.budget)
+  }
+
+  primes.factorize_over(rest.b, edit known, edit factors, edit walk.budget)
+  walk.run(rest, factors, planted.size, cap.map(n => whole.from_nat(n)))
+
+  found = try walk.best
+  expect found.size == planted.size
+  Expansion.of(target, found.map(n => n.to_nat())).largest_denominator()
+}
+
+// Plants terms that are these distances below a cap of 2^bits + 3. No term can be less than 1/cap,
+// so none can be much more either, and a plain search only has to try the 20 highest denominators.
+fn agrees_near(bits: Size, distances: [Int]) {
+  window = List.filled_by(20, i => whole.of(2).pow(bits).sub(whole.of(16)).to_nat().add(nat(i)))
+  planted = distances.map(distance => window[19 - distance])
+  Fraction { numerator, denominator } = sum_of(planted)
+  for at in 16..20 {
+    expect walked_to(planted, window[at])
+      == model.least_largest_among(numerator, denominator, planted.size, window[..=at])
+  }
+
+  expect walked_to(planted, window[19]) is not none
+}
+
+// At 21 bits the target fits in a word, and the rests outgrow it. At 64, so do the terms.
+test "three terms agree with a plain search when the rest outgrows a word" {
+  agrees_near(each(21, 22, 32, 63, 64), each([2, 1, 0], [6, 4, 1], [5, 3, 2]))
+}
+
+test "four terms agree with a plain search when the rest outgrows a word" {
+  agrees_near(each(13, 16, 17, 22), each([3, 2, 1, 0], [6, 4, 3, 1]))
+}
+
+// With no cap, the walk begins in order, and may take strides once it has a find.
+test "an uncapped walk is as gentle as planted long terms" (first: u8, m: u16, n: u16) {
+  scale = nat(Int(m) + 300).pow(3)
+  largest = scale.mul(nat(Int(n) + 3).pow(2))
+  planted = [nat(Int(first) % 12 + 1), scale.mul(nat(Int(n) + 2)), largest]
+  expect walked_to(planted, none) is some(found) and found.compare(largest) <= 0
+}
+
+// The target's denominator is a long prime times a small number, so only strides can finish this.
+// The terms that aren't the prime's multiples could only add up to 0, so the plain search has none.
+test "a stride may be longer than a word" {
+  prime = nat(1).shl(64).add(nat(13))
+  multiples: List<Int> = each([2, 3, 7], [3, 4, 5, 9], [4, 6, 9, 10, 15])
+  planted = multiples.map(n => prime.mul(nat(n)))
+  Fraction { numerator, denominator } = sum_of(planted)
+  for most in 1..=16 {
+    allowed = List.filled_by(most, i => prime.mul(nat(i + 1)))
+    expect walked_to(planted, prime.mul(nat(most)))
+      == model.least_largest_among(numerator, denominator, planted.size, allowed)
   }
 }
