@@ -1,6 +1,8 @@
 // The fraction that is to be expanded.
 import big { Nat }
 import system
+import ./euclid
+import ./proofs/divisibility { are_coprime, canceling_leaves_coprime }
 
 // A fraction above zero, as it was written, so it needn't be in lowest terms.
 pub data Fraction { numerator: Nat, denominator: Nat }
@@ -31,7 +33,12 @@ fn parse_number(text: Str) -> Nat {
 }
 
 pub fn Fraction.lowest_terms(self) -> Fraction {
-  common = @numerator.gcd(@denominator)
+  claim result.numerator.value() * @denominator.value()
+    == @numerator.value() * result.denominator.value()
+  claim are_coprime(result.numerator.value(), result.denominator.value())
+
+  proof canceling_leaves_coprime(@numerator.value(), @denominator.value())
+  common = euclid.long_gcd(@numerator, @denominator)
   Fraction { numerator: quotient(@numerator, common), denominator: quotient(@denominator, common) }
 }
 

@@ -1,6 +1,8 @@
 // The search's numbers. Most fit in a machine word, where arithmetic needs no allocation. The rest
 // move to a long integer, so that the search never has to skip a branch because of an overflow.
 import big { Nat }
+import ./euclid
+import ./proofs/divisibility
 
 // A whole number, 0 or more. Each has just one form, so `==` compares values.
 pub type Whole = word(u64) | long(Frozen<Long>)
@@ -143,6 +145,8 @@ pub fn Whole.pow_mod(self, exponent: Whole, modulus: Whole) -> Whole {
 }
 
 pub fn Whole.gcd(self, other: Whole) -> Whole {
-  if self is :word(a) and other is :word(b) { return :word(a.gcd(b)) }
-  widened(self, other, (a, b) => from_nat(a.gcd(b)))
+  claim result.value() == divisibility.gcd(@value(), other.value())
+
+  if self is :word(a) and other is :word(b) { return :word(euclid.word_gcd(a, b)) }
+  widened(self, other, (a, b) => from_nat(euclid.long_gcd(a, b)))
 }

@@ -1,0 +1,140 @@
+// Divisors and greatest common divisors, for claims to use. Nothing here is compiled.
+
+pub spec fn divides(d: Int, n: Int) -> Bool {
+  opaque
+
+  claim if result { d > 0 }
+
+  d > 0 and n % d == 0
+}
+
+pub proof fn divides_multiple(d: Int, times: Int, n: Int) {
+  require d > 0, n == d * times
+  claim divides(d, n) and n / d == times
+}
+
+pub proof fn divides_exactly(d: Int, n: Int) {
+  require divides(d, n)
+  claim n == d * (n / d)
+  claim if n > 0 { d <= n and n / d > 0 }
+}
+
+pub proof fn divides_product(d: Int, n: Int, times: Int) {
+  require divides(d, n)
+  claim divides(d, n * times)
+
+  divides_exactly(d, n)
+  divides_multiple(d, n / d * times, n * times)
+}
+
+pub proof fn divides_combination(d: Int, m: Int, j: Int, n: Int, k: Int) {
+  require divides(d, m), divides(d, n)
+  claim divides(d, m * j + n * k)
+
+  divides_exactly(d, m)
+  divides_exactly(d, n)
+  divides_multiple(d, m / d * j + n / d * k, m * j + n * k)
+}
+
+pub proof fn divides_through(d: Int, middle: Int, n: Int) {
+  require divides(d, middle), divides(middle, n)
+  claim divides(d, n)
+
+  divides_exactly(middle, n)
+  divides_product(d, middle, n / middle)
+}
+
+// Euclid's definition. `gcd_is_greatest` shows that it's the usual one.
+pub spec fn gcd(a: Int, b: Int) -> Int {
+  decreases b
+  claim if a >= 0 and b >= 0 { result >= 0 and (result == 0) == (a == 0 and b == 0) }
+
+  if a < 0 or b <= 0 { a } else { gcd(b, a % b) }
+}
+
+pub proof fn gcd_is_greatest(a: Int, b: Int, d: Int) {
+  require a >= 0, b >= 0
+  decreases b
+  claim divides(d, gcd(a, b)) == (divides(d, a) and divides(d, b))
+
+  if b > 0 {
+    gcd_is_greatest(b, a % b, d)
+    if divides(d, a) and divides(d, b) { divides_combination(d, a, 1, b, -(a / b)) }
+    if divides(d, a % b) and divides(d, b) { divides_combination(d, a % b, 1, b, a / b) }
+  }
+}
+
+pub proof fn gcd_divides(a: Int, b: Int) {
+  require a >= 0, b >= 0, a + b > 0
+  claim divides(gcd(a, b), a) and divides(gcd(a, b), b)
+
+  divides_multiple(gcd(a, b), 1, gcd(a, b))
+  gcd_is_greatest(a, b, gcd(a, b))
+}
+
+proof fn gcd_scales(a: Int, b: Int, k: Int) {
+  require a >= 0, b >= 0, k > 0
+  decreases b
+  claim gcd(a * k, b * k) == gcd(a, b) * k
+
+  if b > 0 {
+    gcd_scales(b, a % b, k)
+    division_is_unique(a * k, b * k, a / b, a % b * k)
+  }
+}
+
+// Both are positive, and they share no factor.
+pub spec fn are_coprime(a: Int, b: Int) -> Bool {
+  opaque
+
+  claim if result { a > 0 and b > 0 }
+
+  a > 0 and b > 0 and gcd(a, b) == 1
+}
+
+pub proof fn only_one_divides_both(a: Int, b: Int, d: Int) {
+  require are_coprime(a, b), divides(d, a), divides(d, b)
+  claim d == 1
+
+  gcd_is_greatest(a, b, d)
+  divides_exactly(d, 1)
+}
+
+pub proof fn coprime_either_way(a: Int, b: Int) {
+  require are_coprime(a, b)
+  claim are_coprime(b, a)
+
+  gcd_divides(b, a)
+  only_one_divides_both(a, b, gcd(b, a))
+}
+
+pub proof fn coprime_to_divisor(a: Int, b: Int, d: Int) {
+  require are_coprime(a, b), divides(d, b)
+  claim are_coprime(a, d) and are_coprime(d, a)
+
+  gcd_divides(a, d)
+  divides_through(gcd(a, d), d, b)
+  only_one_divides_both(a, b, gcd(a, d))
+  coprime_either_way(a, d)
+}
+
+pub proof fn euclids_lemma(a: Int, b: Int, c: Int) {
+  require are_coprime(a, b), c > 0, divides(a, b * c)
+  claim divides(a, c)
+
+  gcd_scales(a, b, c)
+  divides_multiple(a, c, a * c)
+  gcd_is_greatest(a * c, b * c, a)
+}
+
+pub proof fn canceling_leaves_coprime(a: Int, b: Int) {
+  require a > 0, b > 0
+  claim are_coprime(a / gcd(a, b), b / gcd(a, b))
+  claim a == gcd(a, b) * (a / gcd(a, b)) and b == gcd(a, b) * (b / gcd(a, b))
+
+  common = gcd(a, b)
+  gcd_divides(a, b)
+  divides_exactly(common, a)
+  divides_exactly(common, b)
+  gcd_scales(a / common, b / common, common)
+}
