@@ -13,10 +13,26 @@ pub const zero: Whole = :word(0)
 pub const one: Whole = :word(1)
 
 pub spec fn Whole.value(self) -> Int {
+  claim result >= 0
+  claim (self is :word(_)) == (result < 1 << 64)
+
+  proof if self is :long(n) { top_limb_counts(n.nat.limbs[1..]) }
+
   match self {
     :word(n) => n
     :long(n) => n.nat.value()
   }
+}
+
+proof fn top_limb_counts(limbs: [u64]) {
+  require limbs.size > 0, limbs[limbs.size - 1] != 0
+  claim big.limbs_value(limbs) > 0
+}
+
+pub proof fn Whole.equals_by_value(self, other: Whole) {
+  claim (self == other) == (@value() == other.value())
+
+  if self is :long(a) and other is :long(b) { a.nat.equals_by_value(b.nat) }
 }
 
 pub inline fn of(n: Int) -> Whole {
@@ -46,6 +62,8 @@ pub inline fn Whole.width(self) -> Size {
 }
 
 pub inline fn Whole.low_word(self) -> u64 {
+  claim result == @value() % (1 << 64)
+
   match self {
     :word(n) => n
     :long(n) => n.nat.limbs[0]
@@ -68,10 +86,14 @@ pub inline fn Whole.is_below(self, other: Whole) -> Bool {
 }
 
 pub inline fn Whole.min(self, other: Whole) -> Whole {
+  claim result.value() == min(@value(), other.value())
+
   if other.is_below(self) { other } else { self }
 }
 
 pub inline fn Whole.max(self, other: Whole) -> Whole {
+  claim result.value() == max(@value(), other.value())
+
   if @is_below(other) { other } else { self }
 }
 
@@ -110,14 +132,24 @@ pub inline fn Whole.div_rem(self, divisor: Whole) -> (Whole, Whole) {
 
 pub inline fn Whole.div(self, divisor: Whole) -> Whole { @div_rem(divisor).0 }
 pub inline fn Whole.rem(self, divisor: Whole) -> Whole { @div_rem(divisor).1 }
-pub inline fn Whole.divides(self, multiple: Whole) -> Bool { multiple.rem(self) is :word(0) }
+
+pub inline fn Whole.divides(self, multiple: Whole) -> Bool {
+  claim result == divisibility.divides(@value(), multiple.value())
+
+  multiple.rem(self) is :word(0)
+}
 
 pub inline fn Whole.ceil_div(self, divisor: Whole) -> Whole {
+  claim divisor.value() > 0
+  claim (result.value() - 1) * divisor.value() < @value() <= result.value() * divisor.value()
+
   (quotient, remainder) = @div_rem(divisor)
   if remainder is :word(0) { quotient } else { quotient.add(one) }
 }
 
 pub inline fn Whole.mul_mod(self, other: Whole, modulus: Whole) -> Whole {
+  claim modulus.value() > 0 and result.value() == @value() * other.value() % modulus.value()
+
   if self is :word(a) and other is :word(b) and modulus is :word(m) and a.mul_high(b) < m {
     return :word(a.mul_high(b).div_wide(a *% b, m).1)
   }
@@ -126,22 +158,47 @@ pub inline fn Whole.mul_mod(self, other: Whole, modulus: Whole) -> Whole {
 }
 
 pub inline fn Whole.pow(self, exponent: Size) -> Whole {
+  claim result.value() == @value().power(exponent)
+
+  proof powers_agree(@value(), exponent)
   if self is :word(n) and n.checked_pow(exponent) is some(power) { return :word(power) }
   from_nat(@to_nat().pow(exponent))
 }
 
+proof fn powers_agree(base: Int, exponent: Int) {
+  claim big.power(base, exponent) == base.power(exponent)
+}
+
 pub fn Whole.pow_mod(self, exponent: Whole, modulus: Whole) -> Whole {
+  claim modulus.value() > 0 and result.value() == @value().power(exponent.value()) % modulus.value()
+
+  proof powers_agree(@value(), exponent.value())
   :word(bits) = exponent else return from_nat(
     big.pow_mod(@to_nat(), exponent.to_nat(), modulus.to_nat()) else panic("no modulus")
   )
 
-  var power = one.rem(modulus), square = self
+  var power = one.rem(modulus), square = @rem(modulus)
   for bit in 0..bits.bit_width() {
+    invariant square.value() == @value().power(1 << bit) % modulus.value()
+    invariant power.value() == @value().power(Int(bits) % (1 << bit)) % modulus.value()
+
+    proof {
+      next_bit(bits, bit)
+      divisibility.powers_multiply(@value(), Int(bits) % (1 << bit), 1 << bit, modulus.value())
+      divisibility.powers_multiply(@value(), 1 << bit, 1 << bit, modulus.value())
+    }
+
     if (bits >> bit) & 1 == 1 { power = power.mul_mod(square, modulus) }
     square = square.mul_mod(square, modulus)
   }
 
   power
+}
+
+proof fn next_bit(bits: u64, bit: Int) {
+  require 0 <= bit < 64
+  claim Int(bits) % (1 << (bit + 1))
+    == Int(bits) % (1 << bit) + if (bits >> bit) & 1 == 1 { 1 << bit } else { 0 }
 }
 
 pub fn Whole.gcd(self, other: Whole) -> Whole {

@@ -44,6 +44,26 @@ pub proof fn divides_through(d: Int, middle: Int, n: Int) {
   divides_product(d, middle, n / middle)
 }
 
+// Reducing a factor doesn't change a product's remainder.
+pub proof fn reducing_keeps_remainder(x: Int, y: Int, m: Int) {
+  require x >= 0, y >= 0, m > 0
+  claim x % m * y % m == x * y % m
+
+  reduced = x % m * y
+  division_is_unique(x * y, m, x / m * y + reduced / m, reduced % m)
+}
+
+pub proof fn powers_multiply(base: Int, j: Int, k: Int, m: Int) {
+  require base >= 0, j >= 0, k >= 0, m > 0
+  claim base.power(j) % m * (base.power(k) % m) % m == base.power(j + k) % m
+
+  power_of_sum(base, j, k)
+  power_grows_with_base(0, base, j)
+  power_grows_with_base(0, base, k)
+  reducing_keeps_remainder(base.power(j), base.power(k) % m, m)
+  reducing_keeps_remainder(base.power(k), base.power(j), m)
+}
+
 // Euclid's definition. `gcd_is_greatest` shows that it's the usual one.
 pub spec fn gcd(a: Int, b: Int) -> Int {
   decreases b
