@@ -1,9 +1,26 @@
 // Factors numbers. A composite that passed for a prime would hide divisors from the search, and a
 // length could be ruled out wrongly, so no number here is only "probably" prime.
 import ./budget { Budget }
+import ./proofs/divisibility { divides, divides_exactly, divides_multiple }
+import ./proofs/primality { has_no_prime_below }
 import ./whole { Whole, one }
 
 pub data Factor { prime: Whole, exponent: Size }
+
+pub spec fn Factor.value(self) -> Int { @prime.value().power(@exponent) }
+
+pub spec fn product_of(factors: [Factor]) -> Int {
+  last = factors.last() else return 1
+  product_of(factors[..factors.size - 1]) * last.value()
+}
+
+pub spec fn are_prime(numbers: [Whole]) -> Bool {
+  every number in numbers { primality.is_prime(number.value()) }
+}
+
+pub spec fn are_prime_powers(factors: [Factor]) -> Bool {
+  every factor in factors { primality.is_prime(factor.prime.value()) }
+}
 
 // Returns the factorization, with the smallest prime first.
 pub fn factorize(number: Whole, edit budget: Budget) -> List<Factor> {
@@ -23,11 +40,17 @@ pub fn factorize_over(
   edit factors: List<Factor>,
   edit budget: Budget,
 ) {
+  claim if succeeds { product_of(factors) == number.value() }
+  claim if are_prime(old primes) { are_prime_powers(factors) }
+
   primes.sort_with((a, b) => a.is_below(b))
   factors.clear()
 
   var rest = copy number
   for prime in primes {
+    invariant product_of(factors) * rest.value() == number.value()
+    invariant if are_prime(primes) { are_prime_powers(factors) }
+
     exponent = divide_out(edit rest, prime, edit budget)
     if exponent > 0 { factors.push(Factor { prime, exponent }) }
   }
@@ -37,8 +60,17 @@ pub fn factorize_over(
 
 // Returns how many times the prime went in.
 inline fn divide_out(edit number: Whole, prime: Whole, edit budget: Budget) -> Size {
+  claim if succeeds {
+    prime.value() > 0
+      and number.value() * prime.value().power(result) == (old number).value()
+      and not divides(prime.value(), number.value())
+  }
+
   var exponent = 0
   loop {
+    invariant exponent >= 0
+      and number.value() * prime.value().power(exponent) == (old number).value()
+
     budget.spend(1, number)
     (quotient, remainder) = number.div_rem(prime)
     if remainder is not :word(0) { return exponent }
@@ -51,17 +83,80 @@ inline fn divide_out(edit number: Whole, prime: Whole, edit budget: Budget) -> S
 // at most `max_quotient`, which is much quicker to test than a remainder.
 data TrialPrime { prime: u64, inverse: u64, max_quotient: u64 }
 
+spec fn TrialPrime.is_right(self) -> Bool {
+  primality.is_prime(@prime)
+    and @prime *% @inverse == 1
+    and @max_quotient == u64.max_value() / @prime
+}
+
+proof fn multiples_pass(trial: TrialPrime, n: u64) {
+  require trial.is_right()
+  claim if divides(trial.prime, n) { n *% trial.inverse <= trial.max_quotient }
+
+  if divides(trial.prime, n) {
+    (times, wraps) = (Int(n) / trial.prime, Int(trial.prime) * trial.inverse / (1 << 64))
+    divides_exactly(trial.prime, n)
+    multiply_both_sides(n, trial.prime * times, trial.inverse)
+    multiply_both_sides(Int(trial.prime) * trial.inverse, wraps * (1 << 64) + 1, times)
+    division_is_unique(Int(n) * trial.inverse, 1 << 64, wraps * times, times)
+    quotient_bound(u64.max_value(), trial.prime, times)
+  }
+}
+
+// The table has each odd prime below the limit, in order.
+spec fn lists_odd_primes(trials: [TrialPrime], limit: Int) -> Bool {
+  every trial in trials { trial.is_right() and trial.prime < limit }
+    and every j in 0..trials.size {
+      every i in 0..j { trials[i].prime < trials[j].prime }
+    }
+    and every p in 3..limit {
+      if primality.is_prime(p) {
+        any trial in trials { trial.prime == p }
+      }
+    }
+}
+
+// Neither 2 nor any of these divides n.
+spec fn survives(n: Int, trials: [TrialPrime]) -> Bool {
+  not divides(2, n) and every trial in trials { not divides(trial.prime, n) }
+}
+
+proof fn divisor_survives(d: Int, times: Int, n: Int, trials: [TrialPrime]) {
+  require survives(n, trials), n == d * times
+  claim survives(d, trials)
+
+  if divides(2, d) { divisibility.divides_product(2, d, times) }
+  prove every trial in trials { not divides(trial.prime, d) } by {
+    divisibility.divides_product(trial.prime, d, times)
+  }
+}
+
+proof fn survivor_has_no_small_prime(n: Int, trials: [TrialPrime], limit: Int, done: Int) {
+  require lists_odd_primes(trials, limit), 0 <= done <= trials.size, survives(n, trials[..done])
+  claim has_no_prime_below(n, if done < trials.size { Int(trials[done].prime) } else { limit })
+}
+
 const trial_limit: u64 = 1024
 const trial_primes: List<TrialPrime> = odd_primes_below(trial_limit)
 
 fn odd_primes_below(limit: u64) -> List<TrialPrime> {
+  claim lists_odd_primes(result, limit)
+
   var found = List<TrialPrime>()
-  for prime in 3..limit by 2 {
-    if found.any(smaller => prime % smaller.prime == 0) { continue }
+  for prime in 3..limit {
+    invariant lists_odd_primes(found, prime)
+
+    prove survives(prime, found)
+      == (prime % 2 != 0 and every smaller in found { prime % smaller.prime != 0 })
+    prove if primality.is_prime(prime) { survives(prime, found) }
+    if prime % 2 == 0 or found.any(smaller => prime % smaller.prime == 0) { continue }
+    proof survivor_has_no_small_prime(prime, found, prime, found.size)
+    proof primality.trial_division_suffices(prime, prime)
 
     // Newton's method doubles the number of right bits each time, starting from three.
     var inverse = prime
     for _ in 0..5 { inverse = inverse *% (2 -% prime *% inverse) }
+    if prime *% inverse != 1 { panic("an inverse is wrong") }  // This would stop the build.
     found.push(TrialPrime { prime, inverse, max_quotient: u64.max_value() / prime })
   }
 
@@ -72,22 +167,53 @@ fn odd_primes_below(limit: u64) -> List<TrialPrime> {
 pub fn add_primes(number: Whole, edit primes: List<Whole>, edit budget: Budget) {
   require number != whole.zero
 
+  rest = add_small_primes(number, edit primes, edit budget)
+  if rest != one { add_large_primes(rest, edit primes, edit budget) }
+}
+
+spec fn is_past_trials(n: Int) -> Bool {
+  primality.is_prime(n) or (n >= 2 and has_no_prime_below(n, trial_limit))
+}
+
+// Returns what's left after trial division.
+inline fn add_small_primes(number: Whole, edit primes: List<Whole>, edit budget: Budget) -> Whole {
+  claim if are_prime(old primes) { are_prime(primes) }
+  claim if succeeds { result == one or is_past_trials(result.value()) }
+
+  prove primality.is_prime(2) and divides(2, 0)
+  prove lists_odd_primes(trial_primes, trial_limit)
   var rest = copy number
   if divide_out(edit rest, :word(2), edit budget) > 0 { primes.push(:word(2)) }
 
   for at, trial in trial_primes {
+    invariant survives(rest.value(), trial_primes[..at])
+    invariant if are_prime(old primes) { are_prime(primes) }
+
     if at % 8 == 0 { budget.spend(1, one) }
     if rest is :word(n) {
-      if trial.prime * trial.prime > n { break }
+      if trial.prime * trial.prime > n {
+        proof survivor_has_no_small_prime(n, trial_primes, trial_limit, at)
+        proof if n >= 2 { primality.trial_division_suffices(n, trial.prime) }
+        return rest
+      }
+
+      proof multiples_pass(trial, n)
       if n *% trial.inverse > trial.max_quotient { continue }
     }
 
-    if divide_out(edit rest, :word(trial.prime), edit budget) > 0 {
-      primes.push(:word(trial.prime))
-    }
+    spec before = rest.value()
+    exponent = divide_out(edit rest, :word(trial.prime), edit budget)
+    proof divisor_survives(
+      rest.value(),
+      Int(trial.prime).power(exponent),
+      before,
+      trial_primes[..at],
+    )
+    if exponent > 0 { primes.push(:word(trial.prime)) }
   }
 
-  if rest != one { add_large_primes(rest, edit primes, edit budget) }
+  proof survivor_has_no_small_prime(rest.value(), trial_primes, trial_limit, trial_primes.size)
+  rest
 }
 
 // The number is a prime, or else has no factor below the trial limit.
