@@ -2,7 +2,7 @@
 // length could be ruled out wrongly, so no number here is only "probably" prime.
 import ./budget { Budget }
 import ./proofs/divisibility { divides, divides_exactly, divides_multiple }
-import ./proofs/primality { has_no_prime_below }
+import ./proofs/primality { Number, has_no_prime_below, theorems_hold }
 import ./whole { Whole, one }
 
 pub data Factor { prime: Whole, exponent: Size }
@@ -22,8 +22,35 @@ pub spec fn are_prime_powers(factors: [Factor]) -> Bool {
   every factor in factors { primality.is_prime(factor.prime.value()) }
 }
 
+// These multiply to n. That they're primes rests on the theorems behind `is_prime`.
+pub spec fn is_factorization(factors: [Factor], n: Int) -> Bool {
+  product_of(factors) == n and if theorems_hold() { are_prime_powers(factors) }
+}
+
+pub proof fn product_is_positive(factors: [Factor]) {
+  require are_prime_powers(factors)
+  claim product_of(factors) > 0
+}
+
+proof fn no_prime_is_missing(factors: [Factor], p: Int) {
+  require are_prime_powers(factors), primality.is_prime(p), divides(p, product_of(factors))
+  claim any factor in factors { factor.prime.value() == p }
+
+  divides_exactly(p, product_of(factors))
+  (earlier, last) = (factors[..factors.size - 1], factors[factors.size - 1])
+  product_is_positive(earlier)
+  primality.prime_divides_a_factor(p, product_of(earlier), last.value())
+  if divides(p, last.value()) {
+    primality.power_has_one_prime(p, last.prime.value(), last.exponent)
+  } else {
+    no_prime_is_missing(earlier, p)
+  }
+}
+
 // Returns the factorization, with the smallest prime first.
 pub fn factorize(number: Whole, edit budget: Budget) -> List<Factor> {
+  claim if succeeds { is_factorization(result, number.value()) }
+
   var primes = List<Whole>()
   add_primes(number, edit primes, edit budget)
 
@@ -166,6 +193,7 @@ fn odd_primes_below(limit: u64) -> List<TrialPrime> {
 // Adds each prime that divides the number, at least once.
 pub fn add_primes(number: Whole, edit primes: List<Whole>, edit budget: Budget) {
   require number != whole.zero
+  claim if theorems_hold() and are_prime(old primes) { are_prime(primes) }
 
   rest = add_small_primes(number, edit primes, edit budget)
   if rest != one { add_large_primes(rest, edit primes, edit budget) }
@@ -218,14 +246,32 @@ inline fn add_small_primes(number: Whole, edit primes: List<Whole>, edit budget:
 
 // The number is a prime, or else has no factor below the trial limit.
 fn add_large_primes(number: Whole, edit primes: List<Whole>, edit budget: Budget) {
+  proved require is_past_trials(number.value())
+  claim if theorems_hold() and are_prime(old primes) { are_prime(primes) }
+
+  proof if number.value() < trial_limit * trial_limit and not primality.is_prime(number.value()) {
+    primality.trial_division_suffices(number.value(), trial_limit)
+  }
+
   if number.is_below(:word(trial_limit * trial_limit)) or is_prime(number, edit budget) {
     primes.push(number)
     return
   }
 
   divisor = find_divisor(number, edit budget)
+  proof parts_are_past_trials(number.value(), divisor.value())
   add_large_primes(divisor, edit primes, edit budget)
   add_large_primes(number.div(divisor), edit primes, edit budget)
+}
+
+proof fn parts_are_past_trials(n: Int, d: Int) {
+  require is_past_trials(n), divides(d, n), d != 1, d != n
+  claim is_past_trials(d) and is_past_trials(n / d)
+
+  divides_exactly(d, n)
+  divides_multiple(n / d, d, n)
+  primality.divisor_has_no_new_prime(d, n, trial_limit)
+  primality.divisor_has_no_new_prime(n / d, n, trial_limit)
 }
 
 // No composite below 2^64 passes the strong test to all of these bases (Sorenson and Webster).
@@ -233,23 +279,43 @@ const bases: [u64; 12] = [2, 3, 5, 7, 11, 13, 17, 19, 23, 29, 31, 37]
 
 // The number has no factor below the trial limit.
 fn is_prime(number: Whole, edit budget: Budget) -> Bool {
-  for base in bases {
+  claim if succeeds and result and theorems_hold() { primality.is_prime(number.value()) }
+
+  for done, base in bases {
+    invariant every i in 0..done { primality.is_strong_probable_prime(number.value(), bases[i]) }
+
     if not passes_strong_test(number, :word(base), edit budget) { return false }
   }
 
+  proof primality.prime_by_theorem(Number { value: number.value() })
   number is :word(_) or passes_lucas_test(number, edit budget)
 }
 
 // Miller and Rabin's test, which every odd prime passes.
 fn passes_strong_test(number: Whole, base: Whole, edit budget: Budget) -> Bool {
+  claim if succeeds and result {
+    primality.is_strong_probable_prime(number.value(), base.value())
+  }
+
   minus_one = number.sub(one)
   var odd_part = copy minus_one
   twos = divide_out(edit odd_part, :word(2), edit budget)
 
   budget.spend(64 * number.width(), number)
   var power = base.pow_mod(odd_part, number)
+  proof primality.strong_by_example(
+    number.value(),
+    base.value(),
+    Number { value: odd_part.value() },
+    twos,
+  )
   if power == one { return true }
-  for _ in 0..twos {
+  for squarings in 0..twos {
+    spec exponent = odd_part.value() * Int(2).power(squarings)
+
+    invariant power.value() == base.value().power(exponent) % number.value()
+
+    proof divisibility.powers_multiply(base.value(), exponent, exponent, number.value())
     if power == minus_one { return true }
     power = power.mul_mod(power, number)
   }
@@ -260,8 +326,15 @@ fn passes_strong_test(number: Whole, base: Whole, edit budget: Budget) -> Bool {
 // A number n is prime if, for each prime f of n - 1, some base has b^(n-1) = 1 and b^((n-1)/f) != 1
 // modulo n. The strong test implies the first of those, and some base fails it if n is composite.
 fn passes_lucas_test(number: Whole, edit budget: Budget) -> Bool {
+  claim if succeeds and result and theorems_hold() { primality.has_lucas_witnesses(number.value()) }
+
   minus_one = number.sub(one)
-  for factor in factorize(minus_one, edit budget) {
+  factors = factorize(minus_one, edit budget)
+  for done, factor in factors {
+    invariant every i in 0..done {
+      primality.has_lucas_witness(number.value(), factors[i].prime.value())
+    }
+
     var base: Whole = :word(2)
     loop {
       if not passes_strong_test(number, base, edit budget) { return false }
@@ -269,6 +342,18 @@ fn passes_lucas_test(number: Whole, edit budget: Budget) -> Bool {
       if base.pow_mod(minus_one.div(factor.prime), number) != one { break }
       base = base.add(one)
     }
+
+    prove primality.is_lucas_witness(number.value(), factor.prime.value(), Number {
+      value: base.value(),
+    })
+  }
+
+  prove every f in 2..number.value() {
+    if theorems_hold() and primality.is_prime(f) and divides(f, minus_one.value()) {
+      primality.has_lucas_witness(number.value(), f)
+    }
+  } by {
+    no_prime_is_missing(factors, f)
   }
 
   true
@@ -276,9 +361,16 @@ fn passes_lucas_test(number: Whole, edit budget: Budget) -> Bool {
 
 // Returns a divisor of a composite, other than 1 and itself.
 fn find_divisor(composite: Whole, edit budget: Budget) -> Whole {
+  claim if succeeds {
+    divides(result.value(), composite.value())
+      and result.value() != 1
+      and result.value() != composite.value()
+  }
+
   var offset = one
   loop {
     divisor = rho(composite, offset, edit budget)
+    proof divisor.equals_by_value(composite)
     if divisor != composite { return divisor }
     offset = offset.add(one)
   }
@@ -289,6 +381,10 @@ const rho_batch = 32
 // Pollard's rho, with Brent's way of finding the cycle of x -> x^2 + offset. It takes one gcd for a
 // batch of steps, and returns the composite itself if all its primes turn up in the same batch.
 fn rho(composite: Whole, offset: Whole, edit budget: Budget) -> Whole {
+  claim if succeeds {
+    divides(result.value(), composite.value()) and result.value() != 1
+  }
+
   var walker: Whole = :word(2), batches = 1
   loop {
     anchor = copy walker
@@ -302,6 +398,7 @@ fn rho(composite: Whole, offset: Whole, edit budget: Budget) -> Whole {
       }
 
       divisor = product.gcd(composite)
+      proof divisibility.gcd_divides(product.value(), composite.value())
       if divisor != one { return divisor }
     }
 

@@ -11,6 +11,25 @@ pub spec fn is_prime(n: Int) -> Bool {
   n >= 2 and every d in 2..n { not divides(d, n) }
 }
 
+pub proof fn prime_divides_a_factor(p: Int, a: Int, b: Int) {
+  require is_prime(p), a > 0, b > 0, divides(p, a * b)
+  claim divides(p, a) or divides(p, b)
+
+  gcd_divides(p, a)
+  divides_exactly(gcd(p, a), p)
+  if gcd(p, a) == 1 { euclids_lemma(p, a, b) }
+}
+
+pub proof fn power_has_one_prime(p: Int, q: Int, exponent: Int) {
+  require is_prime(p), is_prime(q), exponent >= 0, divides(p, q.power(exponent))
+  decreases exponent
+  claim p == q
+
+  divides_exactly(p, q.power(exponent))
+  prime_divides_a_factor(p, q, q.power(exponent - 1))
+  if divides(p, q) { divides_exactly(p, q) } else { power_has_one_prime(p, q, exponent - 1) }
+}
+
 pub spec fn has_no_prime_below(n: Int, bound: Int) -> Bool {
   opaque
 
@@ -53,5 +72,81 @@ pub proof fn trial_division_suffices(n: Int, bound: Int) {
     divides_multiple(n / d, d, n)
     product_grows(bound, bound, d, n / d)
     no_prime_means_no_divisor(n, bound, min(d, n / d))
+  }
+}
+
+// An integer of any size, where `every n: Int` would cover only 64 bits.
+pub spec data Number { value: Int }
+
+// The two published theorems that the prime test relies on. They aren't proved here, so each claim
+// that needs them has this as its condition.
+pub spec fn theorems_hold() -> Bool {
+  opaque
+
+  every n: Number {
+    if passes_twelve_bases(n.value) or has_lucas_witnesses(n.value) { is_prime(n.value) }
+  }
+}
+
+// Sorenson and Webster, "Strong pseudoprimes to twelve prime bases".
+pub spec fn passes_twelve_bases(n: Int) -> Bool {
+  2 <= n < 1 << 64 and every base in [2, 3, 5, 7, 11, 13, 17, 19, 23, 29, 31, 37] {
+    is_strong_probable_prime(n, base)
+  }
+}
+
+// Lucas's theorem, with a base for each prime as in Brillhart and Selfridge. It only asks that
+// base^(n - 1) is 1 modulo n, which the strong test implies.
+pub spec fn has_lucas_witnesses(n: Int) -> Bool {
+  opaque
+
+  n >= 2 and every f in 2..n {
+    if is_prime(f) and divides(f, n - 1) { has_lucas_witness(n, f) }
+  }
+}
+
+pub spec fn has_lucas_witness(n: Int, f: Int) -> Bool {
+  opaque
+
+  any base: Number { is_lucas_witness(n, f, base) }
+}
+
+pub spec fn is_lucas_witness(n: Int, f: Int, base: Number) -> Bool {
+  opaque
+
+  n >= 2
+    and f > 0
+    and base.value >= 0
+    and is_strong_probable_prime(n, base.value)
+    and base.value.power((n - 1) / f) % n != 1
+}
+
+pub spec fn is_strong_probable_prime(n: Int, base: Int) -> Bool {
+  opaque
+
+  claim if result { n >= 2 }
+
+  any odd: Number {
+    any twos: Size { is_strong_with(n, base, odd, twos) }
+  }
+}
+
+pub spec fn is_strong_with(n: Int, base: Int, odd: Number, twos: Int) -> Bool {
+  opaque
+
+  n >= 2
+    and odd.value % 2 == 1
+    and n - 1 == odd.value * Int(2).power(twos)
+    and (base.power(odd.value) % n == 1
+      or any k in 0..twos { base.power(odd.value * Int(2).power(k)) % n == n - 1 })
+}
+
+pub proof fn strong_by_example(n: Int, base: Int, odd: Number, twos: Size) {
+  claim if is_strong_with(n, base, odd, twos) { is_strong_probable_prime(n, base) }
+}
+
+pub proof fn prime_by_theorem(n: Number) {
+  claim if theorems_hold() and (passes_twelve_bases(n.value) or has_lucas_witnesses(n.value)) {
+    is_prime(n.value)
   }
 }
