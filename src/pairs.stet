@@ -114,19 +114,22 @@ inline fn product(factors: [Factor]) -> Whole {
 }
 
 // The divisors of the factors' square are numbered by their exponents, which are the digits of the
-// index. The first factor's is the lowest.
-inline fn divisor_at(factors: [Factor], index: Size) -> Whole {
+// index. The first factor's is the lowest. They're never all stored, so an index can be above any
+// Size.
+type Index = Int where it >= 0
+
+inline fn divisor_at(factors: [Factor], index: Index) -> Whole {
   product_by_digits(factors, index, (_, digit) => digit)
 }
 
 // The factors' square, divided by the divisor with this index.
-inline fn cofactor_at(factors: [Factor], index: Size) -> Whole {
+inline fn cofactor_at(factors: [Factor], index: Index) -> Whole {
   product_by_digits(factors, index, (factor, digit) => 2 * factor.exponent - digit)
 }
 
 inline fn product_by_digits(
   factors: [Factor],
-  index: Size,
+  index: Index,
   exponent: fn(Factor, Int) -> Int,
 ) -> Whole {
   var total = one, rest = index

@@ -89,3 +89,15 @@ test "a pair is kept when the budget runs out among the divisors" {
   expect findings.stopped == [2] and findings.finds.map(find => find.length()) == [2]
   expect findings.is_shortest(findings.finds[0])
 }
+
+// The square of the product of the primes below 300 has 3^62 divisors. Below 400, even the solver's
+// blocks of them are too many to count in an Int.
+test "a denominator with very many primes is stopped by the budget" {
+  var below = nat(1)
+  for n in 2..each(300, 400) {
+    if below.gcd(nat(n)) == nat(1) { below = below.mul(nat(n)) }
+  }
+
+  findings = search(Fraction { numerator: nat(3001), denominator: below }, 1_500_000, 0)
+  expect findings.stopped.has(2)
+}

@@ -166,3 +166,7 @@ assert "stopped by its budget" in audit("9" * 130_000, "--budget", "3000000")
 # This denominator's square has 3^46 divisors.
 primorial = prod(n for n in range(2, 200) if all(n % d for d in range(2, n)))
 assert "stopped by its budget" in audit(f"{10**40 + 1}/{primorial}")
+
+# With 78 primes, even the solver's blocks of divisors are too many to count in a word.
+primorial = prod(n for n in range(2, 400) if all(n % d for d in range(2, n)))
+assert "stopped by its budget" in audit(f"3001/{primorial}", "--budget", "30000000")
