@@ -8,6 +8,7 @@
 // te + sf = 0 modulo a. One side's residues go in a hash table and the other's are looked up, which
 // takes about the square root of the work.
 import ./budget { Budget }
+import ./key_table { KeyTable }
 import ./primes { Factor }
 import ./whole { Whole, one }
 
@@ -17,21 +18,22 @@ pub data Pair { smaller: Whole, larger: Whole }
 const max_block_size = 1 << 18
 
 // Holds only scratch space, so that solving doesn't allocate.
-pub type Solver { table: Table = Table {}, block: List<u64> = [] }
+pub type Solver { table: KeyTable = KeyTable.new(), block: List<u64> = [] }
 
 pub fn Solver.new() -> Solver { Solver {} }
 
-// Offers every solution, apart from those that are harsher than one that `accept` has taken. So the
-// last that it takes is the gentlest that it would. The fraction a/b has to be in lowest terms, and
-// `factors` are b's.
-pub fn Solver.offer_pairs(
+// Sets `gentlest` to the gentlest usable solution, or to none. If the budget runs out, it's left as
+// the gentlest so far. The fraction a/b has to be in lowest terms, and `factors` are b's.
+pub fn Solver.find_gentlest(
   edit self,
   a: Whole,
   b: Whole,
   factors: [Factor],
   edit budget: Budget,
-  accept: fn(Pair) -> Bool,
+  edit gentlest: Pair?,
+  is_usable: fn(Pair) -> Bool,
 ) {
+  gentlest = none
   (tabled, sought) = cut(factors, balanced_split(factors))
   (inner, outer) = cut(sought, fitting_in_block(sought))
   budget.spend(2 * factors.size + 4, b)
@@ -50,17 +52,22 @@ pub fn Solver.offer_pairs(
     list_residues(inner, start, a, edit @block, edit budget)
 
     for inner_index, key in reverse @block {
-      @table.each_index_of(key, tabled_index => {
+      var link = @table.last_link_to(key)
+      while link != 0 {
+        tabled_index = link - 1
+        link = @table.link_before(tabled_index)
+
         budget.spend(2 * factors.size + 4, b)
         u = divisor_at(tabled, tabled_index)
           .mul(cofactor_at(inner, inner_index))
           .mul(cofactor_at(outer, outer_index))
-        if not best_u.is_below(u) or not u.is_below(b) { return }
+        if not best_u.is_below(u) or not u.is_below(b) { continue }
 
         // A key is only the low word of a long residue, so it can match by chance.
-        (x, :word(0)) = u.add(b).div_rem(a) else return
-        if accept(Pair { smaller: x, larger: b.mul(x).div(u) }) { best_u = u }
-      })
+        (x, :word(0)) = u.add(b).div_rem(a) else continue
+        pair = Pair { smaller: x, larger: b.mul(x).div(u) }
+        if is_usable(pair) { (gentlest, best_u) = (pair, u) }
+      }
     }
   }
 }
@@ -187,37 +194,5 @@ inline fn multiply_onward(edit residues: [u64], period: Size, multiplier: u64, m
     residue = residues[at - period]
     rough = residue *% multiplier -% residue.mul_high(scaled) *% modulus
     residues[at] = min(rough, rough -% modulus)
-  }
-}
-
-// A hash table that gives the indexes at which a key appears in `keys`. A link is one more than an
-// index, and 0 ends a chain.
-type Table { keys: List<u64> = [], heads: List<u32> = [], links: List<u32> = [], shift: Shift = 63 }
-type Shift = Int where 0 <= it < 64
-
-// Most lookups miss, and they're only quick if most buckets are empty.
-const spare_hash_bits = 3
-
-fn Table.link_keys(edit self) {
-  hash_bits = u64(@keys.size).bit_width() + spare_hash_bits
-  @shift = 64 - hash_bits
-  @heads.clear()
-  @heads.grow_to(1 << hash_bits, 0)
-  @links.grow_to(@keys.size, 0)
-
-  for at, key in @keys {
-    edit head = @heads[bucket(key, @shift)]
-    @links[at] = head
-    head = u32(at + 1)
-  }
-}
-
-inline fn bucket(key: u64, shift: Shift) -> u64 { (key *% 0x9e37_79b9_7f4a_7c15) >> shift }
-
-inline fn Table.each_index_of<E>(self, key: u64, visit: fn(Size) fails E) {
-  var link = @heads[bucket(key, @shift)]
-  while link != 0 {
-    if @keys[link - 1] == key { visit(link - 1) }
-    link = @links[link - 1]
   }
 }

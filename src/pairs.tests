@@ -3,13 +3,16 @@ import ./helpers { ample_budget }
 import ./primes
 
 fn solve(a: Whole, b: Whole, is_usable: fn(Pair) -> Bool) -> Pair? {
-  var budget = ample_budget(), solver = Solver.new(), last_taken: Pair? = none
-  solver.offer_pairs(a, b, primes.factorize(b, edit budget), edit budget, offered => {
-    if is_usable(offered) { last_taken = offered }
-    is_usable(offered)
-  })
-
-  last_taken
+  var budget = ample_budget(), solver = Solver.new(), gentlest: Pair? = none
+  solver.find_gentlest(
+    a,
+    b,
+    primes.factorize(b, edit budget),
+    edit budget,
+    edit gentlest,
+    is_usable,
+  )
+  gentlest
 }
 
 fn pair(smaller: Int, larger: Int) -> Pair {
@@ -87,11 +90,13 @@ test "too many divisors use up the budget" {
   var ample = ample_budget(), budget = Budget { steps_left: 100 }, solver = Solver.new()
   b = whole.of(6469693230)
   factors = primes.factorize(b, edit ample)
-  expect solver.offer_pairs(
+  var gentlest: Pair? = none
+  expect solver.find_gentlest(
     whole.of(1000003),
     b,
     factors,
     edit budget,
+    edit gentlest,
     _ => true,
   ) fails OutOfBudget {}
 }

@@ -133,17 +133,31 @@ fn Walk.factorize(edit self, b: Whole, earlier_factors: [Factor]) -> List<Factor
   factors
 }
 
-// Each pair is kept as it comes, since the budget may run out before the solver has seen them all.
+// A pair is kept even if the budget runs out before the solver has seen them all.
 fn Walk.finish(edit self, rest: Rest, factors: [Factor]) {
-  @solver.offer_pairs(rest.a, rest.b, factors, edit @budget, pair => {
-    if not is_usable(pair, @path, @cap) { return false }
+  var gentlest: Pair? = none
+  @solver.find_gentlest(
+    rest.a,
+    rest.b,
+    factors,
+    edit @budget,
+    edit gentlest,
+    pair => is_usable(pair, @path, @cap),
+  ) catch stop {
+    @keep(gentlest)
+    fail stop
+  }
 
-    var largest = pair.larger
-    for choice in @path { largest = largest.max(choice.denominator) }
-    @best = @path.map(choice => choice.denominator) + [pair.smaller, pair.larger]
-    @cap = largest.sub(one)
-    true
-  })
+  @keep(gentlest)
+}
+
+fn Walk.keep(edit self, found: Pair?) {
+  pair = found else return
+
+  var largest = pair.larger
+  for choice in @path { largest = largest.max(choice.denominator) }
+  @best = @path.map(choice => choice.denominator) + [pair.smaller, pair.larger]
+  @cap = largest.sub(one)
 }
 
 fn is_usable(pair: Pair, path: [Choice], cap: Whole?) -> Bool {
