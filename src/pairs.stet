@@ -7,9 +7,13 @@
 // as b = st, which makes u = e t^2/f, where e divides s^2 and f divides t^2. The condition is then
 // te + sf = 0 modulo a. One side's residues go in a hash table and the other's are looked up, which
 // takes about the square root of the work.
+part proofs/numbering
+
+import big
+import ./proofs/divisibility
 import ./budget { Budget }
 import ./key_table { KeyTable }
-import ./primes { Factor }
+import ./primes { Factor, product_of }
 import ./whole { Whole, one }
 
 pub data Pair { smaller: Whole, larger: Whole }
@@ -82,8 +86,15 @@ inline fn radix(factor: Factor) -> Int { 2 * factor.exponent + 1 }
 // How many divisors the factors' square has. No budget can pay for as many as the largest Int, so
 // the count may stop there.
 inline fn divisor_count(factors: [Factor]) -> Int {
+  claim result == min(count_of(factors), Int.max_value())
+
   var count = 1
-  for factor in factors { count = count.saturating_mul(radix(factor)) }
+  for done, factor in factors {
+    invariant count == min(count_of(factors[..done]), Int.max_value())
+
+    count = count.saturating_mul(radix(factor))
+  }
+
   count
 }
 
@@ -115,8 +126,15 @@ fn balanced_split(factors: [Factor]) -> Size {
 }
 
 inline fn product(factors: [Factor]) -> Whole {
+  claim result.value() == product_of(factors)
+
   var total = one
-  for factor in factors { total = total.mul(factor.prime.pow(factor.exponent)) }
+  for done, factor in factors {
+    invariant total.value() == product_of(factors[..done])
+
+    total = total.mul(factor.prime.pow(factor.exponent))
+  }
+
   total
 }
 
@@ -126,22 +144,29 @@ inline fn product(factors: [Factor]) -> Whole {
 type Index = Int where it >= 0
 
 inline fn divisor_at(factors: [Factor], index: Index) -> Whole {
-  product_by_digits(factors, index, (_, digit) => digit)
+  product_by_digits(factors, index, :divisor)
 }
 
 // The factors' square, divided by the divisor with this index.
 inline fn cofactor_at(factors: [Factor], index: Index) -> Whole {
-  product_by_digits(factors, index, (factor, digit) => 2 * factor.exponent - digit)
+  product_by_digits(factors, index, :cofactor)
 }
 
-inline fn product_by_digits(
-  factors: [Factor],
-  index: Index,
-  exponent: fn(Factor, Int) -> Int,
-) -> Whole {
+type Side = divisor | cofactor
+
+inline fn product_by_digits(factors: [Factor], index: Index, side: Side) -> Whole {
+  claim result.value() == numbered(factors, index, side)
+
   var total = one, rest = index
-  for factor in factors {
-    total = total.mul(factor.prime.pow(exponent(factor, rest % radix(factor))))
+  for done, factor in factors {
+    invariant rest == index / count_of(factors[..done])
+    invariant total.value() == numbered(factors[..done], index, side)
+
+    proof big.division_by_product(index, count_of(factors[..done]), radix(factor))
+    digit = rest % radix(factor)
+    total = total.mul(
+      factor.prime.pow(if side is :divisor { digit } else { 2 * factor.exponent - digit })
+    )
     rest /= radix(factor)
   }
 
@@ -157,6 +182,11 @@ fn list_residues(
   edit keys: List<u64>,
   edit budget: Budget,
 ) {
+  spec first = start.value()
+  proved require first < modulus.value()
+  claim if succeeds { are_keys(keys, factors, first, modulus.value()) }
+  claim if succeeds { budget.steps_left < old budget.steps_left }
+
   count = divisor_count(factors)
   budget.spend(count, modulus)
   keys.clear()
@@ -165,9 +195,22 @@ fn list_residues(
     keys.grow_to(count, start.low_word())
 
     var period = 1
-    for factor in factors {
+    for done, factor in factors {
+      invariant period == count_of(factors[..done]) and period <= keys.size and keys.size == count
+      invariant every at in 0..period { keys[at] == residue_at(factors[..done], at, first, m) }
+
       multiplier = factor.prime.rem(modulus).low_word()
       multiply_onward(edit keys[..period * radix(factor)], period, multiplier, m)
+      prove period * radix(factor) == count_of(factors[..done + 1])
+      prove every at in 0..period * radix(factor) {
+        keys[at] == residue_at(factors[..done + 1], at, first, m)
+      } by {
+        next_period(factors, done, at, first, m)
+        if at >= period {
+          divisibility.reducing_keeps_remainder(factor.prime.value(), keys[at - period], m)
+        }
+      }
+
       period *= radix(factor)
     }
 
@@ -175,9 +218,27 @@ fn list_residues(
   }
 
   var residues: List<Whole> = [start]
-  for factor in factors {
+  for done, factor in factors {
+    invariant residues.size == count_of(factors[..done])
+    invariant every i, residue in residues {
+      residue.value() == residue_at(factors[..done], i, first, modulus.value())
+    }
+
     period = residues.size
+    prove period <= period * radix(factor) == count_of(factors[..done + 1])
+    prove every i in 0..period {
+      residues[i].value() == residue_at(factors[..done + 1], i, first, modulus.value())
+    } by {
+      next_period(factors, done, i, first, modulus.value())
+    }
+
     for at in period..period * radix(factor) {
+      invariant residues.size == at
+      invariant every i, residue in residues {
+        residue.value() == residue_at(factors[..done + 1], i, first, modulus.value())
+      }
+
+      proof next_period(factors, done, at, first, modulus.value())
       residues.push(residues[at - period].mul_mod(factor.prime, modulus))
     }
   }
@@ -185,14 +246,51 @@ fn list_residues(
   for residue in residues { keys.push(residue.low_word()) }
 }
 
+spec fn are_keys(keys: [u64], factors: [Factor], start: Int, modulus: Int) -> Bool {
+  keys.size == count_of(factors)
+    and every at, key in keys { key == residue_at(factors, at, start, modulus) % (1 << 64) }
+}
+
 // Shoup's multiplication: one division up front gives each quotient, to within 1.
 inline fn multiply_onward(edit residues: [u64], period: Size, multiplier: u64, modulus: u64) {
-  require multiplier < modulus < 1 << 63
+  require multiplier < modulus < 1 << 63, 0 < period <= residues.size
+  claim every i in 0..period { residues[i] == (old residues)[i] }
+  claim every i in period..residues.size {
+    residues[i] == Int(multiplier) * residues[i - period] % modulus
+  }
 
   (scaled, _) = multiplier.div_wide(0, modulus)
   for at in period..residues.size {
-    residue = residues[at - period]
-    rough = residue *% multiplier -% residue.mul_high(scaled) *% modulus
-    residues[at] = min(rough, rough -% modulus)
+    invariant every i in 0..period { residues[i] == (old residues)[i] }
+    invariant every i in period..at {
+      residues[i] == Int(multiplier) * residues[i - period] % modulus
+    }
+
+    residues[at] = shoup_product(residues[at - period], multiplier, scaled, modulus)
   }
+}
+
+inline fn shoup_product(residue: u64, multiplier: u64, scaled: u64, modulus: u64) -> u64 {
+  spec error = Int(multiplier) * (1 << 64) - Int(scaled) * modulus
+  proved require 0 <= error < modulus < 1 << 63
+  claim result == Int(multiplier) * residue % modulus
+
+  quotient = residue.mul_high(scaled)
+  rough = residue *% multiplier -% quotient *% modulus
+  spec exact = Int(residue) * multiplier - Int(quotient) * modulus
+  proof {
+    low = Int(residue) * scaled - Int(quotient) * (1 << 64)
+    prove exact * (1 << 64) == error * residue + low * modulus
+    product_grows(error, residue, modulus, (1 << 64) - 1)
+    product_grows(low, modulus, (1 << 64) - 1, modulus)
+    prove 0 <= exact < 2 * Int(modulus)
+    prove rough == exact
+    if exact < modulus {
+      division_is_unique(Int(multiplier) * residue, modulus, quotient, exact)
+    } else {
+      division_is_unique(Int(multiplier) * residue, modulus, Int(quotient) + 1, exact - modulus)
+    }
+  }
+
+  min(rough, rough -% modulus)
 }
