@@ -7,16 +7,37 @@
 // as b = st, which makes u = e t^2/f, where e divides s^2 and f divides t^2. The condition is then
 // te + sf = 0 modulo a. One side's residues go in a hash table and the other's are looked up, which
 // takes about the square root of the work.
-part proofs/numbering
+part proofs/numbering, proofs/solutions
 
 import big
-import ./proofs/divisibility
+import ./proofs/primality
+import ./proofs/divisibility { are_coprime, divides, divides_exactly, divides_multiple }
 import ./budget { Budget }
 import ./key_table { KeyTable }
-import ./primes { Factor, product_of }
+import ./primes { Factor, are_prime_powers, product_of }
 import ./whole { Whole, one }
 
 pub data Pair { smaller: Whole, larger: Whole }
+
+// Two denominators of any size.
+pub spec data Solution { x: Int, y: Int }
+
+pub spec fn Pair.value(self) -> Solution { Solution { x: @smaller.value(), y: @larger.value() } }
+
+// 1/x + 1/y = a/b, and x is the smaller.
+pub spec fn Solution.solves(self, a: Int, b: Int) -> Bool {
+  opaque
+
+  0 < @x < @y and a * @x * @y == b * (@x + @y)
+}
+
+pub spec fn Solution.passes(self, is_usable: fn(Pair) -> Bool) -> Bool {
+  opaque
+
+  every pair: Pair {
+    if pair.value() == self and is_usable(pair) returns answer { answer }
+  }
+}
 
 // This limits memory. If there are more residues to look up, they're made a block at a time.
 const max_block_size = 1 << 18
@@ -37,27 +58,84 @@ pub fn Solver.find_gentlest(
   edit gentlest: Pair?,
   is_usable: fn(Pair) -> Bool,
 ) {
+  claim if gentlest is some(pair) {
+    is_usable(pair) and pair.smaller.value() <= pair.larger.value()
+  }
+
+  // It misses no solution.
+  claim if succeeds
+      and are_coprime(a.value(), b.value())
+      and are_prime_powers(factors)
+      and product_of(factors) == b.value() {
+    every solution: Solution {
+      if solution.solves(a.value(), b.value()) and solution.passes(is_usable) {
+        gentlest is some(pair) and pair.larger.value() <= solution.y
+      }
+    }
+  }
+
   gentlest = none
   (tabled, sought) = cut(factors, balanced_split(factors))
   (inner, outer) = cut(sought, fitting_in_block(sought))
   budget.spend(2 * factors.size + 4, b)
   (s, t) = (product(tabled), product(sought))
+  spec layout = Layout { a: a.value(), b: b.value(), tabled, inner, outer }
+  proof product_splits(factors, tabled.size)
+  proof product_splits(sought, inner.size)
+  prove s.value() == layout.s() and t.value() == layout.t()
+  prove if are_coprime(a.value(), b.value())
+      and are_prime_powers(factors)
+      and product_of(factors) == b.value() {
+    layout.is_valid()
+  }
 
   list_residues(tabled, t.rem(a), a, edit @table.keys, edit budget)
   @table.link_keys()
+  prove every i, key in @table.keys { key == layout.tabled_key(i) }
 
   // The nearer u is to b, the gentler the pair. The loops begin with the largest f, where u is
   // below b, so that they find something even if the budget stops them early.
   var best_u = whole.zero
   minus_s = a.sub(s.rem(a))
   for outer_index in reverse 0..divisor_count(outer) {
+    // If the count had to stop at the largest Int, the budget runs out first.
+    invariant count_of(outer) <= Int.max_value() or budget.steps_left < outer_index
+    invariant layout.made(gentlest, best_u.value())
+    invariant if gentlest is some(pair) { is_usable(pair) }
+    invariant every k in outer_index..min(count_of(outer), Int.max_value()) {
+      every j in 0..count_of(inner) {
+        every i in 0..count_of(tabled) { layout.offer(i, j, k, is_usable) <= best_u.value() }
+      }
+    }
+
     budget.spend(2 * outer.size, b)
     start = minus_s.mul(divisor_at(outer, outer_index)).rem(a)
     list_residues(inner, start, a, edit @block, edit budget)
+    prove every j, key in @block { key == layout.sought_key(j, outer_index) }
 
+    spec best_before_block = best_u.value()
+    spec steps_before_block = budget.steps_left
     for inner_index, key in reverse @block {
+      invariant best_before_block <= best_u.value() and budget.steps_left <= steps_before_block
+      invariant layout.made(gentlest, best_u.value())
+      invariant if gentlest is some(pair) { is_usable(pair) }
+      invariant every j in inner_index..count_of(inner) {
+        every i in 0..count_of(tabled) {
+          layout.offer(i, j, outer_index, is_usable) <= best_u.value()
+        }
+      }
+
+      spec best_before_key = best_u.value()
       var link = @table.last_link_to(key)
       while link != 0 {
+        invariant best_before_key <= best_u.value() and budget.steps_left <= steps_before_block
+        invariant layout.made(gentlest, best_u.value())
+        invariant if gentlest is some(pair) { is_usable(pair) }
+        invariant 0 <= link <= @table.keys.size and (link == 0 or @table.keys[link - 1] == key)
+        invariant every i in link..count_of(tabled) {
+          layout.offer(i, inner_index, outer_index, is_usable) <= best_u.value()
+        }
+
         tabled_index = link - 1
         link = @table.link_before(tabled_index)
 
@@ -65,14 +143,25 @@ pub fn Solver.find_gentlest(
         u = divisor_at(tabled, tabled_index)
           .mul(cofactor_at(inner, inner_index))
           .mul(cofactor_at(outer, outer_index))
+        prove u.value() == layout.u(tabled_index, inner_index, outer_index)
         if not best_u.is_below(u) or not u.is_below(b) { continue }
 
         // A key is only the low word of a long residue, so it can match by chance.
         (x, :word(0)) = u.add(b).div_rem(a) else continue
         pair = Pair { smaller: x, larger: b.mul(x).div(u) }
+        prove layout.made(pair, u.value())
         if is_usable(pair) { (gentlest, best_u) = (pair, u) }
       }
     }
+  }
+
+  proof if gentlest is not none { layout.nearer_is_gentler(best_u.value(), best_u.value()) }
+  prove every solution: Solution {
+    if layout.is_valid() and solution.solves(a.value(), b.value()) and solution.passes(is_usable) {
+      gentlest is some(pair) and pair.larger.value() <= solution.y
+    }
+  } by {
+    layout.best_offer_is_gentlest(best_u.value(), gentlest, solution, is_usable)
   }
 }
 

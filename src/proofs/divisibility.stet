@@ -158,3 +158,23 @@ pub proof fn canceling_leaves_coprime(a: Int, b: Int) {
   divides_exactly(common, b)
   gcd_scales(a / common, b / common, common)
 }
+
+// Writes a divisor of m n as a divisor of m times a divisor of n.
+pub spec fn split_divisor(d: Int, m: Int, n: Int) -> (Int, Int) {
+  opaque
+
+  require m > 0, n > 0, divides(d, m * n)
+  claim result.0 * result.1 == d and divides(result.0, m) and divides(result.1, n)
+
+  common = gcd(d, m)
+  gcd_divides(d, m)
+  canceling_leaves_coprime(d, m)
+  divides_exactly(d, m * n)
+  (rest, times) = (d / common, m * n / d)
+  multiply_both_sides(m, common * (m / common), n)
+  multiply_both_sides(d, common * rest, times)
+  scaling_keeps_order(m / common * n, rest * times, common)
+  divides_multiple(rest, times, m / common * n)
+  euclids_lemma(rest, m / common, n)
+  (common, rest)
+}

@@ -30,6 +30,21 @@ pub proof fn power_has_one_prime(p: Int, q: Int, exponent: Int) {
   if divides(p, q) { divides_exactly(p, q) } else { power_has_one_prime(p, q, exponent - 1) }
 }
 
+// A divisor of a prime's power is a lower power of it.
+pub spec fn exponent_of(d: Int, p: Int, most: Int) -> Int {
+  opaque
+
+  require is_prime(p), most >= 0, divides(d, p.power(most))
+  decreases most
+  claim 0 <= result <= most and d == p.power(result)
+
+  divides_exactly(d, p.power(most))
+  if most == 0 { return 0 }
+  (first, rest) = divisibility.split_divisor(d, p, p.power(most - 1))
+  divides_exactly(first, p)
+  exponent_of(rest, p, most - 1) + if first == 1 { 0 } else { 1 }
+}
+
 pub spec fn has_no_prime_below(n: Int, bound: Int) -> Bool {
   opaque
 
