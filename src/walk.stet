@@ -6,13 +6,19 @@
 // A stride of 1 goes through the terms in order. But a prime power of the rest's denominator has to
 // divide one of them, so it can be the stride too, and under a cap it often has far fewer
 // multiples.
+part proofs/pruning
+
 import ./budget { Budget }
 import ./pairs { Pair, Solver }
 import ./primes { Factor }
+import ./proofs/divisibility { are_coprime, divides }
+import ./proofs/splits { Split }
 import ./whole { Whole, one }
 
 // What's left to expand, which is a/b in lowest terms.
 pub data Rest { a: Whole, b: Whole }
+
+spec fn Rest.is_lowest(self) -> Bool { are_coprime(@a.value(), @b.value()) }
 
 // No later term may be a multiple of `stride` unless it's above `denominator`. That keeps the
 // denominators distinct, and means that the walk reaches each set of them only once.
@@ -28,6 +34,24 @@ pub type Walk {
   path: List<Choice> = [],
   solver: Solver = Solver.new(),
   known_primes: List<Whole> = [],  // This is scratch space.
+}
+
+spec fn is_under(cap: Whole?, denominator: Int) -> Bool {
+  if cap is some(most) { denominator <= most.value() }
+}
+
+spec fn leaves_open(path: [Choice], denominator: Int) -> Bool {
+  every choice in path {
+    if divides(choice.stride.value(), denominator) { choice.denominator.value() < denominator }
+  }
+}
+
+// The split would finish the path, with no denominator above the cap.
+spec fn completes(split: Split, rest: Rest, terms_left: Int, path: [Choice], cap: Whole?) -> Bool {
+  split.is_of(rest.a.value(), rest.b.value())
+    and split.denominators.size == terms_left
+    and every d in split.denominators { leaves_open(path, d) and is_under(cap, d) }
+    and every choice in path { is_under(cap, choice.denominator.value()) }
 }
 
 pub fn Walk.new(budget: Budget) -> Walk { Walk { budget } }
@@ -83,6 +107,24 @@ fn is_open(path: [Choice], denominator: Whole) -> Bool {
 
 // Returns what the least denominator that's still to come could be, or none if nothing.
 fn Walk.candidates_in_order(self, rest: Rest, terms_left: Int) -> Candidates? {
+  claim if result is some(range) {
+    range.stride == one and rest.b.value() < rest.a.value() * range.first.value()
+  }
+
+  claim every split: Split {
+    if rest.is_lowest() and terms_left >= 2 and completes(split, rest, terms_left, @path, @cap) {
+      result is some(range) and range.first.value() <= split.denominators[0] <= range.last.value()
+    }
+  }
+
+  prove every split: Split {
+    if rest.is_lowest() and terms_left >= 2 and completes(split, rest, terms_left, @path, @cap) {
+      is_in_bounds(split.denominators[0], rest.a.value(), rest.b.value(), terms_left, @cap)
+    }
+  } by {
+    least_is_in_bounds(split, rest.a.value(), rest.b.value(), @cap)
+  }
+
   Rest { a, b } = rest
   count = whole.of(terms_left)
 

@@ -140,7 +140,7 @@ pub inline fn Whole.divides(self, multiple: Whole) -> Bool {
 }
 
 pub inline fn Whole.ceil_div(self, divisor: Whole) -> Whole {
-  claim divisor.value() > 0
+  claim divisor.value() > 0 and result.value() == @value().ceil_div(divisor.value())
   claim (result.value() - 1) * divisor.value() < @value() <= result.value() * divisor.value()
 
   (quotient, remainder) = @div_rem(divisor)

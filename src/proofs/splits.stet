@@ -1,0 +1,157 @@
+// Every sum of distinct unit fractions, whether or not the program ever meets it. The search's
+// claims are about all of these. Nothing here is compiled.
+import ./divisibility { are_coprime, divides, divides_exactly, divides_multiple, divides_product }
+
+// The denominators, in rising order, and any common multiple of them.
+pub spec data Split { denominators: List<Int>, common: Int }
+
+// Its unit fractions are distinct, and add up to a/b.
+pub spec fn Split.is_of(self, a: Int, b: Int) -> Bool {
+  opaque
+
+  claim if result {
+    is_rising(@denominators) and every d in @denominators { d > 0 }
+  }
+
+  is_rising(@denominators)
+    and is_common_multiple(@common, @denominators)
+    and parts(@denominators, @common) * b == a * @common
+}
+
+pub spec fn is_rising(denominators: [Int]) -> Bool {
+  every j in 0..denominators.size {
+    every i in 0..j { denominators[i] < denominators[j] }
+  }
+}
+
+pub spec fn is_common_multiple(common: Int, denominators: [Int]) -> Bool {
+  common > 0 and every d in denominators { divides(d, common) }
+}
+
+// The numerator of the sum, over `common`.
+pub spec fn parts(denominators: [Int], common: Int) -> Int {
+  denominators.sum(d => part(d, common))
+}
+
+pub spec fn part(denominator: Int, common: Int) -> Int {
+  opaque
+
+  claim if common > 0 and divides(denominator, common) {
+    result > 0 and result * denominator == common
+  }
+
+  if denominator > 0 { common / denominator } else { 0 }
+}
+
+// Terms with denominators from `low` to `high` are each from 1/high to 1/low.
+proof fn parts_are_bounded(denominators: [Int], common: Int, low: Int, high: Int) {
+  require is_common_multiple(common, denominators), every d in denominators { low <= d <= high }
+  claim parts(denominators, common) >= denominators.size
+  claim parts(denominators, common) * low
+    <= denominators.size * common
+    <= parts(denominators, common) * high
+
+  if denominators.last() is some(last) {
+    parts_are_bounded(denominators[..denominators.size - 1], common, low, high)
+    mul_monotonic(low, last, part(last, common))
+    mul_monotonic(last, high, part(last, common))
+  }
+}
+
+proof fn Split.is_bounded(self, a: Int, b: Int, low: Int, high: Int) {
+  require @is_of(a, b), b > 0, @denominators.size > 0, every d in @denominators { low <= d <= high }
+  claim a > 0 and a * low <= @denominators.size * b <= a * high
+
+  (total, count) = (parts(@denominators, @common), @denominators.size)
+  parts_are_bounded(@denominators, @common, low, high)
+  multiply_both_sides(total * b, a * @common, low)
+  multiply_both_sides(total * b, a * @common, high)
+  mul_monotonic(total * low, count * @common, b)
+  mul_monotonic(count * @common, total * high, b)
+  scaling_keeps_order(a * low, count * b, @common)
+  scaling_keeps_order(count * b, a * high, @common)
+}
+
+pub spec fn Split.without(self, at: Int) -> Split {
+  require 0 <= at < @denominators.size
+
+  Split { denominators: @denominators.without(at), common: @common }
+}
+
+pub proof fn Split.takes_off(self, a: Int, b: Int, at: Int) {
+  require @is_of(a, b), 0 <= at < @denominators.size
+  claim @without(at).is_of(a * @denominators[at] - b, b * @denominators[at])
+
+  (d, others) = (@denominators[at], @denominators.without(at))
+  prove parts(others, @common) == parts(@denominators, @common) - part(d, @common)
+  prove is_rising(others) and is_common_multiple(@common, others)
+  multiply_both_sides(parts(@denominators, @common) * b, a * @common, d)
+  multiply_both_sides(part(d, @common) * d, @common, b)
+}
+
+// The largest term is less than the whole sum, and more than an equal share of it. Under a cap, it
+// also leaves at least 1/cap for each of the others.
+pub proof fn Split.bounds_its_least(self, a: Int, b: Int, cap: Int) {
+  spec count = @denominators.size
+
+  require @is_of(a, b), a > 0, b > 0, count >= 2, every d in @denominators { d <= cap }
+
+  claim b < a * @denominators[0] < b * count < a * cap
+  claim b * cap <= @denominators[0] * (a * cap - b * (count - 1))
+
+  least = @denominators[0]
+  @takes_off(a, b, 0)
+  @without(0).is_bounded(a * least - b, b * least, least + 1, cap)
+  scaling_keeps_order(a * least - b, b * (count - 1), least)
+  scaling_keeps_order(least, cap, b)
+  scaling_keeps_order(b * count, a * cap, least)
+}
+
+proof fn parts_scale(denominators: [Int], common: Int, other: Int) {
+  require is_common_multiple(common, denominators), is_common_multiple(other, denominators)
+  claim parts(denominators, common) * other == parts(denominators, other) * common
+
+  if denominators.last() is some(last) {
+    parts_scale(denominators[..denominators.size - 1], common, other)
+    multiply_both_sides(part(last, common) * last, common, part(last, other))
+    multiply_both_sides(part(last, other) * last, other, part(last, common))
+  }
+}
+
+// In lowest terms, b divides every common multiple of the denominators.
+proof fn Split.divides_multiples(self, a: Int, b: Int, multiple: Int) {
+  require @is_of(a, b), are_coprime(a, b), is_common_multiple(multiple, @denominators)
+  claim divides(b, multiple)
+
+  (own, scaled) = (parts(@denominators, @common), parts(@denominators, multiple))
+  parts_scale(@denominators, @common, multiple)
+  multiply_both_sides(own * multiple, scaled * @common, b)
+  multiply_both_sides(own * b, a * @common, multiple)
+  scaling_keeps_order(scaled * b, a * multiple, @common)
+  divides_multiple(b, scaled, a * multiple)
+  divisibility.coprime_either_way(a, b)
+  divisibility.euclids_lemma(b, a, multiple)
+}
+
+spec fn capped_product(denominators: [Int], cap: Int) -> Int {
+  opaque
+
+  require every d in denominators { 0 < d <= cap }
+  claim is_common_multiple(result, denominators) and result <= cap.power(denominators.size)
+
+  last = denominators.last() else return 1
+  earlier = denominators[..denominators.size - 1]
+  product = capped_product(earlier, cap)
+  prove every d in earlier { divides(d, product * last) } by { divides_product(d, product, last) }
+  divides_multiple(last, product, product * last)
+  product_grows(product, last, cap.power(earlier.size), cap)
+  product * last
+}
+
+pub proof fn Split.needs_a_large_product(self, a: Int, b: Int, cap: Int) {
+  require @is_of(a, b), are_coprime(a, b), every d in @denominators { d <= cap }
+  claim b <= cap.power(@denominators.size)
+
+  @divides_multiples(a, b, capped_product(@denominators, cap))
+  divides_exactly(b, capped_product(@denominators, cap))
+}
