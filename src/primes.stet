@@ -32,6 +32,20 @@ pub proof fn product_is_positive(factors: [Factor]) {
   claim product_of(factors) > 0
 }
 
+pub proof fn factors_divide_product(factors: [Factor]) {
+  require are_prime_powers(factors)
+  claim every factor in factors { divides(factor.value(), product_of(factors)) }
+
+  if factors.last() is some(last) {
+    earlier = factors[..factors.size - 1]
+    factors_divide_product(earlier)
+    divides_multiple(last.value(), product_of(earlier), product_of(factors))
+    prove every factor in earlier { divides(factor.value(), product_of(factors)) } by {
+      divisibility.divides_product(factor.value(), product_of(earlier), last.value())
+    }
+  }
+}
+
 proof fn no_prime_is_missing(factors: [Factor], p: Int) {
   require are_prime_powers(factors), primality.is_prime(p), divides(p, product_of(factors))
   claim any factor in factors { factor.prime.value() == p }

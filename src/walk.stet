@@ -10,8 +10,9 @@ part proofs/pruning
 
 import ./budget { Budget }
 import ./pairs { Pair, Solver }
-import ./primes { Factor }
-import ./proofs/divisibility { are_coprime, divides }
+import ./primes { Factor, are_prime_powers, is_factorization }
+import ./proofs/divisibility { are_coprime, divides, gcd }
+import ./proofs/primality { theorems_hold }
 import ./proofs/splits { Split }
 import ./whole { Whole, one }
 
@@ -26,6 +27,18 @@ data Choice { denominator: Whole, stride: Whole }
 
 // The multiples of `stride` from `first` to `last`.
 data Candidates { first: Whole, last: Whole, stride: Whole }
+
+// One of the candidates is the split's least multiple of the stride.
+spec fn Candidates.lead_to(self, split: Split) -> Bool {
+  any d in split.denominators { divides(@stride.value(), d) and d <= @last.value() }
+    and every d in split.denominators {
+      if divides(@stride.value(), d) { @first.value() <= d }
+    }
+}
+
+spec fn has_multiple(split: Split, stride: Int) -> Bool {
+  any d in split.denominators { divides(stride, d) }
+}
 
 pub type Walk {
   pub budget: Budget,
@@ -113,7 +126,7 @@ fn Walk.candidates_in_order(self, rest: Rest, terms_left: Int) -> Candidates? {
 
   claim every split: Split {
     if rest.is_lowest() and terms_left >= 2 and completes(split, rest, terms_left, @path, @cap) {
-      result is some(range) and range.first.value() <= split.denominators[0] <= range.last.value()
+      result is some(range) and range.lead_to(split)
     }
   }
 
@@ -151,11 +164,36 @@ fn Walk.candidates_in_order(self, rest: Rest, terms_left: Int) -> Candidates? {
 // Returns the multiples of b's largest prime power, if there are fewer of those than of `in_order`.
 // It returns none if there aren't any.
 fn Walk.fewest_candidates(self, in_order: Candidates, factors: [Factor]) -> Candidates? {
+  proved require in_order.stride == one
+  claim if result is some(range) {
+    divides(range.stride.value(), range.first.value())
+      and in_order.first.value() <= range.first.value()
+  }
+
+  claim every split: Split {
+    if in_order.lead_to(split)
+        and every d in split.denominators { is_under(@cap, d) }
+        and every factor in factors { has_multiple(split, factor.value()) } {
+      result is some(range) and range.lead_to(split)
+    }
+  }
+
   some(cap) = @cap else return in_order
 
   var stride = one
-  for factor in factors { stride = stride.max(factor.prime.pow(factor.exponent)) }
+  for factor in factors {
+    invariant stride.value() == 1 or any other in factors { other.value() == stride.value() }
+
+    stride = stride.max(factor.prime.pow(factor.exponent))
+  }
+
   first = in_order.first.ceil_div(stride).mul(stride)
+  proof divisibility.divides_multiple(
+    stride.value(),
+    in_order.first.value().ceil_div(stride.value()),
+    first.value(),
+  )
+  proof divisibility.multiples_are_apart(stride.value(), first.value())
   if cap.is_below(first) { return none }
 
   has_fewer = cap.sub(first).div(stride).is_below(in_order.last.sub(in_order.first))
@@ -164,6 +202,8 @@ fn Walk.fewest_candidates(self, in_order: Candidates, factors: [Factor]) -> Cand
 
 // Each prime of b comes from the rest before it, or from the term that was taken off that.
 fn Walk.factorize(edit self, b: Whole, earlier_factors: [Factor]) -> List<Factor> {
+  claim if succeeds and are_prime_powers(earlier_factors) { is_factorization(result, b.value()) }
+
   @known_primes.clear()
   for factor in earlier_factors { @known_primes.push(factor.prime) }
   if @path.last() is some(latest) {
@@ -210,6 +250,16 @@ fn is_usable(pair: Pair, path: [Choice], cap: Whole?) -> Bool {
 
 // Only a divisor of what the two denominators share can cancel (Knuth, section 4.5.1).
 inline fn Rest.minus_unit(self, denominator: Whole) -> Rest {
+  spec d = denominator.value()
+  claim if @is_lowest() and @b.value() < @a.value() * d {
+    result.is_lowest()
+      and result.a.value() * (@b.value() * d) == (@a.value() * d - @b.value()) * result.b.value()
+  }
+
+  proof if @is_lowest() and @b.value() < @a.value() * d {
+    difference_is_lowest(@a.value(), @b.value(), d)
+  }
+
   shared_part = denominator.gcd(@b.rem(denominator))
   if shared_part == one {
     return Rest { a: @a.mul(denominator).sub(@b), b: @b.mul(denominator) }

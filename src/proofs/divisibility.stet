@@ -3,7 +3,7 @@
 pub spec fn divides(d: Int, n: Int) -> Bool {
   opaque
 
-  claim if result { d > 0 }
+  claim if result { d > 0 } else { d != 1 }
 
   d > 0 and n % d == 0
 }
@@ -42,6 +42,32 @@ pub proof fn divides_through(d: Int, middle: Int, n: Int) {
 
   divides_exactly(middle, n)
   divides_product(d, middle, n / middle)
+}
+
+pub proof fn divides_scaled(d: Int, n: Int, k: Int) {
+  require k > 0
+  claim divides(d * k, n * k) == divides(d, n)
+
+  if divides(d, n) {
+    divides_exactly(d, n)
+    divides_multiple(d * k, n / d, n * k)
+  } else {
+    if divides(d * k, n * k) {
+      times = n * k / (d * k)
+      divides_exactly(d * k, n * k)
+      scaling_keeps_order(n, d * times, k)
+      divides_multiple(d, times, n)
+    }
+  }
+}
+
+pub proof fn multiples_are_apart(d: Int, n: Int) {
+  require divides(d, n)
+  claim every near in n - d + 1..n + d { near == n or not divides(d, near) } by {
+    divides_exactly(d, n)
+    divides_exactly(d, near)
+    scaling_keeps_order(n / d, near / d, d)
+  }
 }
 
 // Reducing a factor doesn't change a product's remainder.
@@ -145,6 +171,18 @@ pub proof fn euclids_lemma(a: Int, b: Int, c: Int) {
   gcd_scales(a, b, c)
   divides_multiple(a, c, a * c)
   gcd_is_greatest(a * c, b * c, a)
+}
+
+pub proof fn coprime_to_product(a: Int, b: Int, c: Int) {
+  require are_coprime(a, b), are_coprime(a, c)
+  claim are_coprime(a, b * c)
+
+  common = gcd(a, b * c)
+  gcd_divides(a, b * c)
+  coprime_either_way(a, b)
+  coprime_to_divisor(b, a, common)
+  euclids_lemma(common, b, c)
+  only_one_divides_both(a, c, common)
 }
 
 pub proof fn canceling_leaves_coprime(a: Int, b: Int) {

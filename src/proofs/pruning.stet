@@ -32,3 +32,60 @@ proof fn least_is_in_bounds(split: Split, a: Int, b: Int, cap: Whole?) {
   quotient_bound(b * count - 1, a, least)
   scaling_keeps_order(least, (b * most).ceil_div(spare), spare)
 }
+
+// The sums that `minus_unit` does, which come to the same thing if b and d share nothing.
+proof fn difference_is_lowest(a: Int, b: Int, d: Int) {
+  spec shared_part = gcd(b, d)
+  spec numerator = a * (d / shared_part) - b / shared_part
+  spec canceled = gcd(numerator, shared_part)
+  spec below = b / shared_part * (d / canceled)
+
+  require are_coprime(a, b), d > 0, b < a * d
+
+  claim numerator > 0
+    and are_coprime(numerator / canceled, below)
+    and numerator / canceled * (b * d) == (a * d - b) * below
+
+  (own_b, own_d) = (b / shared_part, d / shared_part)
+  divisibility.canceling_leaves_coprime(b, d)
+  multiply_both_sides(d, shared_part * own_d, a)
+  prove a * d - b == shared_part * numerator
+  divisibility.divides_multiple(own_b, shared_part, b)
+  divisibility.coprime_to_divisor(a, b, own_b)
+  own_parts_do_not_cancel(a, own_b, own_d)
+
+  (above, kept) = (numerator / canceled, shared_part / canceled)
+  divisibility.canceling_leaves_coprime(numerator, shared_part)
+  divisibility.divides_multiple(above, canceled, numerator)
+  divisibility.coprime_to_divisor(own_b * own_d, numerator, above)
+  divisibility.coprime_to_product(above, own_b * own_d, kept)
+  divisibility.divides_multiple(canceled, kept * own_d, d)
+  prove below == own_b * own_d * kept
+  multiply_both_sides(d, canceled * (d / canceled), above * b)
+  multiply_both_sides(numerator, canceled * above, b * (d / canceled))
+  multiply_both_sides(b, shared_part * own_b, numerator * (d / canceled))
+  multiply_both_sides(a * d - b, shared_part * numerator, below)
+}
+
+proof fn own_parts_do_not_cancel(a: Int, b: Int, d: Int) {
+  spec numerator = a * d - b
+
+  require are_coprime(a, b), are_coprime(b, d), numerator > 0
+
+  claim are_coprime(b * d, numerator)
+
+  with_b = gcd(numerator, b)
+  divisibility.gcd_divides(numerator, b)
+  divisibility.divides_combination(with_b, numerator, 1, b, 1)
+  divisibility.coprime_either_way(a, b)
+  divisibility.coprime_to_product(b, a, d)
+  divisibility.only_one_divides_both(b, a * d, with_b)
+
+  with_d = gcd(numerator, d)
+  divisibility.gcd_divides(numerator, d)
+  divisibility.divides_combination(with_d, numerator, -1, d, a)
+  divisibility.only_one_divides_both(b, d, with_d)
+
+  divisibility.coprime_to_product(numerator, b, d)
+  divisibility.coprime_either_way(numerator, b * d)
+}

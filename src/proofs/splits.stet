@@ -1,6 +1,7 @@
 // Every sum of distinct unit fractions, whether or not the program ever meets it. The search's
 // claims are about all of these. Nothing here is compiled.
 import ./divisibility { are_coprime, divides, divides_exactly, divides_multiple, divides_product }
+import ./primality { is_prime }
 
 // The denominators, in rising order, and any common multiple of them.
 pub spec data Split { denominators: List<Int>, common: Int }
@@ -154,4 +155,61 @@ pub proof fn Split.needs_a_large_product(self, a: Int, b: Int, cap: Int) {
 
   @divides_multiples(a, b, capped_product(@denominators, cap))
   divides_exactly(b, capped_product(@denominators, cap))
+}
+
+// What's left of d once p is divided out, which takes at most `most` times.
+spec fn without_prime(d: Int, p: Int, most: Int) -> Int {
+  opaque
+
+  require d > 0, p >= 2, most >= 0, not divides(p.power(most + 1), d)
+  decreases most
+  claim result > 0 and not divides(p, result) and divides(d, p.power(most) * result)
+
+  if not divides(p, d) {
+    divides_multiple(d, p.power(most), p.power(most) * d)
+    return d
+  }
+
+  divides_exactly(p, d)
+  divisibility.divides_scaled(p.power(most), d / p, p)
+  rest = without_prime(d / p, p, most - 1)
+  divisibility.divides_scaled(d / p, p.power(most - 1) * rest, p)
+  rest
+}
+
+spec fn product_without_prime(denominators: [Int], p: Int, most: Int) -> Int {
+  opaque
+
+  require is_prime(p), most >= 0
+  require every d in denominators { d > 0 and not divides(p.power(most + 1), d) }
+  claim result > 0
+    and not divides(p, result)
+    and is_common_multiple(p.power(most) * result, denominators)
+
+  last = denominators.last() else return 1
+  earlier = denominators[..denominators.size - 1]
+  (product, rest) = (product_without_prime(earlier, p, most), without_prime(last, p, most))
+  prove every d in earlier { divides(d, p.power(most) * (product * rest)) } by {
+    divides_product(d, p.power(most) * product, rest)
+  }
+
+  divides_product(last, p.power(most) * rest, product)
+  proof if divides(p, product * rest) { primality.prime_divides_a_factor(p, product, rest) }
+  product * rest
+}
+
+// Otherwise the denominators would have a common multiple with fewer p's than b has.
+pub proof fn Split.has_multiple_of(self, a: Int, b: Int, p: Int, exponent: Int) {
+  require @is_of(a, b), are_coprime(a, b), @denominators.size > 0
+  require is_prime(p), exponent >= 0, divides(p.power(exponent), b)
+  claim any d in @denominators { divides(p.power(exponent), d) }
+
+  divides_multiple(1, @denominators[0], @denominators[0])
+  if every d in @denominators { not divides(p.power(exponent), d) } {
+    lower = p.power(exponent - 1)
+    product = product_without_prime(@denominators, p, exponent - 1)
+    @divides_multiples(a, b, lower * product)
+    divisibility.divides_through(p.power(exponent), b, lower * product)
+    divisibility.divides_scaled(p, product, lower)
+  }
 }
