@@ -31,12 +31,11 @@ pub spec fn Solution.solves(self, a: Int, b: Int) -> Bool {
   0 < @x < @y and a * @x * @y == b * (@x + @y)
 }
 
-pub spec fn Solution.passes(self, is_usable: fn(Pair) -> Bool) -> Bool {
-  opaque
-
-  every pair: Pair {
-    if pair.value() == self and is_usable(pair) returns answer { answer }
-  }
+// Says which pairs a caller can use. `allows` says the same of those that the solver never builds.
+pub trait PairFilter {
+  spec allows(self, solution: Solution) -> Bool
+  accepts(self, pair: Pair) -> Bool
+    claim result == @allows(pair.value())
 }
 
 // This limits memory. If there are more residues to look up, they're made a block at a time.
@@ -56,10 +55,10 @@ pub fn Solver.find_gentlest(
   factors: [Factor],
   edit budget: Budget,
   edit gentlest: Pair?,
-  is_usable: fn(Pair) -> Bool,
+  filter: any PairFilter,
 ) {
   claim if gentlest is some(pair) {
-    is_usable(pair) and pair.smaller.value() <= pair.larger.value()
+    filter.allows(pair.value()) and pair.smaller.value() <= pair.larger.value()
   }
 
   // It misses no solution.
@@ -68,7 +67,7 @@ pub fn Solver.find_gentlest(
       and are_prime_powers(factors)
       and product_of(factors) == b.value() {
     every solution: Solution {
-      if solution.solves(a.value(), b.value()) and solution.passes(is_usable) {
+      if solution.solves(a.value(), b.value()) and filter.allows(solution) {
         gentlest is some(pair) and pair.larger.value() <= solution.y
       }
     }
@@ -101,10 +100,10 @@ pub fn Solver.find_gentlest(
     // If the count had to stop at the largest Int, the budget runs out first.
     invariant count_of(outer) <= Int.max_value() or budget.steps_left < outer_index
     invariant layout.made(gentlest, best_u.value())
-    invariant if gentlest is some(pair) { is_usable(pair) }
+    invariant if gentlest is some(pair) { filter.allows(pair.value()) }
     invariant every k in outer_index..min(count_of(outer), Int.max_value()) {
       every j in 0..count_of(inner) {
-        every i in 0..count_of(tabled) { layout.offer(i, j, k, is_usable) <= best_u.value() }
+        every i in 0..count_of(tabled) { layout.offer(i, j, k, filter) <= best_u.value() }
       }
     }
 
@@ -118,11 +117,9 @@ pub fn Solver.find_gentlest(
     for inner_index, key in reverse @block {
       invariant best_before_block <= best_u.value() and budget.steps_left <= steps_before_block
       invariant layout.made(gentlest, best_u.value())
-      invariant if gentlest is some(pair) { is_usable(pair) }
+      invariant if gentlest is some(pair) { filter.allows(pair.value()) }
       invariant every j in inner_index..count_of(inner) {
-        every i in 0..count_of(tabled) {
-          layout.offer(i, j, outer_index, is_usable) <= best_u.value()
-        }
+        every i in 0..count_of(tabled) { layout.offer(i, j, outer_index, filter) <= best_u.value() }
       }
 
       spec best_before_key = best_u.value()
@@ -130,10 +127,10 @@ pub fn Solver.find_gentlest(
       while link != 0 {
         invariant best_before_key <= best_u.value() and budget.steps_left <= steps_before_block
         invariant layout.made(gentlest, best_u.value())
-        invariant if gentlest is some(pair) { is_usable(pair) }
+        invariant if gentlest is some(pair) { filter.allows(pair.value()) }
         invariant 0 <= link <= @table.keys.size and (link == 0 or @table.keys[link - 1] == key)
         invariant every i in link..count_of(tabled) {
-          layout.offer(i, inner_index, outer_index, is_usable) <= best_u.value()
+          layout.offer(i, inner_index, outer_index, filter) <= best_u.value()
         }
 
         tabled_index = link - 1
@@ -150,18 +147,18 @@ pub fn Solver.find_gentlest(
         (x, :word(0)) = u.add(b).div_rem(a) else continue
         pair = Pair { smaller: x, larger: b.mul(x).div(u) }
         prove layout.made(pair, u.value())
-        if is_usable(pair) { (gentlest, best_u) = (pair, u) }
+        if filter.accepts(pair) { (gentlest, best_u) = (pair, u) }
       }
     }
   }
 
   proof if gentlest is not none { layout.nearer_is_gentler(best_u.value(), best_u.value()) }
   prove every solution: Solution {
-    if layout.is_valid() and solution.solves(a.value(), b.value()) and solution.passes(is_usable) {
+    if layout.is_valid() and solution.solves(a.value(), b.value()) and filter.allows(solution) {
       gentlest is some(pair) and pair.larger.value() <= solution.y
     }
   } by {
-    layout.best_offer_is_gentlest(best_u.value(), gentlest, solution, is_usable)
+    layout.best_offer_is_gentlest(best_u.value(), gentlest, solution, filter)
   }
 }
 

@@ -2,16 +2,27 @@ import ./budget { OutOfBudget }
 import ./helpers { ample_budget }
 import ./primes
 
-fn solve(a: Whole, b: Whole, is_usable: fn(Pair) -> Bool) -> Pair? {
+type Wanted = only(Pair) | all_but(List<Pair>)
+
+Wanted is PairFilter {
+  spec fn allows(self, solution: Solution) -> Bool {
+    match self {
+      :only(wanted) => wanted.value() == solution
+      :all_but(refused) => every other in refused { other.value() != solution }
+    }
+  }
+
+  fn accepts(self, offered: Pair) -> Bool {
+    match self {
+      :only(wanted) => wanted == offered
+      :all_but(refused) => not refused.has(offered)
+    }
+  }
+}
+
+fn solve(a: Whole, b: Whole, wanted: Wanted) -> Pair? {
   var budget = ample_budget(), solver = Solver.new(), gentlest: Pair? = none
-  solver.find_gentlest(
-    a,
-    b,
-    primes.factorize(b, edit budget),
-    edit budget,
-    edit gentlest,
-    is_usable,
-  )
+  solver.find_gentlest(a, b, primes.factorize(b, edit budget), edit budget, edit gentlest, wanted)
   gentlest
 }
 
@@ -34,7 +45,7 @@ fn plain_pairs(a: Int, b: Int) -> List<Pair> {
 fn all_pairs(a: Int, b: Int) -> List<Pair> {
   var found = List<Pair>()
   loop {
-    next = solve(whole.of(a), whole.of(b), offered => not found.has(offered)) else return found
+    next = solve(whole.of(a), whole.of(b), :all_but(found)) else return found
     found.push(next)
   }
 }
@@ -61,7 +72,7 @@ test "finds every pair when the denominator has many divisors" {
 fn finds_planted(x: Whole, y: Whole) -> Bool {
   common = x.add(y).gcd(x.mul(y))
   planted = Pair { smaller: x.min(y), larger: x.max(y) }
-  solve(x.add(y).div(common), x.mul(y).div(common), offered => offered == planted) == planted
+  solve(x.add(y).div(common), x.mul(y).div(common), :only(planted)) == planted
 }
 
 test "finds a planted pair, even when a and b are long" (m: u32, n: u32, scale: u16) {
@@ -83,7 +94,7 @@ test "finds a planted pair when the residues take several blocks" {
 
 // Here u = 1 has u + b = 0 modulo 2^64, but not modulo a.
 test "a match in the low word alone isn't a solution" {
-  expect solve(whole.of(2).pow(65), :word(u64.max_value()), _ => true) is none
+  expect solve(whole.of(2).pow(65), :word(u64.max_value()), :all_but([])) is none
 }
 
 test "too many divisors use up the budget" {
@@ -97,6 +108,6 @@ test "too many divisors use up the budget" {
     factors,
     edit budget,
     edit gentlest,
-    _ => true,
+    Wanted.all_but([]),
   ) fails OutOfBudget {}
 }

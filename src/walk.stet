@@ -9,7 +9,7 @@
 part proofs/pruning
 
 import ./budget { Budget }
-import ./pairs { Pair, Solver }
+import ./pairs { Pair, PairFilter, Solution, Solver }
 import ./primes { Factor, are_prime_powers, is_factorization }
 import ./proofs/divisibility { are_coprime, divides, gcd }
 import ./proofs/primality { theorems_hold }
@@ -19,7 +19,7 @@ import ./whole { Whole, one }
 // What's left to expand, which is a/b in lowest terms.
 pub data Rest { a: Whole, b: Whole }
 
-spec fn Rest.is_lowest(self) -> Bool { are_coprime(@a.value(), @b.value()) }
+pub spec fn Rest.is_lowest(self) -> Bool { are_coprime(@a.value(), @b.value()) }
 
 // No later term may be a multiple of `stride` unless it's above `denominator`. That keeps the
 // denominators distinct, and means that the walk reaches each set of them only once.
@@ -49,7 +49,7 @@ pub type Walk {
   known_primes: List<Whole> = [],  // This is scratch space.
 }
 
-spec fn is_under(cap: Whole?, denominator: Int) -> Bool {
+pub spec fn is_under(cap: Whole?, denominator: Int) -> Bool {
   if cap is some(most) { denominator <= most.value() }
 }
 
@@ -67,12 +67,48 @@ spec fn completes(split: Split, rest: Rest, terms_left: Int, path: [Choice], cap
     and every choice in path { is_under(cap, choice.denominator.value()) }
 }
 
+spec fn is_exhausted(rest: Rest, terms_left: Int, path: [Choice], cap: Whole?) -> Bool {
+  every split: Split { not completes(split, rest, terms_left, path, cap) }
+}
+
+// Either nothing was found, or the find was under the earlier cap, and the cap is now just below
+// it.
+spec fn Walk.follows(self, earlier: Walk, length: Int) -> Bool {
+  (@best == earlier.best and @cap == earlier.cap)
+    or (@best is some(found)
+      and @cap is some(most)
+      and found.size == length
+      and is_under(earlier.cap, most.value() + 1)
+      and every d in found { d.value() <= most.value() + 1 })
+}
+
+spec fn Walk.is_path_under_cap(self) -> Bool {
+  every choice in @path { is_under(@cap, choice.denominator.value()) }
+}
+
 pub fn Walk.new(budget: Budget) -> Walk { Walk { budget } }
 
 // Looks for `length` terms with no denominator above `cap`. `factors` are those of the target's
 // denominator. If the budget runs out, this fails, and `best` is the best that it had found.
 pub fn Walk.run(edit self, target: Rest, factors: [Factor], length: Int, cap: Whole?) {
   require length >= 2
+  proved require @best is none
+    and target.is_lowest()
+    and is_factorization(factors, target.b.value())
+  claim if @best is some(found) {
+    found.size == length and every d in found { is_under(cap, d.value()) }
+  }
+
+  // If it finishes, and there's any such expansion, it has found one that's at least as gentle.
+  claim if succeeds and theorems_hold() {
+    every split: Split {
+      if split.is_of(target.a.value(), target.b.value())
+          and split.length() == length
+          and is_under(cap, split.largest()) {
+        @best is some(found) and every d in found { d.value() <= split.largest() }
+      }
+    }
+  }
 
   @cap = cap
   @path.clear()
@@ -83,9 +119,23 @@ pub fn Walk.run(edit self, target: Rest, factors: [Factor], length: Int, cap: Wh
 const steps_per_term = 12
 
 fn Walk.descend(edit self, rest: Rest, earlier_factors: [Factor], terms_left: Int) {
+  proved require rest.is_lowest() and terms_left >= 2 and @is_path_under_cap()
+  proved require if theorems_hold() { are_prime_powers(earlier_factors) }
+  claim @follows(old self, old @path.size + terms_left)
+  claim if succeeds { @path == old @path }
+  claim if succeeds and theorems_hold() { is_exhausted(rest, terms_left, @path, @cap) }
+
   @budget.spend(steps_per_term, rest.b)
   in_order = @candidates_in_order(rest, terms_left) else return
   factors = @factorize(rest.b, earlier_factors)
+  prove every split: Split {
+    if theorems_hold() and completes(split, rest, terms_left, @path, @cap) {
+      every factor in factors { has_multiple(split, factor.value()) }
+    }
+  } by {
+    prime_powers_are_strides(split, rest.a.value(), rest.b.value(), factors)
+  }
+
   Candidates { first, last, stride } = @fewest_candidates(in_order, factors) else return
 
   if terms_left == 2 {
@@ -95,24 +145,47 @@ fn Walk.descend(edit self, rest: Rest, earlier_factors: [Factor], terms_left: In
 
   var denominator = copy first
   while not last.is_below(denominator) and @can_improve_with(denominator) {
+    invariant @path == old @path and @follows(old self, @path.size + terms_left)
+    invariant divides(stride.value(), denominator.value())
+      and rest.b.value() < rest.a.value() * denominator.value()
+    invariant every split: Split {
+      if theorems_hold() and completes(split, rest, terms_left, @path, @cap) {
+        Candidates { first: denominator, last, stride }.lead_to(split)
+      }
+    }
+
     @budget.spend(@path.size + 1, denominator)
     if is_open(@path, denominator) {
       @path.push(Choice { denominator, stride })
-      @descend(rest.minus_unit(denominator), factors, terms_left - 1)
+      next = rest.minus_unit(denominator)
+      @descend(next, factors, terms_left - 1)
       _ = @path.pop()
+
+      prove every split: Split {
+        if theorems_hold() and completes(split, rest, terms_left, @path, @cap) {
+          every d in split.denominators { d != denominator.value() }
+        }
+      } by {
+        branch_covers(split, rest, terms_left, @path, @cap, Choice { denominator, stride }, next)
+      }
     }
 
+    proof divisibility.multiples_are_apart(stride.value(), denominator.value())
     denominator = denominator.add(stride)
   }
 }
 
 // Each find lowers the cap, perhaps to below a denominator that's already on the path.
 fn Walk.can_improve_with(self, denominator: Whole) -> Bool {
+  claim result == (is_under(@cap, denominator.value()) and @is_path_under_cap())
+
   some(cap) = @cap else return true
   not cap.is_below(denominator) and not @path.any(choice => cap.is_below(choice.denominator))
 }
 
 fn is_open(path: [Choice], denominator: Whole) -> Bool {
+  claim result == leaves_open(path, denominator.value())
+
   path.all(
     choice => choice.denominator.is_below(denominator) or not choice.stride.divides(denominator)
   )
@@ -217,35 +290,70 @@ fn Walk.factorize(edit self, b: Whole, earlier_factors: [Factor]) -> List<Factor
 
 // A pair is kept even if the budget runs out before the solver has seen them all.
 fn Walk.finish(edit self, rest: Rest, factors: [Factor]) {
+  proved require rest.is_lowest()
+    and is_factorization(factors, rest.b.value())
+    and @is_path_under_cap()
+  claim @path == old @path and @follows(old self, @path.size + 2)
+  claim if succeeds and theorems_hold() { is_exhausted(rest, 2, @path, @cap) }
+
   var gentlest: Pair? = none
-  @solver.find_gentlest(
-    rest.a,
-    rest.b,
-    factors,
-    edit @budget,
-    edit gentlest,
-    pair => is_usable(pair, @path, @cap),
-  ) catch stop {
+  room = Room { path: @path, cap: @cap }
+  @solver.find_gentlest(rest.a, rest.b, factors, edit @budget, edit gentlest, room) catch stop {
     @keep(gentlest)
     fail stop
+  }
+
+  prove every split: Split {
+    if theorems_hold() and completes(split, rest, 2, @path, @cap) {
+      gentlest is some(pair) and pair.larger.value() <= split.denominators[1]
+    }
+  } by {
+    two_terms_solve(split, rest.a.value(), rest.b.value())
   }
 
   @keep(gentlest)
 }
 
 fn Walk.keep(edit self, found: Pair?) {
+  proved require @is_path_under_cap()
+  proved require if found is some(pair) {
+    pair.smaller.value() <= pair.larger.value() and is_under(@cap, pair.larger.value())
+  }
+
+  claim @path == old @path and @follows(old self, @path.size + 2)
+  claim if found is some(pair) {
+    not (is_under(@cap, pair.larger.value()) and @is_path_under_cap())
+  }
+
   pair = found else return
 
   var largest = pair.larger
-  for choice in @path { largest = largest.max(choice.denominator) }
+  for done, choice in @path {
+    invariant largest.value() == pair.larger.value()
+      or any other in @path { other.denominator.value() == largest.value() }
+    invariant pair.larger.value() <= largest.value()
+      and every i in 0..done { @path[i].denominator.value() <= largest.value() }
+
+    largest = largest.max(choice.denominator)
+  }
+
   @best = @path.map(choice => choice.denominator) + [pair.smaller, pair.larger]
   @cap = largest.sub(one)
 }
 
-fn is_usable(pair: Pair, path: [Choice], cap: Whole?) -> Bool {
-  not (cap is some(most) and most.is_below(pair.larger))
-    and is_open(path, pair.smaller)
-    and is_open(path, pair.larger)
+// What the path and the cap leave for the last two terms.
+data Room { path: [Choice], cap: Whole? }
+
+Room is PairFilter {
+  spec fn allows(self, solution: Solution) -> Bool {
+    is_under(@cap, solution.y) and leaves_open(@path, solution.x) and leaves_open(@path, solution.y)
+  }
+
+  fn accepts(self, pair: Pair) -> Bool {
+    not (@cap is some(most) and most.is_below(pair.larger))
+      and is_open(@path, pair.smaller)
+      and is_open(@path, pair.larger)
+  }
 }
 
 // Only a divisor of what the two denominators share can cancel (Knuth, section 4.5.1).

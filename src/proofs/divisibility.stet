@@ -63,11 +63,15 @@ pub proof fn divides_scaled(d: Int, n: Int, k: Int) {
 
 pub proof fn multiples_are_apart(d: Int, n: Int) {
   require divides(d, n)
+  claim divides(d, n + d)
   claim every near in n - d + 1..n + d { near == n or not divides(d, near) } by {
     divides_exactly(d, n)
     divides_exactly(d, near)
     scaling_keeps_order(n / d, near / d, d)
   }
+
+  divides_exactly(d, n)
+  divides_multiple(d, n / d + 1, n + d)
 }
 
 // Reducing a factor doesn't change a product's remainder.

@@ -33,6 +33,17 @@ proof fn least_is_in_bounds(split: Split, a: Int, b: Int, cap: Whole?) {
   scaling_keeps_order(least, (b * most).ceil_div(spare), spare)
 }
 
+proof fn prime_powers_are_strides(split: Split, a: Int, b: Int, factors: [Factor]) {
+  require split.is_of(a, b), are_coprime(a, b), split.denominators.size > 0
+  require theorems_hold(), is_factorization(factors, b)
+  claim every factor in factors { has_multiple(split, factor.value()) }
+
+  primes.factors_divide_product(factors)
+  prove every factor in factors { has_multiple(split, factor.value()) } by {
+    split.has_multiple_of(a, b, factor.prime.value(), factor.exponent)
+  }
+}
+
 // The sums that `minus_unit` does, which come to the same thing if b and d share nothing.
 proof fn difference_is_lowest(a: Int, b: Int, d: Int) {
   spec shared_part = gcd(b, d)
@@ -88,4 +99,45 @@ proof fn own_parts_do_not_cancel(a: Int, b: Int, d: Int) {
 
   divisibility.coprime_to_product(numerator, b, d)
   divisibility.coprime_either_way(numerator, b * d)
+}
+
+// A split that has this choice as its least multiple of the stride goes on down that branch.
+proof fn branch_covers(
+  split: Split,
+  rest: Rest,
+  terms_left: Int,
+  path: [Choice],
+  cap: Whole?,
+  choice: Choice,
+  next: Rest,
+) {
+  spec d = choice.denominator.value()
+
+  require completes(split, rest, terms_left, path, cap), rest.is_lowest()
+  require every other in split.denominators {
+    if divides(choice.stride.value(), other) { d <= other }
+  }
+
+  require next.a.value() * (rest.b.value() * d)
+    == (rest.a.value() * d - rest.b.value()) * next.b.value()
+  require is_exhausted(next, terms_left - 1, path + [choice], cap)
+
+  claim every other in split.denominators { other != d }
+
+  if split.denominators.find_where(other => other == d) is some(at) {
+    (a, b) = (rest.a.value(), rest.b.value())
+    split.takes_off(a, b, at)
+    split.without(at).is_of_equal(a * d - b, b * d, next.a.value(), next.b.value())
+    prove completes(split.without(at), next, terms_left - 1, path + [choice], cap)
+  }
+}
+
+proof fn two_terms_solve(split: Split, a: Int, b: Int) {
+  require split.is_of(a, b), split.denominators.size == 2
+  claim Solution { x: split.denominators[0], y: split.denominators[1] }.solves(a, b)
+
+  (x, y) = (split.denominators[0], split.denominators[1])
+  split.takes_off(a, b, 1)
+  split.without(1).takes_off(a * y - b, b * y, 0)
+  scaling_keeps_order((a * y - b) * x - b * y, 0, split.common)
 }

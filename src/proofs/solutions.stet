@@ -240,9 +240,9 @@ spec fn Layout.made(self, found: Pair?, u: Int) -> Bool {
 }
 
 // The u at these indexes, if their keys match and it gives a usable pair, and otherwise 0.
-spec fn Layout.offer(self, i: Int, j: Int, k: Int, is_usable: fn(Pair) -> Bool) -> Int {
+spec fn Layout.offer(self, i: Int, j: Int, k: Int, filter: any PairFilter) -> Int {
   u = @u(i, j, k)
-  if @tabled_key(i) == @sought_key(j, k) and @gives_pair(u) and @solution(u).passes(is_usable) {
+  if @tabled_key(i) == @sought_key(j, k) and @gives_pair(u) and filter.allows(@solution(u)) {
     u
   } else {
     0
@@ -254,12 +254,12 @@ proof fn Layout.best_offer_is_gentlest(
   best_u: Int,
   found: Pair?,
   solution: Solution,
-  is_usable: fn(Pair) -> Bool,
+  filter: any PairFilter,
 ) {
-  require @is_valid(), @made(found, best_u), solution.solves(@a, @b), solution.passes(is_usable)
+  require @is_valid(), @made(found, best_u), solution.solves(@a, @b), filter.allows(solution)
   require every k in 0..count_of(@outer) {
     every j in 0..count_of(@inner) {
-      every i in 0..count_of(@tabled) { @offer(i, j, k, is_usable) <= best_u }
+      every i in 0..count_of(@tabled) { @offer(i, j, k, filter) <= best_u }
     }
   }
 
@@ -269,6 +269,6 @@ proof fn Layout.best_offer_is_gentlest(
   @solution_has_divisor(solution)
   (i, j, k) = @indexes_of(u)
   @keys_match(i, j, k)
-  prove @offer(i, j, k, is_usable) == u
+  prove @offer(i, j, k, filter) == u
   @nearer_is_gentler(u, best_u)
 }

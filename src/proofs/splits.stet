@@ -19,6 +19,10 @@ pub spec fn Split.is_of(self, a: Int, b: Int) -> Bool {
     and parts(@denominators, @common) * b == a * @common
 }
 
+pub spec fn Split.length(self) -> Int { @denominators.size }
+
+pub spec fn Split.largest(self) -> Int { @denominators.last() else 0 }
+
 pub spec fn is_rising(denominators: [Int]) -> Bool {
   every j in 0..denominators.size {
     every i in 0..j { denominators[i] < denominators[j] }
@@ -71,6 +75,16 @@ proof fn Split.is_bounded(self, a: Int, b: Int, low: Int, high: Int) {
   mul_monotonic(count * @common, total * high, b)
   scaling_keeps_order(a * low, count * b, @common)
   scaling_keeps_order(count * b, a * high, @common)
+}
+
+pub proof fn Split.is_of_equal(self, a: Int, b: Int, p: Int, q: Int) {
+  require @is_of(a, b), b > 0, p * b == a * q
+  claim @is_of(p, q)
+
+  total = parts(@denominators, @common)
+  multiply_both_sides(total * b, a * @common, q)
+  multiply_both_sides(p * b, a * q, @common)
+  scaling_keeps_order(total * q, p * @common, b)
 }
 
 pub spec fn Split.without(self, at: Int) -> Split {
