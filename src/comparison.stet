@@ -1,7 +1,10 @@
 // Runs each method and the search on a fraction, and ranks what they give.
+import ./expansion { Expansion }
 import ./findings { Findings }
 import ./fraction { Fraction }
 import ./methods { Limits, Method, Refusal }
+import ./proofs/primality { theorems_hold }
+import ./proofs/splits { Split }
 import ./ranking { Entry, Order }
 import ./search
 
@@ -21,6 +24,58 @@ pub type Comparison {
   claim ranking.is_ranked(@entries, @order)
   claim ranking.has_no_repeats(@entries)
   claim every find in @findings.finds { ranking.lists(@entries, find.terms, "search") }
+  claim if theorems_hold() { @findings.misses_nothing(@target) }
+
+// No sum of distinct unit fractions, of any size, beats a label.
+pub proof fn labels_are_true(compared: Comparison, expansion: Expansion, rival: Split) {
+  spec findings = compared.findings
+
+  require theorems_hold(), compared.target.has_split(rival)
+
+  claim if findings.is_shortest(expansion) { expansion.length() <= rival.length() }
+  claim if findings.gentlest_up_to(expansion) is some(most) and rival.length() <= most {
+    expansion.largest() <= rival.largest()
+  }
+
+  compared.explains(rival)
+}
+
+// Nor does one have a length that's "ruled out", or beat the finds where there's "nothing gentler".
+pub proof fn summary_is_true(compared: Comparison, rival: Split) {
+  spec findings = compared.findings
+
+  require theorems_hold(), compared.target.has_split(rival)
+
+  claim every row in findings.summary() {
+    if row.first <= rival.length() <= row.last {
+      match row.outcome {
+        :ruled_out => false
+        :nothing_gentler => any find in findings.finds {
+          find.length() < rival.length() and find.largest() <= rival.largest()
+        }
+        :found(_) | :found_then_stopped(_) | :stopped => true
+      }
+    }
+  }
+
+  compared.explains(rival)
+}
+
+proof fn Comparison.explains(self, rival: Split) {
+  spec length = rival.length()
+
+  require theorems_hold(), @target.has_split(rival)
+
+  claim length >= 1
+  claim if length <= @findings.lengths_tried and @findings.is_finished(length) {
+    any find in @findings.finds {
+      find.length() <= length and find.largest() <= rival.largest()
+    }
+  }
+
+  rival.short_cases(@target.numerator.value(), @target.denominator.value())
+  prove @findings.accounts_for(rival)
+}
 
 pub fn Comparison.of(target: Fraction, settings: Settings) -> Comparison {
   claim result.target == target and result.order == settings.order

@@ -2,6 +2,8 @@
 // that they propose can be printed until it has passed the check here.
 import big { Nat }
 import ./fraction { Fraction, quotient }
+import ./proofs/divisibility
+import ./proofs/splits { Split }
 
 // The unit fraction 1/denominator, which is `parts` over the expansion's common denominator.
 pub data Term { denominator: Nat, parts: Nat }
@@ -40,10 +42,31 @@ pub proof fn no_denominator_repeats(expansion: Expansion, i: Int, j: Int) {
   claim expansion.terms[i].denominator.value() < expansion.terms[j].denominator.value()
 }
 
+pub spec fn Expansion.split(self) -> Split {
+  Split {
+    denominators: @terms.map(term => term.denominator.value()),
+    common: @common_denominator.value(),
+  }
+}
+
+// So what's proved of every split is true of every expansion that passes the check.
+pub proof fn every_expansion_is_a_split(expansion: Expansion) {
+  claim expansion.target.has_split(expansion.split())
+
+  common = expansion.common_denominator.value()
+  prove every term in expansion.terms {
+    divisibility.divides(term.denominator.value(), common)
+      and splits.part(term.denominator.value(), common) == term.parts.value()
+  } by {
+    divisibility.divides_multiple(term.denominator.value(), term.parts.value(), common)
+  }
+}
+
 // Returns the expansion with these denominators, in any order. It panics if they aren't one, which
 // would be a bug in whatever proposed them.
 pub fn Expansion.of(target: Fraction, take denominators: List<Nat>) -> Expansion {
-  claim result.target == target
+  claim result.target == target and result.length() == denominators.size
+  claim any denominator in denominators { denominator.value() == result.largest() }
 
   denominators.sort_with((a, b) => a.compare(b) < 0)
 

@@ -1,6 +1,8 @@
 // What the search established, and which expansions that lets us call shortest or gentlest.
 import big { Nat }
 import ./expansion { Expansion }
+import ./fraction { Fraction }
+import ./proofs/splits { Split }
 
 // The search tries each length in turn, and looks for an expansion that's gentler than any that it
 // has already found. So a length that it finished with no find has none of those.
@@ -15,6 +17,21 @@ pub fn Findings.is_finished(self, length: Int) -> Bool {
   claim result == (1 <= length <= @lengths_tried and every other in @stopped { other != length })
 
   1 <= length <= @lengths_tried and not @stopped.has(length)
+}
+
+// Whatever sum has a finished length, some find is at least as short and at least as gentle.
+pub spec fn Findings.misses_nothing(self, target: Fraction) -> Bool {
+  every split: Split {
+    if target.has_split(split) { @accounts_for(split) }
+  }
+}
+
+pub spec fn Findings.accounts_for(self, split: Split) -> Bool {
+  split.length() > @lengths_tried
+    or any length in @stopped { length == split.length() }
+    or any find in @finds {
+      find.length() <= split.length() and find.largest() <= split.largest()
+    }
 }
 
 // Returns how many lengths were finished before the first that wasn't.

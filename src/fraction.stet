@@ -3,10 +3,15 @@ import big { Nat }
 import system
 import ./euclid
 import ./proofs/divisibility { are_coprime, canceling_leaves_coprime }
+import ./proofs/splits { Split }
 
 // A fraction above zero, as it was written, so it needn't be in lowest terms.
 pub data Fraction { numerator: Nat, denominator: Nat }
   where not numerator.is_zero() and not denominator.is_zero()
+
+pub spec fn Fraction.has_split(self, split: Split) -> Bool {
+  split.is_of(@numerator.value(), @denominator.value())
+}
 
 pub Fraction is Shown {
   fn text(self) -> Text { "{@numerator}/{@denominator}" }

@@ -57,6 +57,7 @@ pub fn Solver.find_gentlest(
   edit gentlest: Pair?,
   filter: any PairFilter,
 ) {
+  claim if succeeds { Budget.spend never failed }
   claim if gentlest is some(pair) {
     filter.allows(pair.value()) and pair.smaller.value() <= pair.larger.value()
   }

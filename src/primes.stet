@@ -63,6 +63,7 @@ proof fn no_prime_is_missing(factors: [Factor], p: Int) {
 
 // Returns the factorization, with the smallest prime first.
 pub fn factorize(number: Whole, edit budget: Budget) -> List<Factor> {
+  claim if succeeds { Budget.spend never failed }
   claim if succeeds { is_factorization(result, number.value()) }
 
   var primes = List<Whole>()
@@ -81,6 +82,7 @@ pub fn factorize_over(
   edit factors: List<Factor>,
   edit budget: Budget,
 ) {
+  claim if succeeds { Budget.spend never failed }
   claim if succeeds { product_of(factors) == number.value() }
   claim if are_prime(old primes) { are_prime_powers(factors) }
 
@@ -207,6 +209,7 @@ fn odd_primes_below(limit: u64) -> List<TrialPrime> {
 // Adds each prime that divides the number, at least once.
 pub fn add_primes(number: Whole, edit primes: List<Whole>, edit budget: Budget) {
   require number != whole.zero
+  claim if succeeds { Budget.spend never failed }
   claim if theorems_hold() and are_prime(old primes) { are_prime(primes) }
 
   rest = add_small_primes(number, edit primes, edit budget)
@@ -261,6 +264,7 @@ inline fn add_small_primes(number: Whole, edit primes: List<Whole>, edit budget:
 // The number is a prime, or else has no factor below the trial limit.
 fn add_large_primes(number: Whole, edit primes: List<Whole>, edit budget: Budget) {
   proved require is_past_trials(number.value())
+  claim if succeeds { Budget.spend never failed }
   claim if theorems_hold() and are_prime(old primes) { are_prime(primes) }
 
   proof if number.value() < trial_limit * trial_limit and not primality.is_prime(number.value()) {
@@ -293,6 +297,7 @@ const bases: [u64; 12] = [2, 3, 5, 7, 11, 13, 17, 19, 23, 29, 31, 37]
 
 // The number has no factor below the trial limit.
 fn is_prime(number: Whole, edit budget: Budget) -> Bool {
+  claim if succeeds { Budget.spend never failed }
   claim if succeeds and result and theorems_hold() { primality.is_prime(number.value()) }
 
   for done, base in bases {
@@ -340,6 +345,7 @@ fn passes_strong_test(number: Whole, base: Whole, edit budget: Budget) -> Bool {
 // A number n is prime if, for each prime f of n - 1, some base has b^(n-1) = 1 and b^((n-1)/f) != 1
 // modulo n. The strong test implies the first of those, and some base fails it if n is composite.
 fn passes_lucas_test(number: Whole, edit budget: Budget) -> Bool {
+  claim if succeeds { Budget.spend never failed }
   claim if succeeds and result and theorems_hold() { primality.has_lucas_witnesses(number.value()) }
 
   minus_one = number.sub(one)

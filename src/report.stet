@@ -66,6 +66,13 @@ fn describe(rank: Int, entry: Entry, findings: Findings, shows_working: Bool) ->
 }
 
 fn labels(expansion: Expansion, findings: Findings) -> Text {
+  claim result.starts_with(" [shortest") == findings.is_shortest(expansion)
+  claim if findings.gentlest_up_to(expansion) is some(most) and most > 1 {
+    result.ends_with("gentlest of up to {terms(most)}]")
+  } else {
+    result == "" or result == " [shortest]"
+  }
+
   var earned = List<Text>()
   if findings.is_shortest(expansion) { earned.push("shortest") }
   if findings.gentlest_up_to(expansion) is some(most) and most > 1 {

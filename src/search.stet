@@ -4,6 +4,8 @@ import ./expansion { Expansion }
 import ./findings { Findings }
 import ./fraction { Fraction }
 import ./primes
+import ./proofs/primality { theorems_hold }
+import ./proofs/splits { Split }
 import ./walk { Rest, Walk }
 import ./whole { Whole, one }
 
@@ -14,9 +16,34 @@ const shares = 3
 // Stops `extra_terms` lengths after the first find, or when it has used `steps`.
 pub fn search(target: Fraction, steps: Size, extra_terms: Size) -> Findings {
   claim every find in result.finds { find.target == target }
+  claim if theorems_hold() { result.misses_nothing(target) }
+
+  // A length is recorded as stopped exactly when its walk, or factoring, ran out of budget.
+  claim every Walk.run(length: length) failed {
+    any stop in result.stopped { stop == length } and length <= result.lengths_tried
+  }
+
+  claim every Walk.run(length: length) returned _ { result.is_finished(length) }
+  claim if Budget.spend failed _ { not result.stopped.is_empty() }
+  claim if not result.is_factored { result.stopped == [2] and result.lengths_tried == 2 }
 
   lowest = target.lowest_terms()
   rest = Rest { a: whole.from_nat(lowest.numerator), b: whole.from_nat(copy lowest.denominator) }
+  prove every split: Split {
+    if target.has_split(split) {
+      split.is_of(rest.a.value(), rest.b.value())
+        and split.length() >= 1
+        and (split.length() > 1 or (rest.a == one and split.largest() == rest.b.value()))
+    }
+  } by {
+    split.is_of_equal(
+      target.numerator.value(),
+      target.denominator.value(),
+      rest.a.value(),
+      rest.b.value(),
+    )
+    split.short_cases(rest.a.value(), rest.b.value())
+  }
 
   // One term needs no search. If it's enough, every other term would be smaller, and so less
   // gentle.
@@ -31,6 +58,19 @@ pub fn search(target: Fraction, steps: Size, extra_terms: Size) -> Findings {
 
   var findings = Findings { lengths_tried: 1 }, steps_left = budget.steps_left
   loop {
+    invariant if Budget.spend failed _ { not findings.stopped.is_empty() }
+    invariant if theorems_hold() { findings.misses_nothing(target) }
+    invariant every find in findings.finds {
+      find.target == target and find.length() <= findings.lengths_tried
+    }
+
+    invariant every stop in findings.stopped { stop <= findings.lengths_tried }
+    invariant every Walk.run(length: tried) failed {
+      any stop in findings.stopped { stop == tried } and tried <= findings.lengths_tried
+    }
+
+    invariant every Walk.run(length: tried) returned _ { findings.is_finished(tried) }
+
     length = findings.lengths_tried + 1
     allowance = min(steps_left, steps.ceil_div(shares))
 
@@ -52,5 +92,9 @@ pub fn search(target: Fraction, steps: Size, extra_terms: Size) -> Findings {
 }
 
 fn cap_to_improve_on(findings: Findings) -> Whole? {
+  claim if result is some(cap) {
+    any find in findings.finds { find.largest() == cap.value() + 1 }
+  }
+
   findings.finds.last().map(find => whole.from_nat(find.largest_denominator()).sub(one))
 }

@@ -123,6 +123,7 @@ fn Walk.descend(edit self, rest: Rest, earlier_factors: [Factor], terms_left: In
   proved require if theorems_hold() { are_prime_powers(earlier_factors) }
   claim @follows(old self, old @path.size + terms_left)
   claim if succeeds { @path == old @path }
+  claim if succeeds { Budget.spend never failed }
   claim if succeeds and theorems_hold() { is_exhausted(rest, terms_left, @path, @cap) }
 
   @budget.spend(steps_per_term, rest.b)

@@ -122,6 +122,19 @@ pub proof fn Split.bounds_its_least(self, a: Int, b: Int, cap: Int) {
   scaling_keeps_order(b * count, a * cap, least)
 }
 
+pub proof fn Split.short_cases(self, a: Int, b: Int) {
+  require @is_of(a, b), a > 0, b > 0
+  claim @length() >= 1
+  claim if @length() == 1 and are_coprime(a, b) { a == 1 and @largest() == b }
+
+  if @length() == 1 and are_coprime(a, b) {
+    @is_bounded(a, b, @largest(), @largest())
+    divides_multiple(a, 1, a)
+    divides_multiple(a, @largest(), b)
+    divisibility.only_one_divides_both(a, b, a)
+  }
+}
+
 proof fn parts_scale(denominators: [Int], common: Int, other: Int) {
   require is_common_multiple(common, denominators), is_common_multiple(other, denominators)
   claim parts(denominators, common) * other == parts(denominators, other) * common
