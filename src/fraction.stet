@@ -25,6 +25,13 @@ pub table ParseError | message: LogLine {
 
 // Reads "5/121", or a whole number such as "2".
 pub fn parse(text: Str) -> Fraction {
+  spec sides = text.cut('/')
+  claim if succeeds {
+    result.numerator.value() == value_of_digits(sides.0.trim(), 10)
+      and result.denominator.value()
+        == if sides.1 is some(digits) { value_of_digits(digits.trim(), 10) } else { 1 }
+  }
+
   (above, below) = text.cut('/')
   numerator = parse_number(above)
   denominator = parse_number(below else "1")

@@ -24,6 +24,15 @@ data Options {
 Options is cli.Cli { fraction as "FRACTION", rank as "--rank" }
 
 fn main() -> u8 {
+  // It compares the fraction that was typed, in the order that was asked for, and prints that.
+  claim before report.compare(target, settings, _) {
+    any cli.read<Options>(_, _, _, _, _) returned options {
+      settings.order == options.rank and fraction.parse(options.fraction) == target
+    }
+  }
+
+  claim before Console.print(text) { last report.compare returned output and text == output.text }
+
   options = cli.read<Options>("unitsum") catch e { return cli.report(e) }
   target = fraction.parse(options.fraction) catch e { return io.report(2, "unitsum: {e.message}") }
   settings = comparison.Settings {
