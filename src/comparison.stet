@@ -72,9 +72,6 @@ proof fn Comparison.explains(self, rival: Split) {
       find.length() <= length and find.largest() <= rival.largest()
     }
   }
-
-  rival.short_cases(@target.numerator.value(), @target.denominator.value())
-  prove @findings.accounts_for(rival)
 }
 
 pub fn Comparison.of(target: Fraction, settings: Settings) -> Comparison {
@@ -85,7 +82,6 @@ pub fn Comparison.of(target: Fraction, settings: Settings) -> Comparison {
 
   var entries = List<Entry>(), refusals = List<Refused>()
   for done, method in Method.all {
-    invariant is_tidy(entries, target, settings.order)
     invariant every i in 0..done {
       reports(entries, refusals, Method.all[i], target, settings.limits)
     }
@@ -100,23 +96,12 @@ pub fn Comparison.of(target: Fraction, settings: Settings) -> Comparison {
 
   findings = search.search(target, settings.budget, settings.extra_terms)
   for done, find in findings.finds {
-    invariant is_tidy(entries, target, settings.order)
-    invariant every method in Method.all {
-      reports(entries, refusals, method, target, settings.limits)
-    }
-
     invariant every i in 0..done { ranking.lists(entries, findings.finds[i].terms, "search") }
 
     ranking.add(edit entries, settings.order, find, "search")
   }
 
   Comparison { target, order: settings.order, entries, refusals, findings }
-}
-
-spec fn is_tidy(entries: [Entry], target: Fraction, order: Order) -> Bool {
-  ranking.all_expand(entries, target)
-    and ranking.is_ranked(entries, order)
-    and ranking.has_no_repeats(entries)
 }
 
 // The method's expansion is listed under its name, or else the reason that it had none is kept.

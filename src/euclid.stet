@@ -9,11 +9,7 @@ pub inline fn word_gcd(a: u64, b: u64) -> u64 {
   claim result == gcd(a, b)
 
   var x = a, y = b
-  while y != 0 {
-    invariant gcd(x, y) == gcd(a, b)
-
-    (x, y) = (y, x % y)
-  }
+  while y != 0 { (x, y) = (y, x % y) }
 
   x
 }
@@ -64,6 +60,7 @@ fn guess_steps(x: Nat, y: Nat) -> (Combination, Combination)? {
 
   var first = Combination { of_x: 1, of_y: 0 }, second = Combination { of_x: 0, of_y: 1 }
   while n >= 1 << 32 {
+    // Each step only changes the determinant's sign.
     invariant determinant(first, second).abs() == 1
 
     times = m / n

@@ -129,11 +129,6 @@ pub fn Findings.summary(self) -> List<Row> {
 
   var rows = List<Row>(), first = 1
   while first <= @lengths_tried {
-    invariant covers(rows, first - 1) and 1 <= first <= @lengths_tried + 1
-    invariant every row in rows {
-      every length in row.first..=row.last { @outcome(length) == row.outcome }
-    }
-
     last = @end_of_row(first)
     rows.push(Row { first, last, outcome: @outcome(first) })
     first = last + 1

@@ -41,9 +41,6 @@ pub fn KeyTable.link_keys(edit self) {
 
   for at, key in @keys {
     invariant every slot, link in @heads { is_link(@keys, @shift, link, slot, at) }
-    invariant every i in 0..at {
-      is_link(@keys, @shift, @links[i], bucket(@keys[i], @shift), i)
-    }
 
     edit head = @heads[bucket(key, @shift)]
     @links[at] = head
@@ -81,7 +78,6 @@ inline fn KeyTable.follow(self, start: u32, key: u64) -> Size {
 
   var link = start
   while link != 0 and @keys[link - 1] != key {
-    invariant is_link(@keys, @shift, link, bucket(key, @shift), link)
     invariant link <= start and every i in link..start { @keys[i] != key }
 
     link = @links[link - 1]

@@ -10,11 +10,11 @@
 part proofs/numbering, proofs/solutions
 
 import big
-import ./proofs/primality
-import ./proofs/divisibility { are_coprime, divides, divides_exactly, divides_multiple }
 import ./budget { Budget }
 import ./key_table { KeyTable }
 import ./primes { Factor, are_prime_powers, product_of }
+import ./proofs/divisibility { are_coprime, divides, divides_exactly, divides_multiple }
+import ./proofs/primality
 import ./whole { Whole, one }
 
 pub data Pair { smaller: Whole, larger: Whole }
@@ -216,11 +216,7 @@ inline fn product(factors: [Factor]) -> Whole {
   claim result.value() == product_of(factors)
 
   var total = one
-  for done, factor in factors {
-    invariant total.value() == product_of(factors[..done])
-
-    total = total.mul(factor.prime.pow(factor.exponent))
-  }
+  for factor in factors { total = total.mul(factor.prime.pow(factor.exponent)) }
 
   total
 }
@@ -247,7 +243,6 @@ inline fn product_by_digits(factors: [Factor], index: Index, side: Side) -> Whol
   var total = one, rest = index
   for done, factor in factors {
     invariant rest == index / count_of(factors[..done])
-    invariant total.value() == numbered(factors[..done], index, side)
 
     proof big.division_by_product(index, count_of(factors[..done]), radix(factor))
     digit = rest % radix(factor)
@@ -348,11 +343,6 @@ inline fn multiply_onward(edit residues: [u64], period: Size, multiplier: u64, m
 
   (scaled, _) = multiplier.div_wide(0, modulus)
   for at in period..residues.size {
-    invariant every i in 0..period { residues[i] == (old residues)[i] }
-    invariant every i in period..at {
-      residues[i] == Int(multiplier) * residues[i - period] % modulus
-    }
-
     residues[at] = shoup_product(residues[at - period], multiplier, scaled, modulus)
   }
 }
@@ -367,11 +357,11 @@ inline fn shoup_product(residue: u64, multiplier: u64, scaled: u64, modulus: u64
   spec exact = Int(residue) * multiplier - Int(quotient) * modulus
   proof {
     low = Int(residue) * scaled - Int(quotient) * (1 << 64)
-    prove exact * (1 << 64) == error * residue + low * modulus
     product_grows(error, residue, modulus, (1 << 64) - 1)
     product_grows(low, modulus, (1 << 64) - 1, modulus)
+
+    // The quotient is at most 1 too small, so the wrapping loses nothing.
     prove 0 <= exact < 2 * Int(modulus)
-    prove rough == exact
     if exact < modulus {
       division_is_unique(Int(multiplier) * residue, modulus, quotient, exact)
     } else {

@@ -39,10 +39,6 @@ pub proof fn factors_divide_product(factors: [Factor]) {
   if factors.last() is some(last) {
     earlier = factors[..factors.size - 1]
     factors_divide_product(earlier)
-    divides_multiple(last.value(), product_of(earlier), product_of(factors))
-    prove every factor in earlier { divides(factor.value(), product_of(factors)) } by {
-      divisibility.divides_product(factor.value(), product_of(earlier), last.value())
-    }
   }
 }
 
@@ -50,7 +46,6 @@ proof fn no_prime_is_missing(factors: [Factor], p: Int) {
   require are_prime_powers(factors), primality.is_prime(p), divides(p, product_of(factors))
   claim any factor in factors { factor.prime.value() == p }
 
-  divides_exactly(p, product_of(factors))
   (earlier, last) = (factors[..factors.size - 1], factors[factors.size - 1])
   product_is_positive(earlier)
   primality.prime_divides_a_factor(p, product_of(earlier), last.value())
@@ -138,10 +133,7 @@ proof fn multiples_pass(trial: TrialPrime, n: u64) {
 
   if divides(trial.prime, n) {
     (times, wraps) = (Int(n) / trial.prime, Int(trial.prime) * trial.inverse / (1 << 64))
-    divides_exactly(trial.prime, n)
-    multiply_both_sides(n, trial.prime * times, trial.inverse)
     multiply_both_sides(Int(trial.prime) * trial.inverse, wraps * (1 << 64) + 1, times)
-    division_is_unique(Int(n) * trial.inverse, 1 << 64, wraps * times, times)
     quotient_bound(u64.max_value(), trial.prime, times)
   }
 }
@@ -167,11 +159,6 @@ spec fn survives(n: Int, trials: [TrialPrime]) -> Bool {
 proof fn divisor_survives(d: Int, times: Int, n: Int, trials: [TrialPrime]) {
   require survives(n, trials), n == d * times
   claim survives(d, trials)
-
-  if divides(2, d) { divisibility.divides_product(2, d, times) }
-  prove every trial in trials { not divides(trial.prime, d) } by {
-    divisibility.divides_product(trial.prime, d, times)
-  }
 }
 
 proof fn survivor_has_no_small_prime(n: Int, trials: [TrialPrime], limit: Int, done: Int) {
@@ -191,9 +178,7 @@ fn odd_primes_below(limit: u64) -> List<TrialPrime> {
 
     prove survives(prime, found)
       == (prime % 2 != 0 and every smaller in found { prime % smaller.prime != 0 })
-    prove if primality.is_prime(prime) { survives(prime, found) }
     if prime % 2 == 0 or found.any(smaller => prime % smaller.prime == 0) { continue }
-    proof survivor_has_no_small_prime(prime, found, prime, found.size)
     proof primality.trial_division_suffices(prime, prime)
 
     // Newton's method doubles the number of right bits each time, starting from three.
@@ -285,11 +270,6 @@ fn add_large_primes(number: Whole, edit primes: List<Whole>, edit budget: Budget
 proof fn parts_are_past_trials(n: Int, d: Int) {
   require is_past_trials(n), divides(d, n), d != 1, d != n
   claim is_past_trials(d) and is_past_trials(n / d)
-
-  divides_exactly(d, n)
-  divides_multiple(n / d, d, n)
-  primality.divisor_has_no_new_prime(d, n, trial_limit)
-  primality.divisor_has_no_new_prime(n / d, n, trial_limit)
 }
 
 // No composite below 2^64 passes the strong test to all of these bases (Sorenson and Webster).

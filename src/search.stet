@@ -18,7 +18,7 @@ pub fn search(target: Fraction, steps: Size, extra_terms: Size) -> Findings {
   claim every find in result.finds { find.target == target }
   claim if theorems_hold() { result.misses_nothing(target) }
 
-  // A length is recorded as stopped exactly when its walk, or factoring, ran out of budget.
+  // Running out of budget is always recorded, and a walk that finished never counts as stopped.
   claim every Walk.run(length: length) failed {
     any stop in result.stopped { stop == length } and length <= result.lengths_tried
   }

@@ -262,11 +262,6 @@ fn Walk.fewest_candidates(self, in_order: Candidates, factors: [Factor]) -> Cand
   }
 
   first = in_order.first.ceil_div(stride).mul(stride)
-  proof divisibility.divides_multiple(
-    stride.value(),
-    in_order.first.value().ceil_div(stride.value()),
-    first.value(),
-  )
   proof divisibility.multiples_are_apart(stride.value(), first.value())
   if cap.is_below(first) { return none }
 

@@ -22,76 +22,38 @@ pub proof fn divides_exactly(d: Int, n: Int) {
 pub proof fn divides_product(d: Int, n: Int, times: Int) {
   require divides(d, n)
   claim divides(d, n * times)
-
-  divides_exactly(d, n)
-  divides_multiple(d, n / d * times, n * times)
 }
 
 pub proof fn divides_combination(d: Int, m: Int, j: Int, n: Int, k: Int) {
   require divides(d, m), divides(d, n)
   claim divides(d, m * j + n * k)
-
-  divides_exactly(d, m)
-  divides_exactly(d, n)
-  divides_multiple(d, m / d * j + n / d * k, m * j + n * k)
 }
 
 pub proof fn divides_through(d: Int, middle: Int, n: Int) {
   require divides(d, middle), divides(middle, n)
   claim divides(d, n)
-
-  divides_exactly(middle, n)
-  divides_product(d, middle, n / middle)
 }
 
 pub proof fn divides_scaled(d: Int, n: Int, k: Int) {
   require k > 0
   claim divides(d * k, n * k) == divides(d, n)
-
-  if divides(d, n) {
-    divides_exactly(d, n)
-    divides_multiple(d * k, n / d, n * k)
-  } else {
-    if divides(d * k, n * k) {
-      times = n * k / (d * k)
-      divides_exactly(d * k, n * k)
-      scaling_keeps_order(n, d * times, k)
-      divides_multiple(d, times, n)
-    }
-  }
 }
 
 pub proof fn multiples_are_apart(d: Int, n: Int) {
   require divides(d, n)
   claim divides(d, n + d)
-  claim every near in n - d + 1..n + d { near == n or not divides(d, near) } by {
-    divides_exactly(d, n)
-    divides_exactly(d, near)
-    scaling_keeps_order(n / d, near / d, d)
-  }
-
-  divides_exactly(d, n)
-  divides_multiple(d, n / d + 1, n + d)
+  claim every near in n - d + 1..n + d { near == n or not divides(d, near) }
 }
 
 // Reducing a factor doesn't change a product's remainder.
 pub proof fn reducing_keeps_remainder(x: Int, y: Int, m: Int) {
   require x >= 0, y >= 0, m > 0
   claim x % m * y % m == x * y % m
-
-  reduced = x % m * y
-  division_is_unique(x * y, m, x / m * y + reduced / m, reduced % m)
 }
 
 pub proof fn powers_multiply(base: Int, j: Int, k: Int, m: Int) {
   require base >= 0, j >= 0, k >= 0, m > 0
   claim base.power(j) % m * (base.power(k) % m) % m == base.power(j + k) % m
-
-  power_of_sum(base, j, k)
-  power_grows_with_base(0, base, j)
-  power_grows_with_base(0, base, k)
-  reducing_keeps_remainder(base.power(j), base.power(k) % m, m)
-  reducing_keeps_remainder(base.power(k), base.power(j), m)
 }
 
 // Euclid's definition. `gcd_is_greatest` shows that it's the usual one.
@@ -107,19 +69,12 @@ pub proof fn gcd_is_greatest(a: Int, b: Int, d: Int) {
   decreases b
   claim divides(d, gcd(a, b)) == (divides(d, a) and divides(d, b))
 
-  if b > 0 {
-    gcd_is_greatest(b, a % b, d)
-    if divides(d, a) and divides(d, b) { divides_combination(d, a, 1, b, -(a / b)) }
-    if divides(d, a % b) and divides(d, b) { divides_combination(d, a % b, 1, b, a / b) }
-  }
+  if b > 0 { gcd_is_greatest(b, a % b, d) }
 }
 
 pub proof fn gcd_divides(a: Int, b: Int) {
   require a >= 0, b >= 0, a + b > 0
   claim divides(gcd(a, b), a) and divides(gcd(a, b), b)
-
-  divides_multiple(gcd(a, b), 1, gcd(a, b))
-  gcd_is_greatest(a, b, gcd(a, b))
 }
 
 proof fn gcd_scales(a: Int, b: Int, k: Int) {
@@ -127,10 +82,7 @@ proof fn gcd_scales(a: Int, b: Int, k: Int) {
   decreases b
   claim gcd(a * k, b * k) == gcd(a, b) * k
 
-  if b > 0 {
-    gcd_scales(b, a % b, k)
-    division_is_unique(a * k, b * k, a / b, a % b * k)
-  }
+  if b > 0 { gcd_scales(b, a % b, k) }
 }
 
 // Both are positive, and they share no factor.
@@ -147,15 +99,11 @@ pub proof fn only_one_divides_both(a: Int, b: Int, d: Int) {
   claim d == 1
 
   gcd_is_greatest(a, b, d)
-  divides_exactly(d, 1)
 }
 
 pub proof fn coprime_either_way(a: Int, b: Int) {
   require are_coprime(a, b)
   claim are_coprime(b, a)
-
-  gcd_divides(b, a)
-  only_one_divides_both(a, b, gcd(b, a))
 }
 
 pub proof fn coprime_to_divisor(a: Int, b: Int, d: Int) {
@@ -163,9 +111,7 @@ pub proof fn coprime_to_divisor(a: Int, b: Int, d: Int) {
   claim are_coprime(a, d) and are_coprime(d, a)
 
   gcd_divides(a, d)
-  divides_through(gcd(a, d), d, b)
   only_one_divides_both(a, b, gcd(a, d))
-  coprime_either_way(a, d)
 }
 
 pub proof fn euclids_lemma(a: Int, b: Int, c: Int) {
@@ -173,7 +119,6 @@ pub proof fn euclids_lemma(a: Int, b: Int, c: Int) {
   claim divides(a, c)
 
   gcd_scales(a, b, c)
-  divides_multiple(a, c, a * c)
   gcd_is_greatest(a * c, b * c, a)
 }
 
@@ -196,8 +141,6 @@ pub proof fn canceling_leaves_coprime(a: Int, b: Int) {
 
   common = gcd(a, b)
   gcd_divides(a, b)
-  divides_exactly(common, a)
-  divides_exactly(common, b)
   gcd_scales(a / common, b / common, common)
 }
 

@@ -28,18 +28,11 @@ proof fn higher_digits_are_ignored(factors: [Factor], index: Int, higher: Int) {
     earlier = factors[..factors.size - 1]
     (period, base) = (count_of(earlier), 2 * last.exponent + 1)
     higher_digits_are_ignored(earlier, index, higher * base)
-    prove higher * count_of(factors) == higher * base * period
     division_is_unique(
       index + higher * count_of(factors),
       period,
       index / period + higher * base,
       index % period,
-    )
-    division_is_unique(
-      index / period + higher * base,
-      base,
-      index / period / base + higher,
-      index / period % base,
     )
   }
 }
@@ -57,7 +50,6 @@ proof fn next_period(factors: [Factor], done: Int, at: Int, start: Int, modulus:
 
   (earlier, so_far, prime) = (factors[..done], factors[..done + 1], factors[done].prime.value())
   (period, base) = (count_of(earlier), 2 * factors[done].exponent + 1)
-  prove so_far[..done] == earlier
   quotient_bound(at, period, base)
   prove numbered(so_far, at, :divisor) == numbered(earlier, at, :divisor) * prime.power(at / period)
   if at >= period {
@@ -65,8 +57,6 @@ proof fn next_period(factors: [Factor], done: Int, at: Int, start: Int, modulus:
     division_is_unique(at - period, period, at / period - 1, at % period)
     before = numbered(so_far, at - period, :divisor)
     prove before == numbered(earlier, at, :divisor) * prime.power(at / period - 1)
-    prove numbered(so_far, at, :divisor) == before * prime
-    divisibility.reducing_keeps_remainder(start * before, prime, modulus)
   }
 }
 

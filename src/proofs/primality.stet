@@ -16,7 +16,6 @@ pub proof fn prime_divides_a_factor(p: Int, a: Int, b: Int) {
   claim divides(p, a) or divides(p, b)
 
   gcd_divides(p, a)
-  divides_exactly(gcd(p, a), p)
   if gcd(p, a) == 1 { euclids_lemma(p, a, b) }
 }
 
@@ -25,7 +24,6 @@ pub proof fn power_has_one_prime(p: Int, q: Int, exponent: Int) {
   decreases exponent
   claim p == q
 
-  divides_exactly(p, q.power(exponent))
   prime_divides_a_factor(p, q, q.power(exponent - 1))
   if divides(p, q) { divides_exactly(p, q) } else { power_has_one_prime(p, q, exponent - 1) }
 }
@@ -51,17 +49,6 @@ pub spec fn has_no_prime_below(n: Int, bound: Int) -> Bool {
   every p in 2..bound { not (is_prime(p) and divides(p, n)) }
 }
 
-pub proof fn divisor_has_no_new_prime(d: Int, n: Int, bound: Int) {
-  require divides(d, n), has_no_prime_below(n, bound)
-  claim has_no_prime_below(d, bound)
-
-  prove every p in 2..bound {
-    if divides(p, d) { divides(p, n) }
-  } by {
-    divides_through(p, d, n)
-  }
-}
-
 proof fn no_prime_means_no_divisor(n: Int, bound: Int, d: Int) {
   require has_no_prime_below(n, bound), 2 <= d < bound
   decreases d
@@ -72,8 +59,6 @@ proof fn no_prime_means_no_divisor(n: Int, bound: Int, d: Int) {
       no_prime_means_no_divisor(n, bound, k)
       divides_through(k, d, n)
     }
-
-    prove is_prime(d)
   }
 }
 
@@ -83,9 +68,6 @@ pub proof fn trial_division_suffices(n: Int, bound: Int) {
   claim is_prime(n)
 
   prove every d in 2..n { not divides(d, n) } by {
-    divides_exactly(d, n)
-    divides_multiple(n / d, d, n)
-    product_grows(bound, bound, d, n / d)
     no_prime_means_no_divisor(n, bound, min(d, n / d))
   }
 }

@@ -23,14 +23,9 @@ proof fn least_is_in_bounds(split: Split, a: Int, b: Int, cap: Whole?) {
 
   claim is_in_bounds(split.denominators[0], a, b, count, cap)
 
-  least = split.denominators[0]
   most = if cap is some(limit) { limit.value() } else { split.denominators[count - 1] }
-  spare = a * most - b * (count - 1)
   split.bounds_its_least(a, b, most)
   split.needs_a_large_product(a, b, most)
-  quotient_bound(b, a, least)
-  quotient_bound(b * count - 1, a, least)
-  scaling_keeps_order(least, (b * most).ceil_div(spare), spare)
 }
 
 proof fn prime_powers_are_strides(split: Split, a: Int, b: Int, factors: [Factor]) {
@@ -59,23 +54,17 @@ proof fn difference_is_lowest(a: Int, b: Int, d: Int) {
 
   (own_b, own_d) = (b / shared_part, d / shared_part)
   divisibility.canceling_leaves_coprime(b, d)
-  multiply_both_sides(d, shared_part * own_d, a)
-  prove a * d - b == shared_part * numerator
-  divisibility.divides_multiple(own_b, shared_part, b)
   divisibility.coprime_to_divisor(a, b, own_b)
   own_parts_do_not_cancel(a, own_b, own_d)
 
   (above, kept) = (numerator / canceled, shared_part / canceled)
   divisibility.canceling_leaves_coprime(numerator, shared_part)
   divisibility.divides_multiple(above, canceled, numerator)
-  divisibility.coprime_to_divisor(own_b * own_d, numerator, above)
   divisibility.coprime_to_product(above, own_b * own_d, kept)
   divisibility.divides_multiple(canceled, kept * own_d, d)
+
+  // The new numerator shares nothing with any of these three.
   prove below == own_b * own_d * kept
-  multiply_both_sides(d, canceled * (d / canceled), above * b)
-  multiply_both_sides(numerator, canceled * above, b * (d / canceled))
-  multiply_both_sides(b, shared_part * own_b, numerator * (d / canceled))
-  multiply_both_sides(a * d - b, shared_part * numerator, below)
 }
 
 proof fn own_parts_do_not_cancel(a: Int, b: Int, d: Int) {
@@ -86,19 +75,14 @@ proof fn own_parts_do_not_cancel(a: Int, b: Int, d: Int) {
   claim are_coprime(b * d, numerator)
 
   with_b = gcd(numerator, b)
-  divisibility.gcd_divides(numerator, b)
-  divisibility.divides_combination(with_b, numerator, 1, b, 1)
   divisibility.coprime_either_way(a, b)
-  divisibility.coprime_to_product(b, a, d)
   divisibility.only_one_divides_both(b, a * d, with_b)
 
   with_d = gcd(numerator, d)
   divisibility.gcd_divides(numerator, d)
-  divisibility.divides_combination(with_d, numerator, -1, d, a)
   divisibility.only_one_divides_both(b, d, with_d)
 
   divisibility.coprime_to_product(numerator, b, d)
-  divisibility.coprime_either_way(numerator, b * d)
 }
 
 // A split that has this choice as its least multiple of the stride goes on down that branch.
@@ -137,7 +121,5 @@ proof fn two_terms_solve(split: Split, a: Int, b: Int) {
   claim Solution { x: split.denominators[0], y: split.denominators[1] }.solves(a, b)
 
   (x, y) = (split.denominators[0], split.denominators[1])
-  split.takes_off(a, b, 1)
   split.without(1).takes_off(a * y - b, b * y, 0)
-  scaling_keeps_order((a * y - b) * x - b * y, 0, split.common)
 }

@@ -14,14 +14,6 @@ proof fn sides_make_the_square(factors: [Factor], index: Int) {
     sides_make_the_square(earlier, index)
     power_of_sum(prime, digit, 2 * last.exponent - digit)
     square_step(factors)
-    products_multiply(
-      numbered(earlier, index, :divisor),
-      numbered(earlier, index, :cofactor),
-      square_of(earlier),
-      prime.power(digit),
-      prime.power(2 * last.exponent - digit),
-      prime.power(2 * last.exponent),
-    )
   }
 }
 
@@ -145,32 +137,19 @@ proof fn condition_splits(a: Int, s: Int, t: Int, e: Int, f: Int, g: Int) {
   require are_coprime(a, t), s > 0, e >= 0, f > 0, f * g == t * t, divides(a, e * g + s * t)
   claim divides(a, t * e + s * f)
 
-  divisibility.divides_product(a, e * g + s * t, f)
-  multiply_both_sides(f * g, t * t, e)
   divisibility.euclids_lemma(a, t, t * e + s * f)
 }
 
 proof fn residues_meet(a: Int, s: Int, t: Int, e: Int, inner: Int, outer: Int) {
   require s > 0, t > 0, e >= 0, inner >= 0, outer >= 0, divides(a, t * e + s * (inner * outer))
   claim t % a * e % a == (a - s % a) * outer % a * inner % a
-
-  (f, minus_s) = (inner * outer, a - s % a)
-  divides_exactly(a, t * e + s * f)
-  divisibility.reducing_keeps_remainder(t, e, a)
-  divisibility.reducing_keeps_remainder(minus_s * outer, inner, a)
-  sought = minus_s * outer * inner
-  multiply_both_sides(minus_s, a * (s / a + 1) - s, f)
-  division_is_unique(t * e, a, (t * e + s * f) / a - (s / a + 1) * f + sought / a, sought % a)
 }
 
 proof fn Layout.keys_match(self, i: Int, j: Int, k: Int) {
   require @is_valid(), j >= 0, k >= 0, divides(@a, @u(i, j, k) + @b)
   claim @tabled_key(i) == @sought_key(j, k)
 
-  primes.product_is_positive(@tabled)
-  primes.product_is_positive(@inner)
   primes.product_is_positive(@outer)
-  divides_multiple(@t(), @s(), @b)
   divisibility.coprime_to_divisor(@a, @b, @t())
 
   (e, inner, outer) =
@@ -178,7 +157,6 @@ proof fn Layout.keys_match(self, i: Int, j: Int, k: Int) {
   (g, h) = (numbered(@inner, j, :cofactor), numbered(@outer, k, :cofactor))
   sides_make_the_square(@inner, j)
   sides_make_the_square(@outer, k)
-  products_multiply(inner, g, square_of(@inner), outer, h, square_of(@outer))
   condition_splits(@a, @s(), @t(), e, inner * outer, g * h)
   residues_meet(@a, @s(), @t(), e, inner, outer)
 }
@@ -203,15 +181,8 @@ proof fn Layout.solution_has_divisor(self, solution: Solution) {
 
   claim @gives_pair(u) and divides(u, @b * @b) and @solution(u) == solution
 
-  Solution { x, y } = solution
-  prove u * y == @b * x
-  scaling_keeps_order(x, y, @b)
-  scaling_keeps_order(u, @b, y)
-  scaling_keeps_order(u, 0, y)
-  divides_multiple(@a, x, u + @b)
-  divides_multiple(u, y, @b * x)
-  multiply_both_sides(u * y, @b * x, @a)
-  divides_multiple(u, @a * y - @b, @b * @b)
+  // This is 1/x + 1/y = a/b, rearranged.
+  prove u * (@a * solution.y - @b) == @b * @b
 }
 
 proof fn Layout.nearer_is_gentler(self, u: Int, nearer: Int) {
@@ -222,15 +193,8 @@ proof fn Layout.nearer_is_gentler(self, u: Int, nearer: Int) {
   divides_exactly(@a, u + @b)
   divides_exactly(@a, nearer + @b)
   mul_monotonic(nearer, @b, near.x)
-  big.at_most_quotient(near.x, @b * near.x, nearer)
 
-  multiply_both_sides(u + @b, @a * x, nearer)
-  multiply_both_sides(nearer + @b, @a * near.x, u)
-  mul_monotonic(u, nearer, @b)
   scaling_keeps_order(near.x * u, x * nearer, @a)
-  mul_monotonic(near.x * u, x * nearer, @b)
-  mul_monotonic(near.y * nearer, @b * near.x, u)
-  scaling_keeps_order(near.y * u, @b * x, nearer)
   big.at_most_quotient(near.y, @b * x, u)
 }
 

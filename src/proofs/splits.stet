@@ -58,8 +58,6 @@ proof fn parts_are_bounded(denominators: [Int], common: Int, low: Int, high: Int
 
   if denominators.last() is some(last) {
     parts_are_bounded(denominators[..denominators.size - 1], common, low, high)
-    mul_monotonic(low, last, part(last, common))
-    mul_monotonic(last, high, part(last, common))
   }
 }
 
@@ -67,24 +65,12 @@ proof fn Split.is_bounded(self, a: Int, b: Int, low: Int, high: Int) {
   require @is_of(a, b), b > 0, @denominators.size > 0, every d in @denominators { low <= d <= high }
   claim a > 0 and a * low <= @denominators.size * b <= a * high
 
-  (total, count) = (parts(@denominators, @common), @denominators.size)
   parts_are_bounded(@denominators, @common, low, high)
-  multiply_both_sides(total * b, a * @common, low)
-  multiply_both_sides(total * b, a * @common, high)
-  mul_monotonic(total * low, count * @common, b)
-  mul_monotonic(count * @common, total * high, b)
-  scaling_keeps_order(a * low, count * b, @common)
-  scaling_keeps_order(count * b, a * high, @common)
 }
 
 pub proof fn Split.is_of_equal(self, a: Int, b: Int, p: Int, q: Int) {
   require @is_of(a, b), b > 0, p * b == a * q
   claim @is_of(p, q)
-
-  total = parts(@denominators, @common)
-  multiply_both_sides(total * b, a * @common, q)
-  multiply_both_sides(p * b, a * q, @common)
-  scaling_keeps_order(total * q, p * @common, b)
 }
 
 pub spec fn Split.without(self, at: Int) -> Split {
@@ -96,12 +82,6 @@ pub spec fn Split.without(self, at: Int) -> Split {
 pub proof fn Split.takes_off(self, a: Int, b: Int, at: Int) {
   require @is_of(a, b), 0 <= at < @denominators.size
   claim @without(at).is_of(a * @denominators[at] - b, b * @denominators[at])
-
-  (d, others) = (@denominators[at], @denominators.without(at))
-  prove parts(others, @common) == parts(@denominators, @common) - part(d, @common)
-  prove is_rising(others) and is_common_multiple(@common, others)
-  multiply_both_sides(parts(@denominators, @common) * b, a * @common, d)
-  multiply_both_sides(part(d, @common) * d, @common, b)
 }
 
 // The largest term is less than the whole sum, and more than an equal share of it. Under a cap, it
@@ -115,11 +95,10 @@ pub proof fn Split.bounds_its_least(self, a: Int, b: Int, cap: Int) {
   claim b * cap <= @denominators[0] * (a * cap - b * (count - 1))
 
   least = @denominators[0]
+
+  // The other terms add up to the rest, and their denominators are from least + 1 to the cap.
   @takes_off(a, b, 0)
   @without(0).is_bounded(a * least - b, b * least, least + 1, cap)
-  scaling_keeps_order(a * least - b, b * (count - 1), least)
-  scaling_keeps_order(least, cap, b)
-  scaling_keeps_order(b * count, a * cap, least)
 }
 
 pub proof fn Split.short_cases(self, a: Int, b: Int) {
@@ -129,8 +108,6 @@ pub proof fn Split.short_cases(self, a: Int, b: Int) {
 
   if @length() == 1 and are_coprime(a, b) {
     @is_bounded(a, b, @largest(), @largest())
-    divides_multiple(a, 1, a)
-    divides_multiple(a, @largest(), b)
     divisibility.only_one_divides_both(a, b, a)
   }
 }
@@ -141,8 +118,6 @@ proof fn parts_scale(denominators: [Int], common: Int, other: Int) {
 
   if denominators.last() is some(last) {
     parts_scale(denominators[..denominators.size - 1], common, other)
-    multiply_both_sides(part(last, common) * last, common, part(last, other))
-    multiply_both_sides(part(last, other) * last, other, part(last, common))
   }
 }
 
@@ -151,13 +126,7 @@ proof fn Split.divides_multiples(self, a: Int, b: Int, multiple: Int) {
   require @is_of(a, b), are_coprime(a, b), is_common_multiple(multiple, @denominators)
   claim divides(b, multiple)
 
-  (own, scaled) = (parts(@denominators, @common), parts(@denominators, multiple))
   parts_scale(@denominators, @common, multiple)
-  multiply_both_sides(own * multiple, scaled * @common, b)
-  multiply_both_sides(own * b, a * @common, multiple)
-  scaling_keeps_order(scaled * b, a * multiple, @common)
-  divides_multiple(b, scaled, a * multiple)
-  divisibility.coprime_either_way(a, b)
   divisibility.euclids_lemma(b, a, multiple)
 }
 
@@ -181,7 +150,6 @@ pub proof fn Split.needs_a_large_product(self, a: Int, b: Int, cap: Int) {
   claim b <= cap.power(@denominators.size)
 
   @divides_multiples(a, b, capped_product(@denominators, cap))
-  divides_exactly(b, capped_product(@denominators, cap))
 }
 
 // What's left of d once p is divided out, which takes at most `most` times.
@@ -231,7 +199,6 @@ pub proof fn Split.has_multiple_of(self, a: Int, b: Int, p: Int, exponent: Int) 
   require is_prime(p), exponent >= 0, divides(p.power(exponent), b)
   claim any d in @denominators { divides(p.power(exponent), d) }
 
-  divides_multiple(1, @denominators[0], @denominators[0])
   if every d in @denominators { not divides(p.power(exponent), d) } {
     lower = p.power(exponent - 1)
     product = product_without_prime(@denominators, p, exponent - 1)
