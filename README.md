@@ -47,23 +47,52 @@ shortest. Past about 30 digits, raise `--max-terms` and `--max-digits` to get an
 to add up exactly to the fraction, repeat no denominator, and have exact working. A wrong one would
 end the program. That the methods and the search always pass this check is only tested.
 
-**Proved.**
-- An expansion counts as shortest exactly when the search's record shows every shorter length
-  finished with no find. It counts as gentlest of up to n terms only when the record shows all
-  those lengths finished with no gentler find.
-- Adding an expansion to the ranking keeps it in order.
-- The search's addition, subtraction, multiplication, division and comparison are exact at any size.
+**Proved, given two published theorems about prime tests.** For every fraction and budget, and
+against every sum of distinct unit fractions, however large its denominators:
+- No sum is shorter than an expansion that's labelled shortest.
+- No sum of up to n terms has a smaller largest denominator than one that's labelled gentlest of up
+  to n terms.
+- No sum has a length that's "ruled out". Where the summary says "nothing gentler", none is gentler
+  than all of the search's shorter finds.
+
+That covers lowest terms, the arithmetic on short and long numbers, factoring, the walk's bounds and
+strides, and solving the last two terms from divisors.
+
+The proof stops at the theorems, which are needed for prime factors above 2^20. One is that a number
+below 2^64 is prime if it passes the strong test to the first twelve prime bases (Sorenson and
+Webster), and the other is Lucas's test, for longer numbers. The code is proved to carry out both
+tests. The theorems themselves are assumed, as `theorems_hold` in src/proofs/primality.stet states
+them, so a mistake in that statement would void the three lines above.
+
+**Proved outright.**
+- A length that runs out of budget is recorded as stopped. Its line in the summary says so, and it
+  counts toward no label that needs it. Each length that was tried is in just one row of the
+  summary.
+- A label is given whenever the search's record supports it, and "gentlest of up to n terms" has the
+  greatest n that it supports, unless that's 1.
+- The list holds only expansions of the fraction that was typed, in the order that was asked for,
+  and none twice. It has each of the search's finds, and each method's expansion under its name. For
+  a method that gave none, the reason is kept.
 
 **Only tested.**
-- That the search misses nothing in a length that it finishes, and records each stop. The labels
-  rest on this. It's compared with plain exhaustive searches on small fractions, at many budgets,
-  and with the published first fractions that need 2 to 8 terms.
-- Factoring, which uses no probabilistic prime test, and solving the last two terms from divisors.
-- Reading the fraction, and turning the results into text. test/audit.py checks the printed sums,
-  working, order and labels with Python's fractions.
+- That the program ends without crashing, and how far the search gets on a budget. The proofs are
+  about the runs that finish, and a search that gave up early and said so would satisfy them. The
+  search is compared with plain exhaustive searches, on small fractions and on ones that outgrow a
+  machine word, and with the published first fractions that need 2 to 8 terms.
+- That each direct method gives the expansion that it's named for, and stops just at its limits.
+- That each find is gentler than the one before, and that `--extra-terms` sets how far the search
+  goes.
+- Which command lines are refused, and the exit codes.
+- Writing out the sums, the working, the lengths and the methods' reasons, and joining the lines
+  into a page. test/audit.py reads the built program's output, and checks its sums, working, order,
+  labels and summary with Python's fractions, at many budgets.
 
 ## The code
 
 src/methods.stet has the direct methods. src/search.stet tries each length with src/walk.stet, which
 leaves the last two terms to src/pairs.stet. src/expansion.stet has the check, and src/findings.stet
-decides the labels.
+decides the labels and the summary. src/comparison.stet gathers the results, and src/report.stet
+words them.
+
+To read the proof, start at `labels_are_true` in src/comparison.stet. src/proofs/ has the
+mathematics, which isn't compiled, and proofs/found/ has the prover's saved searches.
