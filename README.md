@@ -83,9 +83,9 @@ them, so a mistake in that statement would void the three lines above.
 - That each find is gentler than the one before, and that `--extra-terms` sets how far the search
   goes.
 - Which command lines are refused, and the exit codes.
-- Writing out the sums, the working, the lengths and the methods' reasons, and joining the lines
-  into a page. test/audit.py reads the built program's output, and checks its sums, working, order,
-  labels and summary with Python's fractions, at many budgets.
+- Writing out the sums, the working and the methods' reasons, and putting each label beside its
+  expansion and each verdict beside its lengths. test/audit.py reads the built program's output, and
+  checks its sums, working, order, labels and summary with Python's fractions, at many budgets.
 
 ## The code
 
