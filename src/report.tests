@@ -1,0 +1,17 @@
+import tasks
+import ./fraction
+
+// The sums alone, with no search and no limit on the number of terms.
+fn sums(target: Fraction) -> Text {
+  limits = Limits { digits: 250_000, terms: 250_000 }
+  compare(target, Settings { order: :length, limits, budget: 0, extra_terms: 0 }, false).text
+}
+
+fn sums_within(memory: Size, target: Fraction) -> Text {
+  tasks.isolated(limits: tasks.Limits { memory }, () => sums(target))
+}
+
+// The working for this sum would take 70 MB.
+test "a long sum fits in little memory if its working is left out" {
+  expect sums_within(16 << 20, fraction.parse("19999/20000")).contains("Golomb: 19,999 terms")
+}
