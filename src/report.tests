@@ -15,3 +15,14 @@ fn sums_within(memory: Size, target: Fraction) -> Text {
 test "a long sum fits in little memory if its working is left out" {
   expect sums_within(16 << 20, fraction.parse("19999/20000")).contains("Golomb: 19,999 terms")
 }
+
+type Small = Int where 1 <= it <= 6
+type Large = Int where 6000 <= it <= 9000
+
+// A fraction just below a simple one has thousands of short terms by Golomb's method, and their
+// common denominator is long.
+test "memory is in proportion to what's printed" (a: Small, b: Small, n: Large) {
+  target = fraction.parse("{min(a, b) * n - 1}/{max(a, b) * n}")
+  printed = sums(target)
+  expect sums_within((1 << 20) + 40 * printed.size, target) == printed
+}
