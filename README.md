@@ -44,8 +44,8 @@ shortest. Past about 30 digits, raise `--max-terms` and `--max-digits` to get an
 ## How sure it is
 
 **Checked on every run, by a check that's proved right.** Before an expansion can be printed, it has
-to add up exactly to the fraction, repeat no denominator, and have exact working. A wrong one would
-end the program. That the methods and the search always pass this check is only tested.
+to add up exactly to the fraction and repeat no denominator. A wrong one would end the program. That
+the methods and the search always pass this check is only tested.
 
 **Proved, given two published theorems about prime tests.** For every fraction and budget, and
 against every sum of distinct unit fractions, however large its denominators:
@@ -65,6 +65,8 @@ tests. The theorems themselves are assumed, as `theorems_hold` in src/proofs/pri
 them, so a mistake in that statement would void the three lines above.
 
 **Proved outright.**
+- The working rewrites each term exactly over a common denominator, and its total is both the sum of
+  those numerators and equal to the fraction.
 - A length that runs out of budget is recorded as stopped. Its line in the summary says so, and it
   counts toward no label that needs it. Each length that was tried is in just one row of the
   summary.
@@ -82,6 +84,8 @@ them, so a mistake in that statement would void the three lines above.
 - That each direct method gives the expansion that it's named for, and stops just at its limits.
 - That each find is gentler than the one before, and that `--extra-terms` sets how far the search
   goes.
+- That the common denominator is the least one, and that memory stays in proportion to the output
+  when a sum has thousands of terms.
 - Which command lines are refused, and the exit codes.
 - Writing out the sums, the working and the methods' reasons, and putting each label beside its
   expansion and each verdict beside its lengths. test/audit.py reads the built program's output, and

@@ -23,7 +23,7 @@ pub type Comparison {
   claim ranking.all_expand(@entries, @target)
   claim ranking.is_ranked(@entries, @order)
   claim ranking.has_no_repeats(@entries)
-  claim every find in @findings.finds { ranking.lists(@entries, find.terms, "search") }
+  claim every find in @findings.finds { ranking.lists(@entries, find.denominators, "search") }
   claim if theorems_hold() { @findings.misses_nothing(@target) }
 
 // No sum of distinct unit fractions, of any size, beats a label.
@@ -96,7 +96,9 @@ pub fn Comparison.of(target: Fraction, settings: Settings) -> Comparison {
 
   findings = search.search(target, settings.budget, settings.extra_terms)
   for done, find in findings.finds {
-    invariant every i in 0..done { ranking.lists(entries, findings.finds[i].terms, "search") }
+    invariant every i in 0..done {
+      ranking.lists(entries, findings.finds[i].denominators, "search")
+    }
 
     ranking.add(edit entries, settings.order, find, "search")
   }
@@ -113,7 +115,7 @@ spec fn reports(
   limits: Limits,
 ) -> Bool {
   (if methods.expand(method, target, limits) returns expansion {
-    ranking.lists(entries, expansion.terms, method.title)
+    ranking.lists(entries, expansion.denominators, method.title)
   })
     and if methods.expand(method, target, limits) fails reason {
       refusals.has(Refused { method, reason })

@@ -2,64 +2,50 @@
 // that they propose can be printed until it has passed the check here.
 import big { Nat }
 import ./fraction { Fraction, quotient }
-import ./proofs/divisibility
-import ./proofs/splits { Split }
+import ./proofs/divisibility { divides }
+import ./proofs/splits { Split, part }
 
-// The unit fraction 1/denominator, which is `parts` over the expansion's common denominator.
-pub data Term { denominator: Nat, parts: Nat }
-
+// The working isn't stored, since it can be thousands of times as long as the sum.
 pub type Expansion {
   pub readonly target: Fraction,
   pub readonly common_denominator: Nat,
-  pub readonly terms: List<Term>,
+  pub readonly denominators: List<Nat>,
 }
-  claim @terms.size > 0
-  claim is_rewritten_exactly(@terms, @common_denominator)
-  claim adds_up(@terms, @common_denominator, @target)
-  claim is_rising(@terms)
+  claim @denominators.size > 0
+  claim is_common_multiple(@common_denominator, @denominators)
+  claim adds_up(@denominators, @common_denominator, @target)
+  claim is_rising(@denominators)
 
-// Each 1/denominator equals parts/common.
-spec fn is_rewritten_exactly(terms: [Term], common: Nat) -> Bool {
-  common.value() > 0 and every term in terms {
-    term.parts.value() * term.denominator.value() == common.value()
-  }
+spec fn is_common_multiple(common: Nat, denominators: [Nat]) -> Bool {
+  common.value() > 0 and every d in denominators { divides(d.value(), common.value()) }
 }
 
-// The total of the parts, over the common denominator, equals the target.
-spec fn adds_up(terms: [Term], common: Nat, target: Fraction) -> Bool {
-  terms.sum(term => term.parts.value()) * target.denominator.value()
+// The numerator of the sum, over the common denominator.
+spec fn sum_over(common: Nat, denominators: [Nat]) -> Int {
+  denominators.sum(d => part(d.value(), common.value()))
+}
+
+spec fn adds_up(denominators: [Nat], common: Nat, target: Fraction) -> Bool {
+  sum_over(common, denominators) * target.denominator.value()
     == target.numerator.value() * common.value()
 }
 
-spec fn is_rising(terms: [Term]) -> Bool {
-  every i in 1..terms.size {
-    terms[i - 1].denominator.value() < terms[i].denominator.value()
-  }
+spec fn is_rising(denominators: [Nat]) -> Bool {
+  every i in 1..denominators.size { denominators[i - 1].value() < denominators[i].value() }
 }
 
 pub proof fn no_denominator_repeats(expansion: Expansion, i: Int, j: Int) {
-  require 0 <= i < j < expansion.terms.size
-  claim expansion.terms[i].denominator.value() < expansion.terms[j].denominator.value()
+  require 0 <= i < j < expansion.denominators.size
+  claim expansion.denominators[i].value() < expansion.denominators[j].value()
 }
 
 pub spec fn Expansion.split(self) -> Split {
-  Split {
-    denominators: @terms.map(term => term.denominator.value()),
-    common: @common_denominator.value(),
-  }
+  Split { denominators: @denominators.map(d => d.value()), common: @common_denominator.value() }
 }
 
 // So what's proved of every split is true of every expansion that passes the check.
 pub proof fn every_expansion_is_a_split(expansion: Expansion) {
   claim expansion.target.has_split(expansion.split())
-
-  common = expansion.common_denominator.value()
-  prove every term in expansion.terms {
-    divisibility.divides(term.denominator.value(), common)
-      and splits.part(term.denominator.value(), common) == term.parts.value()
-  } by {
-    divisibility.divides_multiple(term.denominator.value(), term.parts.value(), common)
-  }
 }
 
 // Returns the expansion with these denominators, in any order. It panics if they aren't one, which
@@ -75,55 +61,63 @@ pub fn Expansion.of(target: Fraction, take denominators: List<Nat>) -> Expansion
     common = common.mul(quotient(denominator, common.gcd(denominator)))
   }
 
-  terms =
-    denominators.map(denominator => { Term { denominator, parts: quotient(common, denominator) } })
-
-  check(target, common, terms) else panic("a wrong expansion of {target} was proposed")
+  check(target, common, denominators) else panic("a wrong expansion of {target} was proposed")
 }
 
-fn check(target: Fraction, common: Nat, take terms: List<Term>) -> Expansion? {
+fn check(target: Fraction, common: Nat, take denominators: List<Nat>) -> Expansion? {
   claim (result is not none)
-    == (terms.size > 0
-      and is_rewritten_exactly(terms, common)
-      and adds_up(terms, common, target)
-      and is_rising(terms))
-  claim if result is some(checked) { checked.target == target and checked.terms == terms }
-
-  if terms.is_empty() or common.is_zero() { return none }
-  for i, term in terms {
-    if term.parts.mul(term.denominator).compare(common) != 0 { return none }
-    if i > 0 and terms[i - 1].denominator.compare(term.denominator) >= 0 { return none }
+    == (denominators.size > 0
+      and is_common_multiple(common, denominators)
+      and adds_up(denominators, common, target)
+      and is_rising(denominators))
+  claim if result is some(checked) {
+    checked.target == target and checked.denominators == denominators
   }
 
-  total = add_parts(terms)
-  if total.mul(target.denominator).compare(target.numerator.mul(common)) != 0 { return none }
-  Expansion { target, common_denominator: common, terms }
-}
-
-fn add_parts(terms: [Term]) -> Nat {
-  claim result.value() == terms.sum(term => term.parts.value())
+  if denominators.is_empty() or common.is_zero() { return none }
 
   var total = Nat.zero()
-  for term in terms { total = total.add(term.parts) }
-  total
+  for i, denominator in denominators {
+    invariant total.value() == sum_over(common, denominators[..i])
+
+    if i > 0 and denominators[i - 1].compare(denominator) >= 0 { return none }
+    division = try common.div_rem(denominator)
+    if not division.remainder.is_zero() { return none }
+    total = total.add(division.quotient)
+  }
+
+  if total.mul(target.denominator).compare(target.numerator.mul(common)) != 0 { return none }
+  Expansion { target, common_denominator: common, denominators }
 }
 
-// The numerator of the sum, over the common denominator.
-pub fn Expansion.total_parts(self) -> Nat {
-  claim result.value() * @target.denominator.value()
-    == @target.numerator.value() * @common_denominator.value()
+// The numerators of the terms and of their sum, over the common denominator.
+pub data Working { parts: List<Nat>, total: Nat }
 
-  add_parts(@terms)
+pub fn Expansion.working(self) -> Working {
+  spec common = @common_denominator.value()
+  claim result.parts.size == @length()
+  claim every i, parts in result.parts { parts.value() * @denominators[i].value() == common }
+  claim result.total.value() == result.parts.sum(parts => parts.value())
+  claim result.total.value() * @target.denominator.value() == @target.numerator.value() * common
+
+  var parts = List<Nat>(), total = Nat.zero()
+  for denominator in @denominators {
+    share = quotient(@common_denominator, denominator)
+    total = total.add(share)
+    parts.push(share)
+  }
+
+  Working { parts, total }
 }
 
-pub fn Expansion.length(self) -> Size { @terms.size }
+pub fn Expansion.length(self) -> Size { @denominators.size }
 
-pub spec fn Expansion.largest(self) -> Int { @terms[@terms.size - 1].denominator.value() }
+pub spec fn Expansion.largest(self) -> Int { @denominators[@denominators.size - 1].value() }
 
 pub fn Expansion.largest_denominator(self) -> Nat {
   claim result.value() == @largest()
-  claim every term in @terms { term.denominator.value() <= result.value() }
-  claim any term in @terms { term.denominator == result }
+  claim every d in @denominators { d.value() <= result.value() }
+  claim any d in @denominators { d == result }
 
-  @terms[@terms.size - 1].denominator
+  @denominators[@denominators.size - 1]
 }

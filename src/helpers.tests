@@ -11,8 +11,6 @@ pub fn expansion_of(target: Str, denominators: [Int]) -> Expansion {
 }
 
 // Returns the denominators, as in "2 3 12".
-pub fn spelled(expansion: Expansion) -> Text {
-  expansion.terms.map(term => "{term.denominator}").join(" ")
-}
+pub fn spelled(expansion: Expansion) -> Text { expansion.denominators.map(n => "{n}").join(" ") }
 
 pub fn ample_budget() -> Budget { Budget { steps_left: Int.max_value() } }

@@ -60,11 +60,11 @@ test "each method keeps its promise on every small fraction" {
       expect expand(:binary, target, roomy).largest_denominator().compare(nat(2 * q * q)) < 0
       expect expand(:golomb, target, roomy).largest_denominator().compare(nat(q * q)) < 0
 
-      chain = expand(:engel, target, roomy).terms.map(term => term.denominator)
+      chain = expand(:engel, target, roomy).denominators
       for i in 1..chain.size { expect chain[i].gcd(chain[i - 1]) == chain[i - 1] }
 
       if q % 2 == 1 and q < 20 {
-        expect expand(:odd_greedy, target, roomy).terms.all(term => term.denominator.is_odd())
+        expect expand(:odd_greedy, target, roomy).denominators.all(n => n.is_odd())
       }
     }
   }

@@ -1,5 +1,6 @@
 // Puts the expansions in order, with each listed once.
-import ./expansion { Expansion, Term }
+import big { Nat }
+import ./expansion { Expansion }
 import ./fraction { Fraction }
 
 pub table Order | title: Str {
@@ -36,14 +37,18 @@ fn comes_before(a: Expansion, b: Expansion, order: Order) -> Bool {
   }
 }
 
-// Whether these terms are listed under this name.
-pub spec fn lists(entries: [Entry], terms: [Term], source: Str) -> Bool {
-  any entry in entries { entry.expansion.terms == terms and entry.sources.has(source) }
+// Whether these denominators are listed under this name.
+pub spec fn lists(entries: [Entry], denominators: [Nat], source: Str) -> Bool {
+  any entry in entries {
+    entry.expansion.denominators == denominators and entry.sources.has(source)
+  }
 }
 
 pub spec fn has_no_repeats(entries: [Entry]) -> Bool {
   every j in 0..entries.size {
-    every i in 0..j { entries[i].expansion.terms != entries[j].expansion.terms }
+    every i in 0..j {
+      entries[i].expansion.denominators != entries[j].expansion.denominators
+    }
   }
 }
 
@@ -58,15 +63,17 @@ pub fn add(edit entries: List<Entry>, order: Order, take expansion: Expansion, s
   claim if all_expand(old entries, expansion.target) { all_expand(entries, expansion.target) }
 
   // It lists this expansion under this name, and loses or invents no other.
-  claim lists(entries, expansion.terms, source)
-  claim every terms: List<Term> {
+  claim lists(entries, expansion.denominators, source)
+  claim every denominators: List<Nat> {
     every name: Text {
-      lists(entries, terms, name)
-        == (lists(old entries, terms, name) or (terms == expansion.terms and name == source))
+      lists(entries, denominators, name)
+        == (lists(old entries, denominators, name)
+          or (denominators == expansion.denominators and name == source))
     }
   }
 
-  if entries.find_where(entry => entry.expansion.terms == expansion.terms) is some(at) {
+  if entries.find_where(entry => entry.expansion.denominators == expansion.denominators)
+      is some(at) {
     entries[at].sources.push(source)
     return
   }

@@ -1,7 +1,7 @@
 // Words the comparison of a fraction's expansions.
 import big { Nat }
 import ./comparison { Comparison, Settings }
-import ./expansion { Expansion }
+import ./expansion { Expansion, Working }
 import ./findings { Findings, Outcome, Row }
 import ./fraction { Fraction }
 import ./methods { Limits, Refusal }
@@ -58,7 +58,7 @@ fn describe(rank: Int, entry: Entry, findings: Findings, shows_working: Bool) ->
   size = "{terms(expansion.length())}, largest denominator {largest}"
   var lines: List<Text> = [
     "{rank}. {entry.sources.join(", ")}: {size}{labels(expansion, findings)}",
-    "   {expansion.target} = {expansion.terms.map(term => "1/{term.denominator}").join(" + ")}",
+    "   {expansion.target} = {expansion.denominators.map(n => "1/{n}").join(" + ")}",
   ]
 
   if shows_working and expansion.length() > 1 { lines.append(working(expansion)) }
@@ -84,10 +84,10 @@ fn labels(expansion: Expansion, findings: Findings) -> Text {
 
 fn working(expansion: Expansion) -> List<Text> {
   margin = " ".repeat("   {expansion.target}".size)
-  parts = expansion.terms.map(term => "{term.parts}").join(" + ")
+  Working { parts, total } = expansion.working()
   [
-    "{margin} = ({parts})/{expansion.common_denominator}",
-    "{margin} = {expansion.total_parts()}/{expansion.common_denominator}",
+    "{margin} = ({parts.map(n => "{n}").join(" + ")})/{expansion.common_denominator}",
+    "{margin} = {total}/{expansion.common_denominator}",
   ]
 }
 
