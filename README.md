@@ -67,9 +67,9 @@ them, so a mistake in that statement would void the three lines above.
 **Proved outright.**
 - The working rewrites each term exactly over a common denominator, and its total is both the sum of
   those numerators and equal to the fraction.
-- A length that runs out of budget is recorded as stopped. Its line in the summary says so, and it
-  counts toward no label that needs it. Each length that was tried is in just one row of the
-  summary.
+- If the search runs out of budget anywhere, the output says "stopped by its budget". The length
+  that ran out is recorded as stopped, and counts toward no label that needs it. Each length that
+  was tried is in just one row of the summary.
 - A label is given whenever the search's record supports it, and "gentlest of up to n terms" has the
   greatest n that it supports, unless that's 1.
 - The list holds only expansions of the fraction that was typed, in the order that was asked for,

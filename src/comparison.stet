@@ -1,4 +1,5 @@
 // Runs each method and the search on a fraction, and ranks what they give.
+import ./budget { Budget }
 import ./expansion { Expansion }
 import ./findings { Findings }
 import ./fraction { Fraction }
@@ -76,6 +77,8 @@ proof fn Comparison.explains(self, rival: Split) {
 
 pub fn Comparison.of(target: Fraction, settings: Settings) -> Comparison {
   claim result.target == target and result.order == settings.order
+  claim result.findings == search.search(target, settings.budget, settings.extra_terms)
+  claim if Budget.spend failed _ { result.findings.has_stop() }
   claim every method in Method.all {
     reports(result.entries, result.refusals, method, target, settings.limits)
   }

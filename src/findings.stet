@@ -19,6 +19,11 @@ pub fn Findings.is_finished(self, length: Int) -> Bool {
   1 <= length <= @lengths_tried and not @stopped.has(length)
 }
 
+// One of the lengths in the summary ran out of budget.
+pub spec fn Findings.has_stop(self) -> Bool {
+  any length in @stopped { 1 <= length <= @lengths_tried }
+}
+
 // Whatever sum has a finished length, some find is at least as short and at least as gentle.
 pub spec fn Findings.misses_nothing(self, target: Fraction) -> Bool {
   every split: Split {
@@ -120,6 +125,8 @@ pub proof fn shortest_matches_the_summary(findings: Findings, expansion: Expansi
 // The lengths from `first` to `last` all had this outcome.
 pub data Row { first: Int, last: Int, outcome: Outcome }
 
+pub spec fn Row.is_stopped(self) -> Bool { @outcome is :stopped | :found_then_stopped(_) }
+
 // Each length that had a find or was stopped gets a row, and so does each run of the others.
 pub fn Findings.summary(self) -> List<Row> {
   claim covers(result, @lengths_tried)
@@ -127,8 +134,18 @@ pub fn Findings.summary(self) -> List<Row> {
     every length in row.first..=row.last { @outcome(length) == row.outcome }
   }
 
+  claim if @has_stop() {
+    any row in result { row.is_stopped() }
+  }
+
   var rows = List<Row>(), first = 1
   while first <= @lengths_tried {
+    invariant every length in @stopped {
+      if 1 <= length < first {
+        any row in rows { row.is_stopped() }
+      }
+    }
+
     last = @end_of_row(first)
     rows.push(Row { first, last, outcome: @outcome(first) })
     first = last + 1

@@ -32,6 +32,7 @@ fn main() -> u8 {
   }
 
   claim before Console.print(text) { last report.compare returned output and text == output.text }
+  claim after report.compare(_, _, _) returned output { Console.print(output.text) called }
 
   options = cli.read<Options>("unitsum") catch e { return cli.report(e) }
   target = fraction.parse(options.fraction) catch e { return io.report(2, "unitsum: {e.message}") }

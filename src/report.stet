@@ -1,5 +1,6 @@
 // Words the comparison of a fraction's expansions.
 import big { Nat }
+import ./budget { Budget }
 import ./comparison { Comparison, Settings }
 import ./expansion { Expansion, Working }
 import ./findings { Findings, Outcome, Row }
@@ -21,6 +22,9 @@ pub fn compare(target: Fraction, settings: Settings, shows_working: Bool) -> Rep
       and made.findings == findings
   }
 
+  // If the search runs out of budget anywhere, the text says so.
+  claim if Budget.spend failed _ { result.text.contains("stopped by its budget") }
+
   compared = Comparison.of(target, settings)
   var paragraphs: List<Text> = [heading(target, settings.order)]
   for at, entry in compared.entries {
@@ -32,8 +36,7 @@ pub fn compare(target: Fraction, settings: Settings, shows_working: Bool) -> Rep
   )
   if not refusals.is_empty() { paragraphs.push("No expansion from:\n{refusals.join("\n")}") }
 
-  summary = compared.findings.summary().map(row => summary_line(row, compared.findings.is_factored))
-  paragraphs.push("Search:\n{summary.join("\n")}")
+  paragraphs.push(summarize(compared.findings))
 
   Report { text: paragraphs.join("\n\n"), has_expansion: not compared.entries.is_empty() }
 }
@@ -91,7 +94,20 @@ fn working(expansion: Expansion) -> List<Text> {
   ]
 }
 
+fn summarize(findings: Findings) -> Text {
+  claim if findings.has_stop() { result.contains("stopped by its budget") }
+
+  lines = findings.summary().map(row => summary_line(row, findings.is_factored))
+  prove if findings.has_stop() {
+    any line in lines { line.contains("stopped by its budget") }
+  }
+
+  "Search:\n{lines.join("\n")}"
+}
+
 fn summary_line(row: Row, is_factored: Bool) -> Text {
+  claim if row.is_stopped() { result.contains("stopped by its budget") }
+
   from = if row.first == row.last { "" } else { "{row.first.with_commas()} to " }
   "  {from}{terms(row.last)}: {verdict(row.outcome, is_factored)}"
 }

@@ -24,7 +24,7 @@ pub fn search(target: Fraction, steps: Size, extra_terms: Size) -> Findings {
   }
 
   claim every Walk.run(length: length) returned _ { result.is_finished(length) }
-  claim if Budget.spend failed _ { not result.stopped.is_empty() }
+  claim if Budget.spend failed _ { result.has_stop() }
   claim if not result.is_factored { result.stopped == [2] and result.lengths_tried == 2 }
 
   lowest = target.lowest_terms()
@@ -58,7 +58,7 @@ pub fn search(target: Fraction, steps: Size, extra_terms: Size) -> Findings {
 
   var findings = Findings { lengths_tried: 1 }, steps_left = budget.steps_left
   loop {
-    invariant if Budget.spend failed _ { not findings.stopped.is_empty() }
+    invariant if Budget.spend failed _ { findings.has_stop() }
     invariant if theorems_hold() { findings.misses_nothing(target) }
     invariant every find in findings.finds {
       find.target == target and find.length() <= findings.lengths_tried
