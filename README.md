@@ -82,6 +82,7 @@ them, so a mistake in that statement would void the three lines above.
   search is compared with plain exhaustive searches, on small fractions and on ones that outgrow a
   machine word, and with the published first fractions that need 2 to 8 terms.
 - That each direct method gives the expansion that it's named for, and stops just at its limits.
+  They're compared with the definitions in test/textbook.py.
 - That each find is gentler than the one before, and that `--extra-terms` sets how far the search
   goes.
 - That the common denominator is the least one, and that memory stays in proportion to the output

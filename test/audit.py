@@ -7,7 +7,10 @@ import subprocess
 import sys
 from collections import namedtuple
 from fractions import Fraction
-from math import inf, prod
+from math import inf, lcm, prod
+
+sys.dont_write_bytecode = True
+import textbook
 
 if hasattr(sys, "set_int_max_str_digits"):
     sys.set_int_max_str_digits(0)
@@ -22,7 +25,6 @@ ROW = re.compile(r"  (?:(?P<first>[\d,]+) to )?(?P<last>[\d,]+) terms?: (?P<verd
 STOP = r"stopped by its budget \(--budget\)"
 FOUND = re.compile(rf"found one with largest denominator (?P<largest>.*?)(?P<stop>, then {STOP})?")
 STOPPED = re.compile(rf"{STOP}( while factoring the denominator)?, so not ruled out")
-METHODS = ["Engel", "Golomb", "binary", "greedy", "odd greedy"]
 
 Entry = namedtuple("Entry", "rank sources denominators length largest labels")
 
@@ -57,6 +59,7 @@ def audit_entry(text, target, checks_labels):
         parts = [int(part) for part in entry["parts"].split(" + ")]
         assert [Fraction(part, common) for part in parts] == [Fraction(1, d) for d in denominators]
         assert int(entry["total"]) == sum(parts)
+        assert common == lcm(*denominators)
 
     labels = entry["labels"] or ""
     if checks_labels and "shortest" in labels:
@@ -128,7 +131,14 @@ def audit(fraction, *options, checks_labels=False):
     # Each method either gives an expansion or says why it didn't.
     named = [name for entry in entries for name in entry.sources if name != "search"]
     refused = re.findall(r"^  (.*?): ", listing.partition("No expansion from:")[2], re.M)
-    assert sorted(named + refused) == METHODS
+    assert sorted(named + refused) == sorted(textbook.METHODS)
+
+    # It gives the expansion that it's named for, just when that's within the limits.
+    given = {name: entry.denominators for entry in entries for name in entry.sources}
+    values = dict(zip(options[::2], options[1::2]))
+    limits = int(values.get("--max-terms", 100)), int(values.get("--max-digits", 10_000))
+    for name in textbook.METHODS:
+        assert given.get(name) == textbook.expand(name, target, *limits), name
 
     audit_summary(summary.splitlines(), entries, target, checks_labels)
     return run.stdout
@@ -153,6 +163,12 @@ for _ in range(300):
 for digits in range(3, 40):
     q = rng.randrange(10 ** (digits - 1), 10**digits)
     audit(f"{rng.randrange(1, q)}/{q}", "--budget", "3000000", "--max-terms", "200")
+
+# These limits stop each direct method about as often as not.
+for _ in range(300):
+    q = rng.randrange(1, 2 ** rng.randrange(1, 20))
+    limits = "--max-terms", str(rng.randrange(16)), "--max-digits", str(rng.randrange(60))
+    audit(f"{rng.randrange(1, 2 * q)}/{q}", "--budget", "0", *limits)
 
 # These are the first fractions that need 7 and 8 terms (OEIS A097048 and A097049).
 assert "1 to 6 terms: ruled out\n  7 terms: found" in audit("732/733")
