@@ -35,11 +35,17 @@ Build it with `stet build -o unitsum`.
 | `--max-digits N` | 10000 | Stop a direct method whose denominators total more digits. |
 
 It exits with 0 if it printed an expansion, 1 if the limits left it with none, and 2 for a mistake in
-the command line.
+the command line. If its output can't be written, it exits with 101 in place of 0, or with 141 for a
+closed pipe.
+
+For a fraction of 1 or more, Engel, binary and Golomb first take 1/1, 1/2 and so on while they fit,
+and apply their method to what's left.
 
 A denominator of up to three digits usually takes a few milliseconds. From about five digits the
 budget starts to stop the search for gentler expansions, and from about eight the search for the
-shortest. Past about 30 digits, raise `--max-terms` and `--max-digits` to get any expansion.
+shortest. From about 30 digits, or a value of about 5, raise `--max-terms` and `--max-digits` to get
+any expansion. Checking a sum takes time that grows with the square of its length, and is about two
+seconds for 100,000 terms. The working grows like that too, so leave it out of such a sum.
 
 ## How sure it is
 

@@ -16,5 +16,11 @@ grep -qF 5/121 out
 expect_exit 2 1/0
 grep -qF "can't be zero" err
 
+if [ -e /dev/full ]; then
+  code=0
+  "$PROGRAM" 5/121 > /dev/full 2> err || code=$?
+  [ "$code" = 101 ] || { echo "lost output: expected exit code 101, but got $code"; exit 1; }
+fi
+
 expect_exit 0 --help
 grep -qF usage out
