@@ -98,13 +98,7 @@ pub fn Comparison.of(target: Fraction, settings: Settings) -> Comparison {
   }
 
   findings = search.search(target, settings.budget, settings.extra_terms)
-  for done, find in findings.finds {
-    invariant every i in 0..done {
-      ranking.lists(entries, findings.finds[i].denominators, "search")
-    }
-
-    ranking.add(edit entries, settings.order, find, "search")
-  }
+  for find in findings.finds { ranking.add(edit entries, settings.order, find, "search") }
 
   Comparison { target, order: settings.order, entries, refusals, findings }
 }

@@ -98,10 +98,6 @@ fn summarize(findings: Findings) -> Text {
   claim if findings.has_stop() { result.contains("stopped by its budget") }
 
   lines = findings.summary().map(row => summary_line(row, findings.is_factored))
-  prove if findings.has_stop() {
-    any line in lines { line.contains("stopped by its budget") }
-  }
-
   "Search:\n{lines.join("\n")}"
 }
 

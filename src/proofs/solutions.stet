@@ -191,8 +191,6 @@ proof fn Layout.nearer_is_gentler(self, u: Int, nearer: Int) {
 
   (x, near) = ((u + @b) / @a, @solution(nearer))
   divides_exactly(@a, u + @b)
-  divides_exactly(@a, nearer + @b)
-  mul_monotonic(nearer, @b, near.x)
 
   scaling_keeps_order(near.x * u, x * nearer, @a)
   big.at_most_quotient(near.y, @b * x, u)

@@ -106,10 +106,7 @@ pub proof fn Split.short_cases(self, a: Int, b: Int) {
   claim @length() >= 1
   claim if @length() == 1 and are_coprime(a, b) { a == 1 and @largest() == b }
 
-  if @length() == 1 and are_coprime(a, b) {
-    @is_bounded(a, b, @largest(), @largest())
-    divisibility.only_one_divides_both(a, b, a)
-  }
+  if @length() == 1 and are_coprime(a, b) { @is_bounded(a, b, @largest(), @largest()) }
 }
 
 proof fn parts_scale(denominators: [Int], common: Int, other: Int) {
