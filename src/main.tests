@@ -121,6 +121,36 @@ test "limits that leave no expansion give exit code 1" with scenarios {
   })
 }
 
+fn expect_output(arguments: Str, stdout: Str) {
+  with_tool(() => { expect run_command(arguments) == CommandResult { stdout } })
+}
+
+test "a sum isn't called Engel's if only its rest is" with scenarios {
+  expected = """
+    Expansions of 17/10, ranked by length
+
+    1. greedy, Engel on the rest, Golomb on the rest, search: 3 terms, largest denominator 5 [shortest, gentlest of up to 5 terms]
+       17/10 = 1/1 + 1/2 + 1/5
+             = (10 + 5 + 2)/10
+             = 17/10
+
+    2. binary on the rest: 5 terms, largest denominator 40
+       17/10 = 1/1 + 1/2 + 1/8 + 1/20 + 1/40
+             = (40 + 20 + 5 + 2 + 1)/40
+             = 68/40
+
+    No expansion from:
+      odd greedy: it needs an odd denominator
+
+    Search:
+      1 to 2 terms: ruled out
+      3 terms: found one with largest denominator 5
+      4 to 5 terms: nothing gentler
+
+    """
+  expect_output("17/10", expected)
+}
+
 fn refusal(message: Str) -> CommandResult {
   CommandResult { exit_code: 2, stderr: "unitsum: {message}\n" }
 }
