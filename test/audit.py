@@ -128,17 +128,19 @@ def audit(fraction, *options, checks_labels=False):
     assert [entry.rank for entry in entries] == list(range(1, len(entries) + 1))
     assert len({entry.denominators for entry in entries}) == len(entries)
 
-    # Each method either gives an expansion or says why it didn't.
+    # Each printed name has the expansion that it stands for, just when that's within the limits.
     named = [name for entry in entries for name in entry.sources if name != "search"]
     refused = re.findall(r"^  (.*?): ", listing.partition("No expansion from:")[2], re.M)
-    assert sorted(named + refused) == sorted(textbook.METHODS)
-
-    # It gives the expansion that it's named for, just when that's within the limits.
     given = {name: entry.denominators for entry in entries for name in entry.sources}
     values = dict(zip(options[::2], options[1::2]))
     limits = int(values.get("--max-terms", 100)), int(values.get("--max-digits", 10_000))
-    for name in textbook.METHODS:
+    for name in named + refused:
         assert given.get(name) == textbook.expand(name, target, *limits), name
+
+    # Each method either gives an expansion or says why it didn't.
+    suffix = " on the rest" if target >= 1 else ""
+    methods = ["greedy", "odd greedy"] + [name + suffix for name in ("Engel", "binary", "Golomb")]
+    assert sorted(named + refused) == sorted(methods)
 
     audit_summary(summary.splitlines(), entries, target, checks_labels)
     return run.stdout
@@ -169,6 +171,17 @@ for _ in range(300):
     q = rng.randrange(1, 2 ** rng.randrange(1, 20))
     limits = "--max-terms", str(rng.randrange(16)), "--max-digits", str(rng.randrange(60))
     audit(f"{rng.randrange(1, 2 * q)}/{q}", "--budget", "0", *limits)
+
+# These are at and around 1/1 + ... + 1/n, where one more leading term starts to fit. The second run
+# stops the methods among those terms.
+for n in range(1, 13):
+    leading = sum(Fraction(1, d) for d in range(1, n + 1))
+    for gap in Fraction(1, rng.randrange(2, 1000)), Fraction(1, 2**64), Fraction(1, 10**40):
+        for value in leading - gap, leading, leading + gap:
+            scale = rng.randrange(1, 10)
+            fraction = f"{value.numerator * scale}/{value.denominator * scale}"
+            audit(fraction, "--budget", "0")
+            audit(fraction, "--budget", "0", "--max-terms", str(rng.randrange(n)))
 
 # These are the first fractions that need 7 and 8 terms (OEIS A097048 and A097049).
 assert "1 to 6 terms: ruled out\n  7 terms: found" in audit("732/733")

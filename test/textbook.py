@@ -22,6 +22,7 @@ def engel(rest):
 
 
 def binary(rest):
+    assert rest < 1, "only a fraction under 1 has a binary expansion"
     p, q = rest.as_integer_ratio()
     power = 1
     while power < q:
@@ -32,6 +33,7 @@ def binary(rest):
 
 def golomb(rest):
     """This is Golomb's own form, by modular inverses, where the program descends a tree."""
+    assert rest < 1, "only a fraction under 1 has a Golomb expansion"
     while rest:
         p, q = rest.as_integer_ratio()
         d = q * pow(p, -1, q)
@@ -39,8 +41,8 @@ def golomb(rest):
         rest -= Fraction(1, d)
 
 
-def for_any_size(method):
-    """From a fraction of 1 or more, first takes 1/1, 1/2 and so on while they fit."""
+def on_the_rest(method):
+    """Takes 1/1, 1/2 and so on for as long as they fit, and applies the method to what's left."""
 
     def extended(rest):
         d = 1
@@ -52,12 +54,16 @@ def for_any_size(method):
     return extended
 
 
+# What each name that can be printed means to a reader.
 METHODS = {
     "greedy": greedy,
     "odd greedy": lambda rest: greedy(rest, step=2),
-    "Engel": for_any_size(engel),
-    "binary": for_any_size(binary),
-    "Golomb": for_any_size(golomb),
+    "Engel": engel,
+    "binary": binary,
+    "Golomb": golomb,
+    "Engel on the rest": on_the_rest(engel),
+    "binary on the rest": on_the_rest(binary),
+    "Golomb on the rest": on_the_rest(golomb),
 }
 
 
