@@ -1,4 +1,5 @@
 // Runs each method and the search on a fraction, and ranks what they give.
+import big { Nat }
 import ./budget { Budget }
 import ./expansion { Expansion }
 import ./findings { Findings }
@@ -26,6 +27,10 @@ pub type Comparison {
   claim ranking.has_no_repeats(@entries)
   claim every find in @findings.finds { ranking.lists(@entries, find.denominators, "search") }
   claim if theorems_hold() { @findings.misses_nothing(@target) }
+  // Whatever is called Engel's is Engel's, from its first term to its last.
+  claim every denominators: List<Nat> {
+    if ranking.lists(@entries, denominators, "Engel") { methods.is_engel_series(denominators) }
+  }
 
 // No sum of distinct unit fractions, of any size, beats a label.
 pub proof fn labels_are_true(compared: Comparison, expansion: Expansion, rival: Split) {
@@ -83,8 +88,11 @@ pub fn Comparison.of(target: Fraction, settings: Settings) -> Comparison {
     reports(result.entries, result.refusals, method, target, settings.limits)
   }
 
+  claim credits_only_makers(result.entries, target, settings.limits)
+
   var entries = List<Entry>(), refusals = List<Refused>()
   for done, method in Method.all {
+    invariant credits_only_makers(entries, target, settings.limits)
     invariant every i in 0..done {
       reports(entries, refusals, Method.all[i], target, settings.limits)
     }
@@ -101,6 +109,21 @@ pub fn Comparison.of(target: Fraction, settings: Settings) -> Comparison {
   for find in findings.finds { ranking.add(edit entries, settings.order, find, "search") }
 
   Comparison { target, order: settings.order, entries, refusals, findings }
+}
+
+// Apart from "search", each name on a sum is that of a method that gave it.
+spec fn credits_only_makers(entries: [Entry], target: Fraction, limits: Limits) -> Bool {
+  every denominators: List<Nat> {
+    every name: Text {
+      if ranking.lists(entries, denominators, name) and name != "search" {
+        any method in Method.all {
+          name == method.title
+            and methods.expand(method, target, limits) returns expansion
+            and expansion.denominators == denominators
+        }
+      }
+    }
+  }
 }
 
 // The method's expansion is listed under its name, or else the reason that it had none is kept.

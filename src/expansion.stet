@@ -30,7 +30,7 @@ spec fn adds_up(denominators: [Nat], common: Nat, target: Fraction) -> Bool {
     == target.numerator.value() * common.value()
 }
 
-spec fn is_rising(denominators: [Nat]) -> Bool {
+pub spec fn is_rising(denominators: [Nat]) -> Bool {
   every i in 1..denominators.size { denominators[i - 1].value() < denominators[i].value() }
 }
 
@@ -53,6 +53,7 @@ pub proof fn every_expansion_is_a_split(expansion: Expansion) {
 pub fn Expansion.of(target: Fraction, take denominators: List<Nat>) -> Expansion {
   claim result.target == target and result.length() == denominators.size
   claim any denominator in denominators { denominator.value() == result.largest() }
+  claim if is_rising(denominators) { result.denominators == denominators }
 
   denominators.sort_with((a, b) => a.compare(b) < 0)
 

@@ -1,7 +1,8 @@
 // The methods that write a fraction down directly, with no search.
 import big { Nat }
-import ./expansion { Expansion }
+import ./expansion { Expansion, is_rising }
 import ./fraction { Fraction, quotient }
+import ./proofs/divisibility { divides, divides_multiple }
 
 pub table Method | title: Str {
   greedy         | "greedy"
@@ -21,8 +22,13 @@ pub data Limits { digits: Size, terms: Size }
 
 pub fn expand(method: Method, target: Fraction, limits: Limits) -> Expansion {
   claim if succeeds { result.target == target }
+  claim if succeeds and method == :engel and target.numerator.value() < target.denominator.value() {
+    is_engel_series(result.denominators)
+  }
 
   lowest = target.lowest_terms()
+  prove (lowest.numerator.value() < lowest.denominator.value())
+    == (target.numerator.value() < target.denominator.value())
   var draft = Draft { above: lowest.numerator, below: lowest.denominator, left: limits }
   match method {
     :greedy => draft.greedy()
@@ -90,13 +96,46 @@ fn Draft.make_proper(edit self) {
   (@above, @below) = (quotient(@above, common), quotient(@below, common))
 }
 
+// Engel's definition: the denominators are a, a b, a b c and so on, where a <= b <= c <= ...
+pub spec fn is_engel_series(denominators: [Nat]) -> Bool {
+  is_rising(denominators) and every i in 1..denominators.size {
+    divides(denominators[i - 1].value(), denominators[i].value())
+      and factor_at(denominators, i - 1) <= factor_at(denominators, i)
+  }
+}
+
+spec fn factor_at(denominators: [Nat], i: Int) -> Int {
+  denominators[i].value() / if i == 0 { 1 } else { denominators[i - 1].value() }
+}
+
 // Greedy, where each denominator has to be a multiple of the one before.
 fn Draft.engel(edit self) {
+  spec starts_proper =
+    (old @denominators).is_empty() and (old @above).value() < (old @below).value()
+  claim if succeeds and starts_proper { is_engel_series(@denominators) }
+
   @make_proper()
 
   var denominator = one
   while not @above.is_zero() {
+    invariant if starts_proper {
+      denominator.value() == (@denominators.last() else one).value()
+    }
+
+    invariant if starts_proper {
+      @above.value() < @below.value() and denominator.value() > 0 and is_engel_series(@denominators)
+    }
+
+    // The next factor can't be smaller than the last.
+    invariant if starts_proper and @denominators.size > 0 {
+      (factor_at(@denominators, @denominators.size - 1) - 1) * @above.value() < @below.value()
+    }
+
     factor = ceiling(@below, @above)
+    proof if starts_proper {
+      divides_multiple(denominator.value(), factor.value(), denominator.value() * factor.value())
+    }
+
     denominator = denominator.mul(factor)
     @write(denominator)
     @above = difference(@above.mul(factor), @below)
@@ -141,5 +180,9 @@ fn difference(larger: Nat, smaller: Nat) -> Nat {
 }
 
 fn ceiling(dividend: Nat, divisor: Nat) -> Nat {
+  claim (result.value() - 1) * divisor.value()
+    < dividend.value()
+    <= result.value() * divisor.value()
+
   quotient(difference(dividend.add(divisor), one), divisor)
 }
