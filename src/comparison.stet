@@ -102,7 +102,7 @@ pub fn Comparison.of(target: Fraction, settings: Settings) -> Comparison {
       continue
     }
 
-    ranking.add(edit entries, settings.order, expansion, method.title)
+    ranking.add(edit entries, settings.order, expansion, method.title(target))
   }
 
   findings = search.search(target, settings.budget, settings.extra_terms)
@@ -117,7 +117,7 @@ spec fn credits_only_makers(entries: [Entry], target: Fraction, limits: Limits) 
     every name: Text {
       if ranking.lists(entries, denominators, name) and name != "search" {
         any method in Method.all {
-          name == method.title
+          name == method.title(target)
             and methods.expand(method, target, limits) returns expansion
             and expansion.denominators == denominators
         }
@@ -135,7 +135,7 @@ spec fn reports(
   limits: Limits,
 ) -> Bool {
   (if methods.expand(method, target, limits) returns expansion {
-    ranking.lists(entries, expansion.denominators, method.title)
+    ranking.lists(entries, expansion.denominators, method.title(target))
   })
     and if methods.expand(method, target, limits) fails reason {
       refusals.has(Refused { method, reason })

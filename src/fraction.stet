@@ -44,6 +44,12 @@ fn parse_number(text: Str) -> Nat {
   Nat.parse_decimal(text.trim(), system.no_limit) else fail ParseError.malformed
 }
 
+pub fn Fraction.is_proper(self) -> Bool {
+  claim result == (@numerator.value() < @denominator.value())
+
+  @numerator.compare(@denominator) < 0
+}
+
 pub fn Fraction.lowest_terms(self) -> Fraction {
   claim result.numerator.value() * @denominator.value()
     == @numerator.value() * result.denominator.value()

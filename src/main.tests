@@ -151,6 +151,156 @@ test "a sum isn't called Engel's if only its rest is" with scenarios {
   expect_output("17/10", expected)
 }
 
+test "a fraction under 1 keeps the plain names" with scenarios {
+  expected = """
+    Expansions of 7/10, ranked by length
+
+    1. greedy, search: 2 terms, largest denominator 5 [shortest, gentlest of up to 4 terms]
+       7/10 = 1/2 + 1/5
+
+    2. Engel, Golomb: 3 terms, largest denominator 30
+       7/10 = 1/2 + 1/6 + 1/30
+
+    3. binary: 4 terms, largest denominator 80
+       7/10 = 1/2 + 1/8 + 1/16 + 1/80
+
+    No expansion from:
+      odd greedy: it needs an odd denominator
+
+    Search:
+      1 term: ruled out
+      2 terms: found one with largest denominator 5
+      3 to 4 terms: nothing gentler
+
+    """
+  expect_output("7/10 --no-working", expected)
+}
+
+test "exactly 1 has the names of a larger fraction" with scenarios {
+  expected = """
+    Expansions of 6/6 = 1/1, ranked by length
+
+    1. greedy, odd greedy, Engel on the rest, binary on the rest, Golomb on the rest, search: 1 term, largest denominator 1 [shortest]
+       6/6 = 1/1
+
+    Search:
+      1 term: found one with largest denominator 1
+
+    """
+  expect_output("6/6", expected)
+}
+
+test "a method is on the rest even if nothing is left" with scenarios {
+  expected = """
+    Expansions of 3/2, ranked by length
+
+    1. greedy, Engel on the rest, binary on the rest, Golomb on the rest, search: 2 terms, largest denominator 2 [shortest, gentlest of up to 4 terms]
+       3/2 = 1/1 + 1/2
+
+    No expansion from:
+      odd greedy: it needs an odd denominator
+
+    Search:
+      1 term: ruled out
+      2 terms: found one with largest denominator 2
+      3 to 4 terms: nothing gentler
+
+    """
+  expect_output("3/2 --no-working", expected)
+}
+
+test "a stopped method is on the rest too" with scenarios {
+  expected = """
+    Expansions of 17/10, ranked by length
+
+    1. greedy, Engel on the rest, Golomb on the rest, search: 3 terms, largest denominator 5 [shortest, gentlest of up to 5 terms]
+       17/10 = 1/1 + 1/2 + 1/5
+
+    No expansion from:
+      odd greedy: it needs an odd denominator
+      binary on the rest: stopped after 4 terms (--max-terms)
+
+    Search:
+      1 to 2 terms: ruled out
+      3 terms: found one with largest denominator 5
+      4 to 5 terms: nothing gentler
+
+    """
+  expect_output("17/10 --max-terms 4 --no-working", expected)
+}
+
+test "a method that's stopped among the leading terms is on the rest" with scenarios {
+  expected = """
+    Expansions of 2/1, ranked by length
+
+    1. search: 4 terms, largest denominator 6 [shortest, gentlest of up to 6 terms]
+       2/1 = 1/1 + 1/2 + 1/3 + 1/6
+
+    No expansion from:
+      greedy: stopped after 2 digits (--max-digits)
+      odd greedy: stopped after 2 digits (--max-digits)
+      Engel on the rest: stopped after 2 digits (--max-digits)
+      binary on the rest: stopped after 2 digits (--max-digits)
+      Golomb on the rest: stopped after 2 digits (--max-digits)
+
+    Search:
+      1 to 3 terms: ruled out
+      4 terms: found one with largest denominator 6
+      5 to 6 terms: nothing gentler
+
+    """
+  expect_output("2 --max-digits 2 --no-working", expected)
+}
+
+test "each method on the rest has its own sum" with scenarios {
+  expected = """
+    Expansions of 10/7, ranked by largest denominator
+
+    1. search: 5 terms, largest denominator 21 [gentlest of up to 6 terms]
+       10/7 = 1/1 + 1/6 + 1/7 + 1/14 + 1/21
+
+    2. search: 4 terms, largest denominator 28 [shortest, gentlest of up to 4 terms]
+       10/7 = 1/1 + 1/4 + 1/7 + 1/28
+
+    3. Golomb on the rest: 4 terms, largest denominator 35 [shortest]
+       10/7 = 1/1 + 1/3 + 1/15 + 1/35
+
+    4. binary on the rest: 5 terms, largest denominator 56
+       10/7 = 1/1 + 1/4 + 1/8 + 1/28 + 1/56
+
+    5. Engel on the rest: 4 terms, largest denominator 84 [shortest]
+       10/7 = 1/1 + 1/3 + 1/12 + 1/84
+
+    6. greedy, odd greedy: 4 terms, largest denominator 231 [shortest]
+       10/7 = 1/1 + 1/3 + 1/11 + 1/231
+
+    Search:
+      1 to 3 terms: ruled out
+      4 terms: found one with largest denominator 28
+      5 terms: found one with largest denominator 21
+      6 terms: nothing gentler
+
+    """
+  expect_output("10/7 --rank denominator --no-working", expected)
+}
+
+test "a unit fraction isn't split by the search" with scenarios {
+  expected = """
+    Expansions of 1/2, ranked by length
+
+    1. greedy, Engel, binary, Golomb, search: 1 term, largest denominator 2 [shortest]
+       1/2 = 1/2
+
+    No expansion from:
+      odd greedy: it needs an odd denominator
+
+    Search:
+      1 term: found one with largest denominator 2
+
+    """
+  expect_output("1/2", expected)
+}
+
 fn refusal(message: Str) -> CommandResult {
   CommandResult { exit_code: 2, stderr: "unitsum: {message}\n" }
 }

@@ -4,12 +4,22 @@ import ./expansion { Expansion, is_rising }
 import ./fraction { Fraction, quotient }
 import ./proofs/divisibility { divides, divides_multiple }
 
-pub table Method | title: Str {
-  greedy         | "greedy"
-  odd_greedy     | "odd greedy"
-  engel          | "Engel"
-  binary         | "binary"
-  golomb         | "Golomb"
+pub type Method = greedy | odd_greedy | engel | binary | golomb
+
+// What the method is called for this fraction. From one of 1 or more, the last three expand only
+// what `make_proper` leaves.
+pub fn Method.title(self, target: Fraction) -> Text {
+  claim result.ends_with(" on the rest")
+    == (self is :engel | :binary | :golomb and not target.is_proper())
+
+  suffix = if target.is_proper() { "" } else { " on the rest" }
+  match self {
+    :greedy => "greedy"
+    :odd_greedy => "odd greedy"
+    :engel => "Engel{suffix}"
+    :binary => "binary{suffix}"
+    :golomb => "Golomb{suffix}"
+  }
 }
 
 // Why a method gave no expansion.
@@ -22,13 +32,12 @@ pub data Limits { digits: Size, terms: Size }
 
 pub fn expand(method: Method, target: Fraction, limits: Limits) -> Expansion {
   claim if succeeds { result.target == target }
-  claim if succeeds and method == :engel and target.numerator.value() < target.denominator.value() {
+  claim if succeeds and method == :engel and target.is_proper() {
     is_engel_series(result.denominators)
   }
 
   lowest = target.lowest_terms()
-  prove (lowest.numerator.value() < lowest.denominator.value())
-    == (target.numerator.value() < target.denominator.value())
+  prove lowest.is_proper() == target.is_proper()
   var draft = Draft { above: lowest.numerator, below: lowest.denominator, left: limits }
   match method {
     :greedy => draft.greedy()

@@ -29,6 +29,17 @@ test "a fraction above 1 starts with 1/1" {
   expect written(:odd_greedy, "4/3") == "1 3"
 }
 
+fn titles(target: Str) -> Text {
+  Method.all.map(method => method.title(fraction.parse(target))).join(", ")
+}
+
+test "the names change at exactly 1" {
+  power = "1" + "0".repeat(40)
+  expect titles("{"9".repeat(40)}/{power}") == "greedy, odd greedy, Engel, binary, Golomb"
+  expect titles("{power}/{power}")
+    == "greedy, odd greedy, Engel on the rest, binary on the rest, Golomb on the rest"
+}
+
 test "odd greedy goes by the denominator in lowest terms" {
   expect written(:odd_greedy, "3/4") fails :even_denominator
   expect written(:odd_greedy, "4/6") == "3 5 9 45"

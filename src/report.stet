@@ -32,7 +32,7 @@ pub fn compare(target: Fraction, settings: Settings, shows_working: Bool) -> Rep
   }
 
   refusals = compared.refusals.map(
-    refused => "  {refused.method.title}: {explain(refused.reason, settings.limits)}"
+    refused => "  {refused.method.title(target)}: {explain(refused.reason, settings.limits)}"
   )
   if not refusals.is_empty() { paragraphs.push("No expansion from:\n{refusals.join("\n")}") }
 
