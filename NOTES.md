@@ -2,19 +2,7 @@
 
 ## Open questions
 
-- **May the fraction be 1 or more?** The spec speaks of shares, but sets no limit. Any fraction above
-  zero is accepted, and 1/1 counts as a unit fraction, so the shortest expansion of 3/2 is 1/1 + 1/2.
-- **What is "gentler"?** It's taken to mean a smaller largest denominator, since that is the spec's
-  other ranking.
-- **Should Engel, binary and Golomb apply to a fraction of 1 or more?** They first take 1/1, 1/2 and
-  so on while those fit, and the result still has their name. So 17/10 = 1/1 + 1/2 + 1/5 is listed
-  as Engel, though a textbook's Engel expansion is 1/1 + 1/2 + 1/6 + 1/30. They could refuse such
-  fractions instead, or be given another name there.
-- **Must the default limits always leave an expansion?** They leave none for 5, or for most
-  fractions of over 30 digits, and the command says which limit to raise. The binary method grows
-  slowly, so it could be let off the limits for a fraction under 1.
-- **Should a unit fraction be split?** 1/2 = 1/3 + 1/6 is a common exercise, but it's neither
-  shorter nor gentler than 1/2, so the search doesn't look for it.
+None.
 
 ## Rules that must always hold
 
@@ -26,15 +14,26 @@
 5. A search or a method that was stopped by its limit says so, and what it skipped is never reported
    as ruled out.
 6. The expansions are listed in the order that I asked for.
+7. A sum that's listed under a method's plain name is that method's textbook expansion of the whole
+   fraction that I typed.
+8. A sum that's listed as a method "on the rest" is 1/1, 1/2 and so on for as long as they fit,
+   followed by that method's textbook expansion of whatever is left.
 
 ## Other rules
 
 - The fraction is `p/q` or a whole number, in decimal digits. Zero, signs, decimals and mixed numbers
   are refused.
+- A fraction of 1 or more is accepted, and 1/1 counts as a unit fraction.
+- "Gentler" means a smaller largest denominator.
+- The default limits needn't always leave an expansion. They bind every direct method alike, and the
+  output names the limit to raise.
+- The search doesn't split a unit fraction, since no split is shorter or gentler.
 - The sums show the fraction unreduced, with a whole number as n/1, but every method works on its
   lowest terms.
 - The working is over the least common denominator of the terms, and is left out for a single term.
 - An expansion that several methods give is listed once, under all their names.
+- Greedy and odd greedy take the largest unit fraction that fits and isn't used yet, so greedy gives
+  2 = 1/1 + 1/2 + 1/3 + 1/6.
 - Odd greedy applies only if the denominator is odd in lowest terms.
 - The search lists one expansion for a length, and only if it's gentler than its shorter finds.
 - The budget counts steps and not time, so the same command always prints the same thing.

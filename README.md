@@ -38,8 +38,18 @@ It exits with 0 if it printed an expansion, 1 if the limits left it with none, a
 the command line. If its output can't be written, it exits with 101 in place of 0, or with 141 for a
 closed pipe.
 
-For a fraction of 1 or more, Engel, binary and Golomb first take 1/1, 1/2 and so on while they fit,
-and apply their method to what's left.
+For a fraction of 1 or more, three methods are called `Engel on the rest`, `binary on the rest` and
+`Golomb on the rest`. Such a sum begins with 1/1, 1/2 and so on for as long as they fit, and only
+what's left is expanded by the named method. For 17/10, taking 1/1 and 1/2 leaves 1/5, so:
+
+    $ ./unitsum 17/10 --no-working
+    ...
+    2. binary on the rest: 5 terms, largest denominator 40
+       17/10 = 1/1 + 1/2 + 1/8 + 1/20 + 1/40
+
+Likewise Engel on the rest gives 1/1 + 1/2 + 1/5, which isn't the Engel expansion of 17/10. That is
+1/1 + 1/2 + 1/6 + 1/30. The fraction's value alone decides the names, so they're also used where
+nothing is left, as for 3/2, and for a method that a limit stopped.
 
 A denominator of up to three digits usually takes a few milliseconds. From about five digits the
 budget starts to stop the search for gentler expansions, and from about eight the search for the
@@ -79,24 +89,30 @@ them, so a mistake in that statement would void the three lines above.
 - A label is given whenever the search's record supports it, and "gentlest of up to n terms" has the
   greatest n that it supports, unless that's 1.
 - The list holds only expansions of the fraction that was typed, in the order that was asked for,
-  and none twice. It has each of the search's finds, and each method's expansion under its name. For
-  a method that gave none, the reason is kept.
+  and none twice. It has each of the search's finds, and each method's expansion under its name. No
+  sum has the name of a method that didn't give it. For a method that gave none, the reason is kept.
+- A method's name ends in "on the rest" just when it's Engel, binary or Golomb and the fraction is 1
+  or more.
+- A sum that's listed as plain "Engel" meets Engel's definition: each denominator is a multiple of
+  the one before, by a factor that never falls.
 
 **Only tested.**
 - That the program ends without crashing, and how far the search gets on a budget. The proofs are
   about the runs that finish, and a search that gave up early and said so would satisfy them. The
   search is compared with plain exhaustive searches, on small fractions and on ones that outgrow a
   machine word, and with the published first fractions that need 2 to 8 terms.
-- That each direct method gives the expansion that it's named for, and stops just at its limits.
-  They're compared with the definitions in test/textbook.py.
+- That a sum under any other method's name, including the three "on the rest", is the expansion that
+  the name stands for, and that each method stops just at its limits. Every printed name is compared
+  with its definition in test/textbook.py.
 - That each find is gentler than the one before, and that `--extra-terms` sets how far the search
   goes.
 - That the common denominator is the least one, and that memory stays in proportion to the output
   when a sum has thousands of terms.
 - Which command lines are refused, and the exit codes.
-- Writing out the sums, the working and the methods' reasons, and putting each label beside its
-  expansion and each verdict beside its lengths. test/audit.py reads the built program's output, and
-  checks its sums, working, order, labels and summary with Python's fractions, at many budgets.
+- Writing out the sums, the working and the methods' reasons, and putting each name and label beside
+  its expansion or reason, and each verdict beside its lengths. test/audit.py reads the built
+  program's output, and checks its sums, working, order, names, labels and summary with Python's
+  fractions, at many budgets.
 
 ## The code
 
