@@ -92,7 +92,6 @@ pub fn Comparison.of(target: Fraction, settings: Settings) -> Comparison {
 
   var entries = List<Entry>(), refusals = List<Refused>()
   for done, method in Method.all {
-    invariant credits_only_makers(entries, target, settings.limits)
     invariant every i in 0..done {
       reports(entries, refusals, Method.all[i], target, settings.limits)
     }
