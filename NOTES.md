@@ -18,6 +18,12 @@ None.
    fraction that I typed.
 8. A sum that's listed as a method "on the rest" is 1/1, 1/2 and so on for as long as they fit,
    followed by that method's textbook expansion of whatever is left.
+9. Every sum in a key adds up exactly to my fraction, repeats no denominator, meets my restrictions,
+   and appears once.
+10. A length in a key that doesn't say it was stopped has its true count, with no answer missed. If
+    any length was stopped, the total says "at least".
+11. Unless the budget stopped it, the key shows exactly the first K of all the right answers, in the
+    order that I asked for.
 
 ## Other rules
 
@@ -27,17 +33,24 @@ None.
 - "Gentler" means a smaller largest denominator.
 - The default limits needn't always leave an expansion. They bind every direct method alike, and the
   output names the limit to raise.
-- The search doesn't split a unit fraction, since no split is shorter or gentler.
+- The comparison's search doesn't split a unit fraction, since no split is shorter or gentler. A key
+  does.
 - The sums show the fraction unreduced, with a whole number as n/1, but every method works on its
   lowest terms.
 - The working is over the least common denominator of the terms, and is left out for a single term.
+  It always ends with the fraction as it's written on the sum's left.
 - An expansion that several methods give is listed once, under all their names.
 - Greedy and odd greedy take the largest unit fraction that fits and isn't used yet, so greedy gives
   2 = 1/1 + 1/2 + 1/3 + 1/6.
 - Odd greedy applies only if the denominator is odd in lowest terms.
 - The search lists one expansion for a length, and only if it's gentler than its shorter finds.
 - The budget counts steps and not time, so the same command always prints the same thing.
-- Factoring the denominator may use the whole budget, but one length may use only a third. After a
-  stopped length the search goes on to longer ones, while any budget is left.
+- Factoring the denominator may use the whole budget. In the comparison, one length may use only a
+  third, and after a stopped length the search goes on to longer ones, while any budget is left.
+- A key's lengths share the whole budget, shortest first, so once one is stopped, so is every longer
+  one. A single term needs no budget.
+- `--show`, `--rank` and `--no-working` never change a key's counts, even when it's stopped.
+- A key's title writes N with commas, like other counts, but D and P without, like other
+  denominators.
 - A heading or the search's summary gives just the size of a denominator of over 15 digits. The sums
   always have every digit.
