@@ -11,11 +11,13 @@ test "the expansions are printed in order, with their working" with scenarios {
        22/24 = 1/2 + 1/4 + 1/6
              = (6 + 3 + 2)/12
              = 11/12
+             = 22/24
 
     2. greedy: 3 terms, largest denominator 12 [shortest]
        22/24 = 1/2 + 1/3 + 1/12
              = (6 + 4 + 1)/12
              = 11/12
+             = 22/24
 
     3. Engel, binary: 4 terms, largest denominator 24
        22/24 = 1/2 + 1/4 + 1/8 + 1/24
@@ -138,6 +140,7 @@ test "a sum isn't called Engel's if only its rest is" with scenarios {
        17/10 = 1/1 + 1/2 + 1/8 + 1/20 + 1/40
              = (40 + 20 + 5 + 2 + 1)/40
              = 68/40
+             = 17/10
 
     No expansion from:
       odd greedy: it needs an odd denominator
@@ -299,6 +302,30 @@ test "a unit fraction isn't split by the search" with scenarios {
 
     """
   expect_output("1/2", expected)
+}
+
+test "the working ends with the fraction as it was written, once" with scenarios {
+  expected = """
+    Expansions of 4/6 = 2/3, ranked by length
+
+    1. greedy, Engel, binary, Golomb, search: 2 terms, largest denominator 6 [shortest, gentlest of up to 4 terms]
+       4/6 = 1/2 + 1/6
+           = (3 + 1)/6
+           = 4/6
+
+    2. odd greedy: 4 terms, largest denominator 45
+       4/6 = 1/3 + 1/5 + 1/9 + 1/45
+           = (15 + 9 + 5 + 1)/45
+           = 30/45
+           = 4/6
+
+    Search:
+      1 term: ruled out
+      2 terms: found one with largest denominator 6
+      3 to 4 terms: nothing gentler
+
+    """
+  expect_output("4/6", expected)
 }
 
 fn refusal(message: Str) -> CommandResult {

@@ -86,12 +86,17 @@ fn labels(expansion: Expansion, findings: Findings) -> Text {
 }
 
 fn working(expansion: Expansion) -> List<Text> {
-  margin = " ".repeat("   {expansion.target}".size)
+  target = "{expansion.target}"
+  margin = " ".repeat("   {target}".size)
   Working { parts, total } = expansion.working()
-  [
+  sum = "{total}/{expansion.common_denominator}"
+  var lines: List<Text> = [
     "{margin} = ({parts.map(n => "{n}").join(" + ")})/{expansion.common_denominator}",
-    "{margin} = {total}/{expansion.common_denominator}",
+    "{margin} = {sum}",
   ]
+
+  if sum != target { lines.push("{margin} = {target}") }
+  lines
 }
 
 fn summarize(findings: Findings) -> Text {

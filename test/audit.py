@@ -19,7 +19,8 @@ ENTRY = re.compile(
     r"(?P<rank>\d+)\. (?P<sources>[\w, ]+): (?P<length>[\d,]+) terms?, largest denominator "
     r"(?P<largest>\d+|of [\d,]+ digits)(?: \[(?P<labels>.*)\])?\n"
     r" +(?P<target>\S+) = (?P<sum>.*)"
-    r"(?:\n += \((?P<parts>.*)\)/(?P<common>\d+)\n += (?P<total>\d+)/(?P=common))?"
+    r"(?:\n += \((?P<parts>.*)\)/(?P<common>\d+)\n += (?P<total>\d+)/(?P=common)"
+    r"(?:\n += (?P<ending>\S+))?)?"
 )
 ROW = re.compile(r"  (?:(?P<first>[\d,]+) to )?(?P<last>[\d,]+) terms?: (?P<verdict>.*)")
 STOP = r"stopped by its budget \(--budget\)"
@@ -60,6 +61,9 @@ def audit_entry(text, target, checks_labels):
         assert [Fraction(part, common) for part in parts] == [Fraction(1, d) for d in denominators]
         assert int(entry["total"]) == sum(parts)
         assert common == lcm(*denominators)
+        is_finished = f"{entry['total']}/{entry['common']}" == entry["target"]
+        assert entry["ending"] == (None if is_finished else entry["target"])
+        assert len({line.index("=") for line in text.splitlines()[1:]}) == 1
 
     labels = entry["labels"] or ""
     if checks_labels and "shortest" in labels:
