@@ -75,92 +75,93 @@ pub fn Solver.find_gentlest(
   }
 
   gentlest = none
+
+  var cursor = @start(a, b, factors, edit budget)
+  loop {
+    pair = @next_pair(edit cursor, edit budget) else return
+    if gentlest is some(best) and not pair.larger.is_below(best.larger) { continue }
+    if filter.accepts(pair) { gentlest = pair }
+  }
+}
+
+// How far a solver has come through the solutions for a/b. Each index counts down, so it begins
+// with the largest f, where u is below b, and finds something even if the budget stops it early.
+pub type Cursor {
+  a: read Whole,
+  b: read Whole,
+  tabled: [Factor],
+  inner: [Factor],
+  outer: [Factor],
+  minus_s: Whole,
+  outer_index: Index,     // The solver holds this block.
+  inner_index: Size = 0,  // This key of the block is being looked up.
+  link: Size = 0,         // This leads to its next match in the table.
+}
+
+// The fraction a/b has to be in lowest terms, and `factors` are b's.
+pub inline fn Solver.start(
+  edit self,
+  a: Whole,
+  b: Whole,
+  factors: [Factor],
+  edit budget: Budget,
+) -> Cursor {
   (tabled, sought) = cut(factors, balanced_split(factors))
   (inner, outer) = cut(sought, fitting_in_block(sought))
   budget.spend(2 * factors.size + 4, b)
   (s, t) = (product(tabled), product(sought))
-  spec layout = Layout { a: a.value(), b: b.value(), tabled, inner, outer }
-  proof product_splits(factors, tabled.size)
-  proof product_splits(sought, inner.size)
-  prove s.value() == layout.s() and t.value() == layout.t()
-  prove if are_coprime(a.value(), b.value())
-      and are_prime_powers(factors)
-      and product_of(factors) == b.value() {
-    layout.is_valid()
-  }
-
   list_residues(tabled, t.rem(a), a, edit @table.keys, edit budget)
   @table.link_keys()
-  prove every i, key in @table.keys { key == layout.tabled_key(i) }
+  Cursor { a, b, tabled, inner, outer, minus_s: a.sub(s.rem(a)), outer_index: divisor_count(outer) }
+}
 
-  // The nearer u is to b, the gentler the pair. The loops begin with the largest f, where u is
-  // below b, so that they find something even if the budget stops them early.
-  var best_u = whole.zero
-  minus_s = a.sub(s.rem(a))
-  for outer_index in reverse 0..divisor_count(outer) {
-    // If the count had to stop at the largest Int, the budget runs out first.
-    invariant count_of(outer) <= Int.max_value() or budget.steps_left < outer_index
-    invariant layout.made(gentlest, best_u.value())
-    invariant if gentlest is some(pair) { filter.allows(pair.value()) }
-    invariant every k in outer_index..min(count_of(outer), Int.max_value()) {
-      every j in 0..count_of(inner) {
-        every i in 0..count_of(tabled) { layout.offer(i, j, k, filter) <= best_u.value() }
-      }
-    }
-
-    budget.spend(2 * outer.size, b)
-    start = minus_s.mul(divisor_at(outer, outer_index)).rem(a)
-    list_residues(inner, start, a, edit @block, edit budget)
-    prove every j, key in @block { key == layout.sought_key(j, outer_index) }
-
-    spec best_before_block = best_u.value()
-    spec steps_before_block = budget.steps_left
-    for inner_index, key in reverse @block {
-      invariant best_before_block <= best_u.value() and budget.steps_left <= steps_before_block
-      invariant layout.made(gentlest, best_u.value())
-      invariant if gentlest is some(pair) { filter.allows(pair.value()) }
-      invariant every j in inner_index..count_of(inner) {
-        every i in 0..count_of(tabled) { layout.offer(i, j, outer_index, filter) <= best_u.value() }
-      }
-
-      spec best_before_key = best_u.value()
-      var link = @table.last_link_to(key)
-      while link != 0 {
-        invariant best_before_key <= best_u.value() and budget.steps_left <= steps_before_block
-        invariant layout.made(gentlest, best_u.value())
-        invariant if gentlest is some(pair) { filter.allows(pair.value()) }
-        invariant 0 <= link <= @table.keys.size and (link == 0 or @table.keys[link - 1] == key)
-        invariant every i in link..count_of(tabled) {
-          layout.offer(i, inner_index, outer_index, filter) <= best_u.value()
-        }
-
-        tabled_index = link - 1
-        link = @table.link_before(tabled_index)
-
-        budget.spend(2 * factors.size + 4, b)
-        u = divisor_at(tabled, tabled_index)
-          .mul(cofactor_at(inner, inner_index))
-          .mul(cofactor_at(outer, outer_index))
-        prove u.value() == layout.u(tabled_index, inner_index, outer_index)
-        if not best_u.is_below(u) or not u.is_below(b) { continue }
-
-        // A key is only the low word of a long residue, so it can match by chance.
-        (x, :word(0)) = u.add(b).div_rem(a) else continue
-        pair = Pair { smaller: x, larger: b.mul(x).div(u) }
-        prove layout.made(pair, u.value())
-        if filter.accepts(pair) { (gentlest, best_u) = (pair, u) }
-      }
+// Returns each solution once, in no particular order, and then none.
+pub inline fn Solver.next_pair(edit self, edit cursor: Cursor, edit budget: Budget) -> Pair? {
+  loop {
+    if cursor.link != 0 {
+      tabled_index = cursor.link - 1
+      cursor.link = @table.link_before(tabled_index)
+      budget.spend(2 * (cursor.tabled.size + cursor.inner.size + cursor.outer.size) + 4, cursor.b)
+      if cursor.pair_at(tabled_index) is some(pair) { return pair }
+    } else if cursor.inner_index > 0 {
+      @seek_match(edit cursor)
+    } else if cursor.outer_index > 0 {
+      @next_block(edit cursor, edit budget)
+    } else {
+      return none
     }
   }
+}
 
-  proof if gentlest is not none { layout.nearer_is_gentler(best_u.value(), best_u.value()) }
-  prove every solution: Solution {
-    if layout.is_valid() and solution.solves(a.value(), b.value()) and filter.allows(solution) {
-      gentlest is some(pair) and pair.larger.value() <= solution.y
-    }
-  } by {
-    layout.best_offer_is_gentlest(best_u.value(), gentlest, solution, filter)
+// Moves to the block's next key that's in the table, or else to the end of the block.
+inline fn Solver.seek_match(self, edit cursor: Cursor) {
+  var at = cursor.inner_index, link: Size = 0
+  while link == 0 and at > 0 {
+    at -= 1
+    link = @table.last_link_to(@block[at])
   }
+
+  (cursor.inner_index, cursor.link) = (at, link)
+}
+
+inline fn Solver.next_block(edit self, edit cursor: Cursor, edit budget: Budget) {
+  cursor.outer_index -= 1
+  budget.spend(2 * cursor.outer.size, cursor.b)
+  first = cursor.minus_s.mul(divisor_at(cursor.outer, cursor.outer_index)).rem(cursor.a)
+  list_residues(cursor.inner, first, cursor.a, edit @block, edit budget)
+  cursor.inner_index = @block.size
+}
+
+// Returns the solution that this match gives, if any.
+inline fn Cursor.pair_at(self, tabled_index: Index) -> Pair? {
+  u = divisor_at(@tabled, tabled_index)
+    .mul(cofactor_at(@inner, @inner_index))
+    .mul(cofactor_at(@outer, @outer_index))
+  if not u.is_below(@b) { return none }
+
+  // A key is only the low word of a long residue, so it can match by chance.
+  (x, :word(0)) = u.add(@b).div_rem(@a) else return none
+  Pair { smaller: x, larger: @b.mul(x).div(u) }
 }
 
 inline fn cut(factors: [Factor], at: Size) -> ([Factor], [Factor]) {

@@ -111,3 +111,17 @@ test "too many divisors use up the budget" {
     Wanted.all_but([]),
   ) fails OutOfBudget {}
 }
+
+test "a cursor gives each pair once" {
+  b = each(1, 12, 49, 360, 5040)
+  for a in 1..=50 {
+    if a.gcd(b) != 1 { continue }
+
+    var budget = ample_budget(), solver = Solver.new(), given = List<Pair>()
+    (above, below) = (whole.of(a), whole.of(b))
+    factors = primes.factorize(below, edit budget)
+    var cursor = solver.start(above, below, factors, edit budget)
+    while solver.next_pair(edit cursor, edit budget) is some(next) { given.push(next) }
+    expect given.sorted_by(next => next.larger.low_word()) == plain_pairs(a, b)
+  }
+}
