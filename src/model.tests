@@ -1,6 +1,7 @@
 // A slow and obvious search, which shares nothing with the real one.
 import big { Nat }
 import ./helpers { nat }
+import ./ranking { Order }
 
 // Returns the least largest denominator of any expansion of p/q that has exactly `length` terms,
 // with denominators from `least` to `most`. It returns none if there's no such expansion.
@@ -42,3 +43,11 @@ pub fn least_largest_among(p: Nat, q: Nat, length: Int, allowed: [Nat]) -> Nat? 
 }
 
 expect least_largest_among(nat(3), nat(7), 3, List.filled_by(99, i => nat(i + 1))) == nat(28)
+
+// Puts sums, each with its denominators in rising order, in the order of a key.
+pub fn ranked(sums: [List<Int>], order: Order) -> List<List<Int>> {
+  sums.sorted_by(sum => match order {
+    :length => [sum.size, sum[sum.size - 1]] + sum
+    :denominator => [sum[sum.size - 1], sum.size] + sum
+  })
+}
