@@ -51,3 +51,30 @@ pub fn ranked(sums: [List<Int>], order: Order) -> List<List<Int>> {
     :denominator => [sum[sum.size - 1], sum.size] + sum
   })
 }
+
+// Returns every expansion of p/q that has exactly `length` terms, with denominators from `least` to
+// `most` that divide `parts`. Every number divides 0.
+pub fn every_sum(
+  p: Int,
+  q: Int,
+  length: Int,
+  most: Int,
+  parts: Int,
+  least: Int = 1,
+) -> List<List<Int>> {
+  var sums = List<List<Int>>()
+  if length == 0 and p == 0 { sums.push([]) }
+  if length == 0 or p <= 0 { return sums }
+
+  for d in max(least, q / p)..=min(most, length * q / p) {
+    if parts % d != 0 { continue }
+    common = (p * d - q).gcd(q * d)
+    for rest in every_sum((p * d - q) / common, q * d / common, length - 1, most, parts, d + 1) {
+      sums.push([d] + rest)
+    }
+  }
+
+  sums
+}
+
+expect every_sum(3, 4, 3, 12, 0) == [[2, 6, 12], [3, 4, 6]]

@@ -5,6 +5,12 @@ import ./whole { Whole }
 // The denominators, in rising order. Unlike an Expansion, it's cheap to make.
 pub data Sum { denominators: List<Whole> } where denominators.size > 0
 
+// The denominators may be in any order.
+pub fn Sum.of(take denominators: List<Whole>) -> Sum {
+  denominators.sort_with((a, b) => a.is_below(b))
+  Sum { denominators }
+}
+
 pub fn Sum.length(self) -> Size { @denominators.size }
 
 fn Sum.largest(self) -> read Whole { @denominators[@denominators.size - 1] }

@@ -1,6 +1,5 @@
+import ./helpers { sum_of }
 import ./model
-
-fn sum_of(denominators: [Int]) -> Sum { Sum { denominators: denominators.map(n => whole.of(n)) } }
 
 fn tally_of(sums: [List<Int>], order: Order, max_kept: Size) -> Tally {
   var tally = Tally.new(order, max_kept)

@@ -1,6 +1,7 @@
 // Searches the expansions of one length, depth first, for the one with the least largest
 // denominator. Nothing is skipped unless it can't lead to a better expansion, so a walk that ends
-// without one has ruled it out.
+// without one has ruled it out. A walk with a tally counts every expansion instead, so its finds
+// never lower the cap.
 //
 // Each level chooses the least denominator that's still to come among the multiples of a *stride*.
 // A stride of 1 goes through the terms in order. But a prime power of the rest's denominator has to
@@ -14,6 +15,8 @@ import ./primes { Factor, are_prime_powers, is_factorization }
 import ./proofs/divisibility { are_coprime, divides, gcd }
 import ./proofs/primality { theorems_hold }
 import ./proofs/splits { Split }
+import ./restrictions { Restrictions }
+import ./tally { Sum, Tally }
 import ./whole { Whole, one }
 
 // What's left to expand, which is a/b in lowest terms.
@@ -43,7 +46,9 @@ spec fn has_multiple(split: Split, stride: Int) -> Bool {
 pub type Walk {
   pub budget: Budget,
   pub readonly best: List<Whole>? = none,  // These are denominators, in no particular order.
-  cap: Whole? = none,                      // No denominator may be above this.
+  pub readonly tally: Tally? = none,
+  restrictions: Restrictions = Restrictions(none, none),
+  cap: Whole? = none,  // No denominator may be above this.
   path: List<Choice> = [],
   solver: Solver = Solver.new(),
   known_primes: List<Whole> = [],  // This is scratch space.
@@ -115,6 +120,19 @@ pub fn Walk.run(edit self, target: Rest, factors: [Factor], length: Int, cap: Wh
   @descend(target, factors, length)
 }
 
+pub fn Walk.with_tally(budget: Budget, restrictions: Restrictions, take tally: Tally) -> Walk {
+  Walk { budget, tally, restrictions, cap: restrictions.cap() }
+}
+
+// Adds each allowed expansion of `length` terms to the tally. If the budget runs out, this fails,
+// and the tally has those that it had found.
+pub fn Walk.count(edit self, target: Rest, factors: [Factor], length: Int) {
+  require length >= 2
+
+  @path.clear()
+  @descend(target, factors, length)
+}
+
 // What it costs to subtract a term and work out the next one's range.
 const steps_per_term = 12
 
@@ -140,7 +158,7 @@ fn Walk.descend(edit self, rest: Rest, earlier_factors: [Factor], terms_left: In
   Candidates { first, last, stride } = @fewest_candidates(in_order, factors) else return
 
   if terms_left == 2 {
-    @finish(rest, factors)
+    if @tally is none { @finish(rest, factors) } else { @count_pairs(rest, factors) }
     return
   }
 
@@ -156,7 +174,7 @@ fn Walk.descend(edit self, rest: Rest, earlier_factors: [Factor], terms_left: In
     }
 
     @budget.spend(@path.size + 1, denominator)
-    if is_open(@path, denominator) {
+    if is_open(@path, denominator) and @restrictions.accept(denominator) {
       @path.push(Choice { denominator, stride })
       next = rest.minus_unit(denominator)
       @descend(next, factors, terms_left - 1)
@@ -172,7 +190,7 @@ fn Walk.descend(edit self, rest: Rest, earlier_factors: [Factor], terms_left: In
     }
 
     proof divisibility.multiples_are_apart(stride.value(), denominator.value())
-    denominator = denominator.add(stride)
+    denominator = @restrictions.step(denominator, stride)
   }
 }
 
@@ -335,6 +353,20 @@ fn Walk.keep(edit self, found: Pair?) {
 
   @best = @path.map(choice => choice.denominator) + [pair.smaller, pair.larger]
   @cap = largest.sub(one)
+}
+
+fn Walk.count_pairs(edit self, rest: Rest, factors: [Factor]) {
+  edit counted = @tally else panic("this walk has a tally")
+  var cursor = @solver.start(rest.a, rest.b, factors, edit @budget)
+  loop {
+    Pair { smaller, larger } = @solver.next_pair(edit cursor, edit @budget) else return
+    if not (@restrictions.accept(larger) and @restrictions.accept(smaller)) { continue }
+    if not (is_open(@path, smaller) and is_open(@path, larger)) { continue }
+
+    // Each sum costs the same whether or not it's kept, so that --show can't change the counts.
+    @budget.spend(steps_per_term * (@path.size + 2), larger)
+    counted.add(Sum.of(@path.map(choice => choice.denominator) + [smaller, larger]))
+  }
 }
 
 // What the path and the cap leave for the last two terms.

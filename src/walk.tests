@@ -4,6 +4,7 @@ import ./expansion { Expansion }
 import ./fraction { Fraction }
 import ./helpers { ample_budget, nat }
 import ./model
+import ./restrictions { Bound }
 
 // Returns the largest denominator of what the walk finds, after checking that it's an expansion.
 fn walked(p: Int, q: Int, length: Int, cap: Int? = none) -> Int? {
@@ -138,4 +139,33 @@ test "a stride may be longer than a word" {
     expect walked_to(planted, prime.mul(nat(most)))
       == model.least_largest_among(numerator, denominator, planted.size, allowed)
   }
+}
+
+fn counts_as_model(length: Int, max_q: Int, most: Bound?, parts: Bound?) {
+  for q in 1..=max_q {
+    for p in 1..=2 * q {
+      if p.gcd(q) != 1 { continue }
+
+      var walk = Walk.with_tally(ample_budget(), Restrictions(most, parts), Tally(:length, 1 << 30))
+      factors = primes.factorize(whole.of(q), edit walk.budget)
+      walk.count(Rest { a: whole.of(p), b: whole.of(q) }, factors, length)
+
+      sums = model.every_sum(p, q, length, most else Int.max_value(), parts else 0)
+      expect (p, q, walk.tally?.ranked())
+        == (p, q, model.ranked(sums, :length).map(sum => helpers.sum_of(sum)))
+    }
+  }
+}
+
+test "a tally gets each sum that a plain search finds, once" {
+  counts_as_model(2, 40, none, none)
+  counts_as_model(3, 16, none, none)
+  counts_as_model(4, 4, none, none)
+}
+
+test "a tally gets just the sums that meet the restrictions" {
+  length = each(2..=7)
+  counts_as_model(length, 14, 28, none)
+  counts_as_model(length, 14, none, 180)
+  counts_as_model(length, 14, 45, 2520)
 }
