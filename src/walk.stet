@@ -124,6 +124,8 @@ pub fn Walk.with_tally(budget: Budget, restrictions: Restrictions, take tally: T
   Walk { budget, tally, restrictions, cap: restrictions.cap() }
 }
 
+pub fn Walk.into_tally(take self) -> Tally { @tally else panic("this walk has a tally") }
+
 // Adds each allowed expansion of `length` terms to the tally. If the budget runs out, this fails,
 // and the tally has those that it had found.
 pub fn Walk.count(edit self, target: Rest, factors: [Factor], length: Int) {

@@ -1,0 +1,88 @@
+import tasks
+import ./fraction
+import ./helpers { sum_of }
+import ./model
+
+const ample = 1 << 50
+
+fn key_of(
+  target: Str,
+  max_terms: Bound,
+  most: Bound? = none,
+  parts: Bound? = none,
+  settings: Settings = Settings { order: :length, max_shown: 3, budget: ample },
+) -> Key {
+  restrictions = Restrictions(most, parts)
+  Key.of(Question { target: fraction.parse(target), max_terms, restrictions }, settings)
+}
+
+fn with_budget(budget: Size) -> Settings { Settings { order: :length, max_shown: 3, budget } }
+
+test "the counts for 1 are the published ones (OEIS A006585)" {
+  expect key_of("1", 7).rows().map(row => row.count) == [1, 0, 1, 6, 72, 2320, 245765]
+}
+
+type Small = Int where 1 <= it <= 24
+
+test "a key agrees with a plain search, as far as its budget went" (
+  p: Small,
+  q: Small,
+  most: Small,
+  dozens: Small?,
+  order: Order,
+  max_shown: Small,
+  steps: u16?,
+) {
+  parts = dozens.map(n => Bound(12 * n))
+  budget = if steps is some(n) { Int(n) % 4000 } else { ample }
+  key = key_of("{p}/{q}", 7, most, parts, Settings { order, max_shown, budget })
+
+  var answers = List<List<Int>>()
+  for row in key.rows() {
+    for length in row.first..=row.last {
+      sums = model.every_sum(p, q, length, most, parts else 0)
+      expect if row.is_stopped { row.count <= sums.size } else { row.count == sums.size }
+      answers.append(sums)
+    }
+  }
+
+  if key.is_stopped() {
+    expect steps is not none
+  } else {
+    first = model.ranked(answers, order).first_items(max_shown).map(sum => sum_of(sum))
+    expect key.tally.total == answers.size and key.tally.ranked() == first
+  }
+}
+
+test "a finished length and a stopped one don't share a row" {
+  expect key_of("3/7", 9, settings: with_budget(0)).rows() == [
+    Row { first: 1, last: 1, count: 0, is_stopped: false },
+    Row { first: 2, last: 9, count: 0, is_stopped: true },
+  ]
+}
+
+test "what's shown doesn't change where the budget stops" {
+  other = Settings { order: each(Order.all), max_shown: each(0, 5000), budget: 50_000 }
+  stopped = key_of("1", 6, settings: with_budget(50_000))
+  expect stopped.is_stopped() and key_of("1", 6, settings: other).rows() == stopped.rows()
+}
+
+// The denominator is (2^61 - 1)(2^89 - 1), which the default budget can't factor.
+test "the restrictions rule out a huge fraction without any budget" {
+  target = each("3/1427247692705959880439315947500961989719490561", "9".repeat(500))
+  expect not key_of(target, 1_000_000_000, most: 24, settings: with_budget(0)).is_stopped()
+  expect not key_of(target, 1_000_000_000, parts: 120, settings: with_budget(0)).is_stopped()
+}
+
+// Trying every number would take four million steps for the first term alone.
+test "a walk tries only the divisors of the parts" {
+  key = key_of("1/1000000", 5, parts: 1_000_000_000, settings: with_budget(1_000_000))
+  expect not key.is_stopped() and key.tally.total > 1
+}
+
+// The product of 12 primes has (3^12 - 1)/2 pairs, and they all come from one call of the solver.
+test "memory doesn't grow with the sums that aren't shown" {
+  limits = tasks.Limits { memory: 1 << 20 }
+  expect tasks.isolated(limits: limits, () => key_of("1/7420738134810", 2).tally.total) == 265_721
+  expect tasks.isolated(limits: limits, () => key_of("1", 7).tally.total) == 248_165
+}
