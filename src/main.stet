@@ -1,27 +1,56 @@
 // unitsum FRACTION [OPTIONS]
 //
-// Exits with 0 if it printed an expansion, 1 if its limits left it with none, and 2 for a mistake
+// Exits with 0 if it found an expansion, 1 if its limits left it with none, and 2 for a mistake
 // in the command line.
 import cli
 import io
 import ./comparison
-import ./fraction
+import ./fraction { Fraction }
+import ./key { Key, Question }
+import ./key_page
 import ./methods
 import ./ranking { Order }
 import ./report
+import ./restrictions { Bound, Restrictions }
+
+// These options are optional below, so that one that's given in the wrong place can be refused.
+const default_extra_terms = 2
+const default_max_terms = 100
+const default_max_digits = 10_000
+const default_show = 100
+
+type ShowCount = Int where 0 <= it <= 1_000_000_000
 
 // Writes a fraction as a sum of distinct unit fractions, in several ways, and ranks them.
 data Options {
-  fraction: Text,  // the fraction to expand, such as 5/121
+  fraction: Text,         // the fraction to expand, such as 5/121
   rank: Order = :length,  // what to rank the expansions by
-  no_working: Bool,  // leave out the working over a common denominator
-  extra_terms: Size = 2,  // how many terms beyond its first find the search may use to be gentler
+  no_working: Bool,       // leave out the working over a common denominator
+  // how many terms beyond its first find the search may use to be gentler (2 by default)
+  extra_terms: Size?,
   budget: Size = 300_000_000,  // the steps that the search may take
-  max_terms: Size = 100,  // stop a direct method once it has more terms
-  max_digits: Size = 10_000,  // stop a direct method once its denominators total more digits
+  max_terms: Size?,            // stop a direct method once it has more terms (100 by default)
+  // stop a direct method once its denominators total more digits (10000 by default)
+  max_digits: Size?,
+  all: Bound?,  // print an answer key instead, with every expansion of 1 to N terms
+  max_denominator: Bound?,  // with --all, allow only denominators up to D
+  parts: Bound?,  // with --all, allow only denominators that divide P
+  show: ShowCount?,  // with --all, print only the first K, but count them all (100 by default)
 }
+  where all is not none or max_denominator is none, "--max-denominator needs --all",
+    all is not none or parts is none, "--parts needs --all",
+    all is not none or show is none, "--show needs --all",
+    all is none or extra_terms is none, "--extra-terms can't be used with --all",
+    all is none or max_terms is none, "--max-terms can't be used with --all",
+    all is none or max_digits is none, "--max-digits can't be used with --all"
 
-Options is cli.Cli { fraction as "FRACTION", rank as "--rank" }
+Options is cli.Cli {
+  fraction as "FRACTION",
+  rank as "--rank",
+  max_denominator as "--max-denominator D",
+  parts as "--parts P",
+  show as "--show K"
+}
 
 fn main() -> u8 {
   // It compares the fraction that was typed, in the order that was asked for, and prints that.
@@ -31,19 +60,47 @@ fn main() -> u8 {
     }
   }
 
+  options = cli.read<Options>("unitsum") catch e { return cli.report(e) }
+  target = fraction.parse(options.fraction) catch e { return io.report(2, "unitsum: {e.message}") }
+  has_expansion = if options.all is some(max_terms) {
+    print_key(target, max_terms, options)
+  } else {
+    print_comparison(target, options)
+  }
+
+  if has_expansion { 0 } else { io.report(1, "unitsum: no expansion within the limits") }
+}
+
+// Returns whether there was any expansion.
+fn print_comparison(target: Fraction, options: Options) -> Bool {
   claim before Console.print(text) { last report.compare returned output and text == output.text }
   claim after report.compare(_, _, _) returned output { Console.print(output.text) called }
 
-  options = cli.read<Options>("unitsum") catch e { return cli.report(e) }
-  target = fraction.parse(options.fraction) catch e { return io.report(2, "unitsum: {e.message}") }
   settings = comparison.Settings {
     order: options.rank,
-    limits: methods.Limits { digits: options.max_digits, terms: options.max_terms },
+    limits: methods.Limits {
+      digits: options.max_digits else default_max_digits,
+      terms: options.max_terms else default_max_terms,
+    },
     budget: options.budget,
-    extra_terms: options.extra_terms,
+    extra_terms: options.extra_terms else default_extra_terms,
   }
 
   output = report.compare(target, settings, not options.no_working)
   Console.print(output.text)
-  if output.has_expansion { 0 } else { io.report(1, "unitsum: no expansion within the limits") }
+  output.has_expansion
+}
+
+// Returns whether it found any expansion, even if none was shown.
+fn print_key(target: Fraction, max_terms: Bound, options: Options) -> Bool {
+  restrictions = Restrictions(options.max_denominator, options.parts)
+  settings = key.Settings {
+    order: options.rank,
+    max_shown: options.show else default_show,
+    budget: options.budget,
+  }
+
+  answers = Key.of(Question { target, max_terms, restrictions }, settings)
+  key_page.print(answers, not options.no_working)
+  answers.tally.total > 0
 }

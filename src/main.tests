@@ -341,3 +341,219 @@ test "a bad fraction is refused" with scenarios {
     expect run_command("").exit_code == 2
   })
 }
+
+test "a key lists every answer, with its working" with scenarios {
+  expected = """
+    Answer key for 3/4: up to 3 terms, denominators up to 12, ranked by length
+
+    1. 2 terms, largest denominator 4
+       3/4 = 1/2 + 1/4
+           = (2 + 1)/4
+           = 3/4
+
+    2. 3 terms, largest denominator 6
+       3/4 = 1/3 + 1/4 + 1/6
+           = (4 + 3 + 2)/12
+           = 9/12
+           = 3/4
+
+    3. 3 terms, largest denominator 12
+       3/4 = 1/2 + 1/6 + 1/12
+           = (6 + 2 + 1)/12
+           = 9/12
+           = 3/4
+
+    Count:
+      1 term: none
+      2 terms: 1
+      3 terms: 2
+      Total: 3
+
+    """
+  expect_output("3/4 --all 3 --max-denominator 12", expected)
+}
+
+test "a key splits a unit fraction" with scenarios {
+  expected = """
+    Answer key for 1/6: up to 2 terms, ranked by length
+
+    1. 1 term, largest denominator 6
+       1/6 = 1/6
+
+    2. 2 terms, largest denominator 15
+       1/6 = 1/10 + 1/15
+
+    3. 2 terms, largest denominator 18
+       1/6 = 1/9 + 1/18
+
+    4. 2 terms, largest denominator 24
+       1/6 = 1/8 + 1/24
+
+    5. 2 terms, largest denominator 42
+       1/6 = 1/7 + 1/42
+
+    Count:
+      1 term: 1
+      2 terms: 4
+      Total: 5
+
+    """
+  expect_output("1/6 --all 2 --no-working", expected)
+}
+
+test "a key takes both restrictions, and breaks ties by the first denominators" with scenarios {
+  expected = """
+    Answer key for 18/20 = 9/10: up to 8 terms, denominators up to 20, denominators dividing 60, ranked by largest denominator
+
+    1. 3 terms, largest denominator 15
+       18/20 = 1/2 + 1/3 + 1/15
+
+    2. 4 terms, largest denominator 15
+       18/20 = 1/2 + 1/4 + 1/12 + 1/15
+
+    3. 5 terms, largest denominator 15
+       18/20 = 1/3 + 1/4 + 1/6 + 1/12 + 1/15
+
+    4. 4 terms, largest denominator 20
+       18/20 = 1/2 + 1/4 + 1/10 + 1/20
+
+    5. 5 terms, largest denominator 20
+       18/20 = 1/2 + 1/5 + 1/12 + 1/15 + 1/20
+
+    6. 5 terms, largest denominator 20
+       18/20 = 1/2 + 1/6 + 1/10 + 1/12 + 1/20
+
+    7. 5 terms, largest denominator 20
+       18/20 = 1/3 + 1/4 + 1/5 + 1/15 + 1/20
+
+    8. 5 terms, largest denominator 20
+       18/20 = 1/3 + 1/4 + 1/6 + 1/10 + 1/20
+
+    9. 6 terms, largest denominator 20
+       18/20 = 1/3 + 1/5 + 1/6 + 1/12 + 1/15 + 1/20
+
+    Count:
+      1 to 2 terms: none
+      3 terms: 1
+      4 terms: 2
+      5 terms: 5
+      6 terms: 1
+      7 to 8 terms: none
+      Total: 9
+
+    """
+  expect_output(
+    "18/20 --all 8 --parts 60 --max-denominator 20 --rank denominator --no-working",
+    expected,
+  )
+}
+
+test "--show leaves sums out, but counts them" with scenarios {
+  expected = """
+    Answer key for 1/1: up to 6 terms, ranked by largest denominator
+
+    1. 1 term, largest denominator 1
+       1/1 = 1/1
+
+    2. 3 terms, largest denominator 6
+       1/1 = 1/2 + 1/3 + 1/6
+
+    3. 4 terms, largest denominator 12
+       1/1 = 1/2 + 1/4 + 1/6 + 1/12
+
+    Count:
+      1 term: 1
+      2 terms: none
+      3 terms: 1
+      4 terms: 6
+      5 terms: 72
+      6 terms: 2,320
+      Total: 2,400 (3 shown)
+
+    """
+  expect_output("1 --all 6 --show 3 --rank denominator --no-working", expected)
+}
+
+test "a key with no answer gives exit code 1" with scenarios {
+  expected = """
+    Answer key for 3/7: up to 3 terms, denominators up to 27, ranked by length
+
+    Count:
+      1 to 3 terms: none
+      Total: 0
+
+    """
+  stderr = "unitsum: no expansion within the limits\n"
+  with_tool(() => {
+    expect run_command("3/7 --all 3 --max-denominator 27")
+      == CommandResult { exit_code: 1, stdout: expected, stderr }
+  })
+}
+
+test "a key may have a billion lengths, and show nothing" with scenarios {
+  expected = """
+    Answer key for 1/1: up to 1,000,000,000 terms, denominators up to 24, ranked by length
+
+    Count:
+      1 term: 1
+      2 terms: none
+      3 terms: 1
+      4 terms: 5
+      5 terms: 5
+      6 terms: 12
+      7 terms: 7
+      8 terms: 7
+      9 terms: 2
+      10 terms: 1
+      11 to 1,000,000,000 terms: none
+      Total: 41 (0 shown)
+
+    """
+  expect_output("1 --all 1000000000 --max-denominator 24 --show 0", expected)
+}
+
+fn count_rows(arguments: Str) -> List<Text> {
+  output = run_command(arguments).stdout
+  (output.cut_text("\nCount:\n").1 else "").lines().map(line => "{line.trim()}")
+}
+
+test "a stopped key says so, in its rows and its total" with scenarios {
+  with_tool(() => {
+    expect count_rows("1 --all 8 --budget 3000 --show 2")[3..] == [
+      "4 terms: 6",
+      "5 terms: stopped by its budget (--budget) after finding 27",
+      "6 to 8 terms: stopped by its budget (--budget) after finding 0",
+      "Total: at least 35 (2 shown)",
+    ]
+    expect count_rows("3/4 --all 2 --budget 0").last() == "Total: at least 0"
+    expect run_command("3/4 --all 2 --budget 0").exit_code == 1
+  })
+}
+
+test "a key shows 100 sums by default" with scenarios {
+  with_tool(() => {
+    expect count_rows("1 --all 6").last() == "Total: 2,400 (100 shown)"
+  })
+}
+
+fn expect_mistake(arguments: Str, message: Str) {
+  with_tool(() => {
+    outcome = run_command(arguments)
+    expect outcome.exit_code == 2 and outcome.stdout == "" and outcome.stderr.contains(message)
+  })
+}
+
+test "a key's options need --all" with scenarios {
+  option = each("--max-denominator", "--parts", "--show")
+  expect_mistake("3/4 {option} {each(12, 100)}", "{option} needs --all")
+}
+
+test "the comparison's options are refused with --all, even at their defaults" with scenarios {
+  (option, value) = each(("--extra-terms", 2), ("--max-terms", 100), ("--max-digits", 10000))
+  expect_mistake("3/4 --all 3 {option} {value}", "{option} can't be used with --all")
+}
+
+test "a key's numbers have to be in range" with scenarios {
+  (option, least) = each(("--all", 1), ("--max-denominator", 1), ("--parts", 1), ("--show", 0))
+  expect_mistake("3/4 --all 3 {option} {each(least - 1, 1_000_000_001)}", option)
+}

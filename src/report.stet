@@ -1,4 +1,4 @@
-// Words the comparison of a fraction's expansions.
+// Words the comparison of a fraction's expansions, and the pieces that a key shares with it.
 import big { Nat }
 import ./budget { Budget }
 import ./comparison { Comparison, Settings }
@@ -42,9 +42,12 @@ pub fn compare(target: Fraction, settings: Settings, shows_working: Bool) -> Rep
 }
 
 fn heading(target: Fraction, order: Order) -> Text {
+  "Expansions of {with_lowest_terms(target)}, ranked by {order.title}"
+}
+
+pub fn with_lowest_terms(target: Fraction) -> Text {
   lowest = target.lowest_terms()
-  name = if lowest == target { "{target}" } else { "{target} = {lowest}" }
-  "Expansions of {name}, ranked by {order.title}"
+  if lowest == target { "{target}" } else { "{target} = {lowest}" }
 }
 
 fn explain(refusal: Refusal, limits: Limits) -> Text {
@@ -57,15 +60,24 @@ fn explain(refusal: Refusal, limits: Limits) -> Text {
 
 fn describe(rank: Int, entry: Entry, findings: Findings, shows_working: Bool) -> Text {
   expansion = entry.expansion
-  largest = brief(expansion.largest_denominator())
-  size = "{terms(expansion.length())}, largest denominator {largest}"
+  title = "{rank}. {entry.sources.join(", ")}: {size_of(expansion)}{labels(expansion, findings)}"
+  var lines = write_out(expansion, shows_working)
+  lines.insert(0, title)
+  lines.join("\n")
+}
+
+pub fn size_of(expansion: Expansion) -> Text {
+  "{terms(expansion.length())}, largest denominator {brief(expansion.largest_denominator())}"
+}
+
+// Returns the lines of the sum and its working.
+pub fn write_out(expansion: Expansion, shows_working: Bool) -> List<Text> {
   var lines: List<Text> = [
-    "{rank}. {entry.sources.join(", ")}: {size}{labels(expansion, findings)}",
     "   {expansion.target} = {expansion.denominators.map(n => "1/{n}").join(" + ")}",
   ]
 
   if shows_working and expansion.length() > 1 { lines.append(working(expansion)) }
-  lines.join("\n")
+  lines
 }
 
 fn labels(expansion: Expansion, findings: Findings) -> Text {
@@ -109,8 +121,11 @@ fn summarize(findings: Findings) -> Text {
 fn summary_line(row: Row, is_factored: Bool) -> Text {
   claim if row.is_stopped() { result.contains("stopped by its budget") }
 
-  from = if row.first == row.last { "" } else { "{row.first.with_commas()} to " }
-  "  {from}{terms(row.last)}: {verdict(row.outcome, is_factored)}"
+  "  {lengths(row.first, row.last)}: {verdict(row.outcome, is_factored)}"
+}
+
+pub fn lengths(first: Int, last: Int) -> Text {
+  if first == last { terms(last) } else { "{first.with_commas()} to {terms(last)}" }
 }
 
 fn verdict(outcome: Outcome, is_factored: Bool) -> Text {
@@ -133,7 +148,7 @@ fn verdict(outcome: Outcome, is_factored: Bool) -> Text {
   }
 }
 
-fn terms(count: Int) -> Text { count.with_noun("term", "terms") }
+pub fn terms(count: Int) -> Text { count.with_noun("term", "terms") }
 
 // A heading gives only the size of a long number. The sum below it has every digit.
 fn brief(number: Nat) -> Text {

@@ -1,0 +1,54 @@
+// Prints an answer key.
+import ./expansion { Expansion }
+import ./key { Key, Row }
+import ./report
+
+// There may be millions of entries, so each is printed as soon as it's worded.
+pub fn print(key: Key, shows_working: Bool) {
+  Console.print("{title(key)}\n")
+
+  shown = key.tally.ranked()
+  for at, sum in shown {
+    expansion = Expansion.of(key.question.target, sum.denominators.map(n => n.to_nat()))
+    Console.print(entry(at + 1, expansion, shows_working))
+  }
+
+  Console.print("Count:")
+  for row in key.rows() { Console.print(count_line(row)) }
+
+  Console.print(total_line(key, shown.size))
+}
+
+fn title(key: Key) -> Text {
+  question = key.question
+  var clauses: List<Text> = ["up to {report.terms(question.max_terms)}"]
+  if question.restrictions.max_denominator is some(most) {
+    clauses.push("denominators up to {most}")
+  }
+
+  if question.restrictions.parts is some(parts) { clauses.push("denominators dividing {parts}") }
+  clauses.push("ranked by {key.tally.order.title}")
+  "Answer key for {report.with_lowest_terms(question.target)}: {clauses.join(", ")}"
+}
+
+fn entry(rank: Int, expansion: Expansion, shows_working: Bool) -> Text {
+  "{rank}. {report.size_of(expansion)}\n{report.write_out(expansion, shows_working).join("\n")}\n"
+}
+
+fn count_line(row: Row) -> Text { "  {report.lengths(row.first, row.last)}: {verdict(row)}" }
+
+fn verdict(row: Row) -> Text {
+  count = row.count.with_commas()
+  if row.is_stopped {
+    return "stopped by its budget (--budget) after finding {count}"
+  }
+
+  if row.count == 0 { "none" } else { count }
+}
+
+fn total_line(key: Key, shown: Size) -> Text {
+  total = key.tally.total
+  hedge = if key.is_stopped() { "at least " } else { "" }
+  note = if shown < total { " ({shown.with_commas()} shown)" } else { "" }
+  "  Total: {hedge}{total.with_commas()}{note}"
+}
