@@ -49,11 +49,17 @@ pub fn Key.of(question: Question, settings: Settings) -> Key {
 // Returns the least and the greatest length that an answer of several terms might have, or none if
 // there can be no such answer.
 fn lengths_to_walk(question: Question, rest: Rest) -> (Int, Int)? {
+  allowed = question.restrictions
+  if allowed.rule_out(rest.b) { return none }
+
   // No term is above 1. This also keeps a about as narrow as b, whose width sets a step's cost.
   shortest = rest.a.ceil_div(rest.b).max(whole.of(2))
-  longest = min(question.max_terms, question.restrictions.max_terms() else question.max_terms)
-  if whole.of(longest).is_below(shortest) or question.restrictions.rule_out(rest.b) { return none }
-  (Int(shortest.low_word()), longest)
+
+  var longest = whole.of(question.max_terms)
+  if allowed.max_terms() is some(most) { longest = longest.min(whole.of(most)) }
+  if allowed.cap() is some(cap) { longest = longest.min(rest.a.mul(cap).div(rest.b)) }
+  if longest.is_below(shortest) { return none }
+  (Int(shortest.low_word()), Int(longest.low_word()))
 }
 
 pub fn Key.is_stopped(self) -> Bool { @lengths_finished < @question.max_terms }

@@ -74,6 +74,11 @@ test "the restrictions rule out a huge fraction without any budget" {
   expect not key_of(target, 1_000_000_000, parts: 120, settings: with_budget(0)).is_stopped()
 }
 
+test "lengths whose least terms would add up to too much take no budget" {
+  key = key_of("1/499999999", 1_000_000_000, most: 1_000_000_000, settings: with_budget(10_000))
+  expect not key.is_stopped()
+}
+
 // Trying every number would take four million steps for the first term alone.
 test "a walk tries only the divisors of the parts" {
   key = key_of("1/1000000", 5, parts: 1_000_000_000, settings: with_budget(1_000_000))
