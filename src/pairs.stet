@@ -77,7 +77,21 @@ pub fn Solver.find_gentlest(
   gentlest = none
 
   var cursor = @start(a, b, factors, edit budget)
+  spec at_start = cursor
   loop {
+    invariant @serves(cursor) and cursor.covers(budget) and cursor.continues(at_start)
+    invariant if gentlest is some(best) {
+      filter.allows(best.value()) and best.smaller.value() <= best.larger.value()
+    }
+
+    invariant every solution: Solution {
+      if at_start.has_ahead(solution)
+          and not cursor.has_ahead(solution)
+          and filter.allows(solution) {
+        gentlest is some(best) and best.larger.value() <= solution.y
+      }
+    }
+
     pair = @next_pair(edit cursor, edit budget) else return
     if gentlest is some(best) and not pair.larger.is_below(best.larger) { continue }
     if filter.accepts(pair) { gentlest = pair }
@@ -98,6 +112,56 @@ pub type Cursor {
   link: Size = 0,         // This leads to its next match in the table.
 }
 
+// It was started with a fraction in lowest terms, and with that denominator's factors.
+pub spec fn Cursor.is_valid(self) -> Bool {
+  opaque
+
+  @layout().is_valid()
+}
+
+// This solution is still to come.
+pub spec fn Cursor.has_ahead(self, solution: Solution) -> Bool {
+  opaque
+
+  @layout().is_valid()
+    and solution.solves(@a.value(), @b.value())
+    and @is_before(@layout().place_of(solution))
+}
+
+pub spec fn Cursor.is_countable(self) -> Bool { count_of(@outer) <= Int.max_value() }
+
+// If the count of blocks had to stop at the largest Int, the budget runs out first.
+pub spec fn Cursor.covers(self, budget: Budget) -> Bool {
+  @is_countable() or budget.steps_left < @outer_index
+}
+
+pub spec fn Cursor.continues(self, earlier: Cursor) -> Bool {
+  @is_valid() == earlier.is_valid() and @is_countable() == earlier.is_countable()
+}
+
+// Since `earlier`, it has passed this solution and no other.
+pub spec fn Cursor.has_passed(self, earlier: Cursor, passed: Solution) -> Bool {
+  (if @is_valid() { earlier.has_ahead(passed) }) and every solution: Solution {
+    @has_ahead(solution) == (earlier.has_ahead(solution) and solution != passed)
+  }
+}
+
+// Its scratch space holds this cursor's table, and any block that the cursor is partway through.
+pub spec fn Solver.serves(self, cursor: Cursor) -> Bool {
+  opaque
+
+  is_table_for(@table, cursor.layout())
+    and cursor.a.value() > 0
+    and cursor.minus_s.value() == cursor.a.value() - cursor.layout().s() % cursor.a.value()
+    and cursor.outer_index <= count_of(cursor.outer)
+    and cursor.link <= count_of(cursor.tabled)
+    and cursor.inner_index + min(cursor.link, 1) <= count_of(cursor.inner)
+    and if cursor.inner_index > 0 or cursor.link > 0 {
+      is_block_for(@block, cursor.layout(), cursor.outer_index)
+        and (cursor.link == 0 or @table.keys[cursor.link - 1] == @block[cursor.inner_index])
+    }
+}
+
 // The fraction a/b has to be in lowest terms, and `factors` are b's.
 pub inline fn Solver.start(
   edit self,
@@ -106,23 +170,63 @@ pub inline fn Solver.start(
   factors: [Factor],
   edit budget: Budget,
 ) -> Cursor {
+  spec is_valid = are_coprime(a.value(), b.value())
+    and are_prime_powers(factors)
+    and product_of(factors) == b.value()
+  claim if succeeds { Budget.spend never failed }
+  claim if succeeds { @serves(result) and result.covers(budget) }
+  claim if succeeds and is_valid { result.is_valid() }
+  claim if succeeds {
+    every solution: Solution {
+      if result.has_ahead(solution) {
+        solution.solves(a.value(), b.value())
+      } else {
+        not (is_valid and result.is_countable() and solution.solves(a.value(), b.value()))
+      }
+    }
+  }
+
   (tabled, sought) = cut(factors, balanced_split(factors))
   (inner, outer) = cut(sought, fitting_in_block(sought))
   budget.spend(2 * factors.size + 4, b)
   (s, t) = (product(tabled), product(sought))
+  spec layout = Layout { a: a.value(), b: b.value(), tabled, inner, outer }
+  proof product_splits(factors, tabled.size)
+  proof product_splits(sought, inner.size)
+  prove s.value() == layout.s() and t.value() == layout.t()
+  prove if is_valid { layout.is_valid() } by {
+    primes.sides_are_coprime(factors, tabled.size)
+    primes.sides_are_coprime(sought, inner.size)
+  }
+
   list_residues(tabled, t.rem(a), a, edit @table.keys, edit budget)
   @table.link_keys()
+  prove every i, key in @table.keys { key == layout.tabled_key(i) }
   Cursor { a, b, tabled, inner, outer, minus_s: a.sub(s.rem(a)), outer_index: divisor_count(outer) }
 }
 
 // Returns each solution once, in no particular order, and then none.
 pub inline fn Solver.next_pair(edit self, edit cursor: Cursor, edit budget: Budget) -> Pair? {
+  proved require @serves(cursor) and cursor.covers(budget)
+  claim if succeeds { Budget.spend never failed }
+  claim if succeeds {
+    @serves(cursor) and cursor.covers(budget) and cursor.continues(old cursor)
+  }
+
+  claim if succeeds {
+    if result is some(pair) {
+      pair.smaller.value() <= pair.larger.value() and cursor.has_passed(old cursor, pair.value())
+    } else {
+      cursor.is_countable() and every solution: Solution { not (old cursor).has_ahead(solution) }
+    }
+  }
+
   loop {
+    invariant @serves(cursor) and cursor.covers(budget) and cursor.continues(old cursor)
+    invariant cursor.has_same_ahead(old cursor)
+
     if cursor.link != 0 {
-      tabled_index = cursor.link - 1
-      cursor.link = @table.link_before(tabled_index)
-      budget.spend(2 * (cursor.tabled.size + cursor.inner.size + cursor.outer.size) + 4, cursor.b)
-      if cursor.pair_at(tabled_index) is some(pair) { return pair }
+      if @take_match(edit cursor, edit budget) is some(pair) { return pair }
     } else if cursor.inner_index > 0 {
       @seek_match(edit cursor)
     } else if cursor.outer_index > 0 {
@@ -135,8 +239,18 @@ pub inline fn Solver.next_pair(edit self, edit cursor: Cursor, edit budget: Budg
 
 // Moves to the block's next key that's in the table, or else to the end of the block.
 inline fn Solver.seek_match(self, edit cursor: Cursor) {
+  proved require @serves(cursor) and cursor.link == 0
+  claim @serves(cursor) and cursor.continues(old cursor) and cursor.has_same_ahead(old cursor)
+  claim cursor.outer_index == old cursor.outer_index
+
   var at = cursor.inner_index, link: Size = 0
   while link == 0 and at > 0 {
+    invariant at + min(link, 1) <= cursor.inner_index and link <= @table.keys.size
+    invariant link == 0 or @table.keys[link - 1] == @block[at]
+    invariant every j in at..cursor.inner_index {
+      every i, key in @table.keys { key != @block[j] or (j == at and i < link) }
+    }
+
     at -= 1
     link = @table.last_link_to(@block[at])
   }
@@ -145,18 +259,53 @@ inline fn Solver.seek_match(self, edit cursor: Cursor) {
 }
 
 inline fn Solver.next_block(edit self, edit cursor: Cursor, edit budget: Budget) {
+  proved require @serves(cursor) and cursor.covers(budget)
+  proved require cursor.link == 0 and cursor.inner_index == 0
+  claim if succeeds { @serves(cursor) and cursor.covers(budget) }
+  claim if succeeds {
+    cursor.continues(old cursor) and cursor.has_same_ahead(old cursor)
+  }
+
   cursor.outer_index -= 1
   budget.spend(2 * cursor.outer.size, cursor.b)
   first = cursor.minus_s.mul(divisor_at(cursor.outer, cursor.outer_index)).rem(cursor.a)
   list_residues(cursor.inner, first, cursor.a, edit @block, edit budget)
+  prove every j, key in @block { key == cursor.layout().sought_key(j, cursor.outer_index) }
   cursor.inner_index = @block.size
 }
 
-// Returns the solution that this match gives, if any.
+// Moves past the match that the link leads to, and returns the solution that it gives, if any.
+inline fn Solver.take_match(self, edit cursor: Cursor, edit budget: Budget) -> Pair? {
+  proved require @serves(cursor) and cursor.covers(budget) and cursor.link != 0
+  claim if succeeds {
+    @serves(cursor) and cursor.covers(budget) and cursor.continues(old cursor)
+  }
+
+  claim if succeeds {
+    if result is some(pair) {
+      pair.smaller.value() <= pair.larger.value() and cursor.has_passed(old cursor, pair.value())
+    } else {
+      cursor.has_same_ahead(old cursor)
+    }
+  }
+
+  tabled_index = cursor.link - 1
+  cursor.link = @table.link_before(tabled_index)
+  proof cursor.passes_one_match(old cursor)
+
+  budget.spend(2 * (cursor.tabled.size + cursor.inner.size + cursor.outer.size) + 4, cursor.b)
+  cursor.pair_at(tabled_index)
+}
+
 inline fn Cursor.pair_at(self, tabled_index: Index) -> Pair? {
+  spec divisor = @layout().u(tabled_index, @inner_index, @outer_index)
+  claim (result is not none) == @layout().gives_pair(divisor)
+  claim if result is some(pair) { pair.value() == @layout().solution(divisor) }
+
   u = divisor_at(@tabled, tabled_index)
     .mul(cofactor_at(@inner, @inner_index))
     .mul(cofactor_at(@outer, @outer_index))
+  prove u.value() == divisor
   if not u.is_below(@b) { return none }
 
   // A key is only the low word of a long residue, so it can match by chance.

@@ -1,7 +1,7 @@
 // Factors numbers. A composite that passed for a prime would hide divisors from the search, and a
 // length could be ruled out wrongly, so no number here is only "probably" prime.
 import ./budget { Budget }
-import ./proofs/divisibility { divides, divides_exactly, divides_multiple }
+import ./proofs/divisibility { are_coprime, divides, divides_exactly, divides_multiple }
 import ./proofs/primality { Number, has_no_prime_below, theorems_hold }
 import ./whole { Whole, one }
 
@@ -18,8 +18,12 @@ pub spec fn are_prime(numbers: [Whole]) -> Bool {
   every number in numbers { primality.is_prime(number.value()) }
 }
 
+// Each has a different prime.
 pub spec fn are_prime_powers(factors: [Factor]) -> Bool {
   every factor in factors { primality.is_prime(factor.prime.value()) }
+    and every j in 0..factors.size {
+      every i in 0..j { factors[i].prime.value() != factors[j].prime.value() }
+    }
 }
 
 // These multiply to n. That they're primes rests on the theorems behind `is_prime`.
@@ -56,6 +60,35 @@ proof fn no_prime_is_missing(factors: [Factor], p: Int) {
   }
 }
 
+proof fn power_is_coprime(n: Int, p: Int, exponent: Int) {
+  require n > 0, primality.is_prime(p), not divides(p, n), exponent >= 0
+  decreases exponent
+  claim are_coprime(n, p.power(exponent))
+
+  if exponent > 0 {
+    divisibility.gcd_divides(n, p)
+    divides_exactly(divisibility.gcd(n, p), p)
+    prove are_coprime(n, p)
+    power_is_coprime(n, p, exponent - 1)
+    divisibility.coprime_to_product(n, p, p.power(exponent - 1))
+  }
+}
+
+pub proof fn sides_are_coprime(factors: [Factor], at: Int) {
+  require are_prime_powers(factors), 0 <= at <= factors.size
+  claim are_coprime(product_of(factors[..at]), product_of(factors[at..]))
+
+  product_is_positive(factors[..at])
+  if at < factors.size {
+    (earlier, last) = (factors[..factors.size - 1], factors[factors.size - 1])
+    left = product_of(factors[..at])
+    sides_are_coprime(earlier, at)
+    if divides(last.prime.value(), left) { no_prime_is_missing(factors[..at], last.prime.value()) }
+    power_is_coprime(left, last.prime.value(), last.exponent)
+    divisibility.coprime_to_product(left, product_of(earlier[at..]), last.value())
+  }
+}
+
 // Returns the factorization, with the smallest prime first.
 pub fn factorize(number: Whole, edit budget: Budget) -> List<Factor> {
   claim if succeeds { Budget.spend never failed }
@@ -88,8 +121,24 @@ pub fn factorize_over(
   for prime in primes {
     invariant product_of(factors) * rest.value() == number.value()
     invariant if are_prime(primes) { are_prime_powers(factors) }
+    invariant every factor in factors { not divides(factor.prime.value(), rest.value()) }
 
+    spec before = rest.value()
     exponent = divide_out(edit rest, prime, edit budget)
+    prove every factor in factors { not divides(factor.prime.value(), rest.value()) } by {
+      if divides(factor.prime.value(), rest.value()) {
+        divisibility.divides_product(
+          factor.prime.value(),
+          rest.value(),
+          prime.value().power(exponent),
+        )
+      }
+    }
+
+    proof if exponent > 0 {
+      divides_multiple(prime.value(), rest.value() * prime.value().power(exponent - 1), before)
+    }
+
     if exponent > 0 { factors.push(Factor { prime, exponent }) }
   }
 

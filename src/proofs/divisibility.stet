@@ -163,3 +163,43 @@ pub spec fn split_divisor(d: Int, m: Int, n: Int) -> (Int, Int) {
   euclids_lemma(rest, m / common, n)
   (common, rest)
 }
+
+// If m and n share no factor, there's only one way to do that.
+pub proof fn divisor_splits_one_way(
+  m: Int,
+  n: Int,
+  of_m: Int,
+  of_n: Int,
+  other_m: Int,
+  other_n: Int,
+) {
+  require are_coprime(m, n), of_m * of_n == other_m * other_n
+  require divides(of_m, m), divides(of_n, n), divides(other_m, m), divides(other_n, n)
+  claim of_m == other_m and of_n == other_n
+
+  part_divides_other(m, n, of_m, of_n, other_m, other_n)
+  part_divides_other(m, n, other_m, other_n, of_m, of_n)
+  divides_exactly(of_m, other_m)
+  divides_exactly(other_m, of_m)
+}
+
+proof fn part_divides_other(m: Int, n: Int, of_m: Int, of_n: Int, other_m: Int, other_n: Int) {
+  require are_coprime(m, n), of_m * of_n == other_m * other_n
+  require divides(of_m, m), other_m > 0, divides(other_n, n)
+  claim divides(of_m, other_m)
+
+  coprime_to_divisor(m, n, other_n)
+  coprime_to_divisor(other_n, m, of_m)
+  divides_multiple(of_m, of_n, other_n * other_m)
+  euclids_lemma(of_m, other_n, other_m)
+}
+
+pub proof fn squares_are_coprime(a: Int, b: Int) {
+  require are_coprime(a, b)
+  claim are_coprime(a * a, b * b)
+
+  coprime_to_product(a, b, b)
+  coprime_either_way(a, b * b)
+  coprime_to_product(b * b, a, a)
+  coprime_either_way(b * b, a * a)
+}

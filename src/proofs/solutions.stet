@@ -1,4 +1,4 @@
-// Why every solution turns up as a match between the solver's two lists of keys.
+// Why every solution turns up as just one match between the solver's two lists of keys.
 part of pairs
 
 spec fn square_of(factors: [Factor]) -> Int { product_of(factors) * product_of(factors) }
@@ -70,6 +70,82 @@ spec fn index_of_cofactor(factors: [Factor], cofactor: Int) -> Int {
   index
 }
 
+proof fn numbered_divides(factors: [Factor], index: Int, side: Side) {
+  require are_prime_powers(factors), index >= 0
+  claim divides(numbered(factors, index, side), square_of(factors))
+
+  primes.product_is_positive(factors)
+  sides_make_the_square(factors, index)
+  (divisor, cofactor) = (numbered(factors, index, :divisor), numbered(factors, index, :cofactor))
+  divides_multiple(divisor, cofactor, square_of(factors))
+  divides_multiple(cofactor, divisor, square_of(factors))
+}
+
+proof fn powers_rise(base: Int, j: Int, k: Int) {
+  require base >= 2, 0 <= j < k
+  claim base.power(j) < base.power(k)
+}
+
+// No divisor has two indexes. This is where the primes have to differ.
+proof fn index_is_unique(factors: [Factor], i: Int, j: Int, side: Side) {
+  require are_prime_powers(factors), 0 <= i < count_of(factors), 0 <= j < count_of(factors)
+  require numbered(factors, i, side) == numbered(factors, j, side)
+  claim i == j
+
+  last = factors.last() else return
+  sides_make_the_square(factors, i)
+  sides_make_the_square(factors, j)
+  numbered_divides(factors, i, :cofactor)
+  prove numbered(factors, i, :divisor) == numbered(factors, j, :divisor)
+
+  (earlier, prime) = (factors[..factors.size - 1], last.prime.value())
+  period = count_of(earlier)
+  top_digit(factors, i)
+  top_digit(factors, j)
+  primes.sides_are_coprime(factors, earlier.size)
+  prove product_of(factors[earlier.size..]) == last.value()
+  divisibility.squares_are_coprime(product_of(earlier), last.value())
+  numbered_divides(earlier, i % period, :divisor)
+  numbered_divides(earlier, j % period, :divisor)
+  divisibility.divisor_splits_one_way(
+    square_of(earlier),
+    last.value() * last.value(),
+    numbered(earlier, i % period, :divisor),
+    prime.power(i / period),
+    numbered(earlier, j % period, :divisor),
+    prime.power(j / period),
+  )
+  index_is_unique(earlier, i % period, j % period, :divisor)
+  if i / period < j / period { powers_rise(prime, i / period, j / period) }
+  if j / period < i / period { powers_rise(prime, j / period, i / period) }
+}
+
+// An index's top digit gives the last prime's power, and the others give the rest of the divisor.
+proof fn top_digit(factors: [Factor], index: Int) {
+  require are_prime_powers(factors), 0 <= index < count_of(factors)
+  claim if factors.last() is some(last) {
+    earlier = factors[..factors.size - 1]
+    power = last.prime.value().power(index / count_of(earlier))
+    numbered(factors, index, :divisor)
+        == numbered(earlier, index % count_of(earlier), :divisor) * power
+      and divides(power, last.value() * last.value())
+  }
+
+  last = factors.last() else return
+  (earlier, prime) = (factors[..factors.size - 1], last.prime.value())
+  (period, digit) = (count_of(earlier), index / count_of(earlier))
+  quotient_bound(index, period, 2 * last.exponent + 1)
+  prove 0 <= digit <= 2 * last.exponent
+  higher_digits_are_ignored(earlier, index % period, digit)
+  power_of_sum(prime, last.exponent, last.exponent)
+  power_of_sum(prime, digit, 2 * last.exponent - digit)
+  divides_multiple(
+    prime.power(digit),
+    prime.power(2 * last.exponent - digit),
+    last.value() * last.value(),
+  )
+}
+
 proof fn product_splits(factors: [Factor], at: Int) {
   require 0 <= at <= factors.size
   claim product_of(factors) == product_of(factors[..at]) * product_of(factors[at..])
@@ -89,6 +165,8 @@ spec fn Layout.is_valid(self) -> Bool {
     and are_prime_powers(@tabled)
     and are_prime_powers(@inner)
     and are_prime_powers(@outer)
+    and are_coprime(@s(), @t())
+    and are_coprime(product_of(@inner), product_of(@outer))
 }
 
 spec fn Layout.u(self, i: Int, j: Int, k: Int) -> Int {
@@ -185,52 +263,171 @@ proof fn Layout.solution_has_divisor(self, solution: Solution) {
   prove u * (@a * solution.y - @b) == @b * @b
 }
 
-proof fn Layout.nearer_is_gentler(self, u: Int, nearer: Int) {
-  require @gives_pair(u), @gives_pair(nearer), u <= nearer
-  claim @solution(nearer).x <= @solution(nearer).y <= @solution(u).y
+proof fn Layout.pair_is_in_order(self, u: Int) {
+  require @gives_pair(u)
+  claim @solution(u).x <= @solution(u).y
 
-  (x, near) = ((u + @b) / @a, @solution(nearer))
+  x = (u + @b) / @a
+  big.at_most_quotient(x, @b * x, u)
+}
+
+proof fn Layout.divisor_has_solution(self, u: Int) {
+  require are_coprime(@a, @b), @gives_pair(u), divides(u, @b * @b)
+  claim @solution(u).solves(@a, @b) and @a * @solution(u).x - @b == u
+
+  x = (u + @b) / @a
   divides_exactly(@a, u + @b)
 
-  scaling_keeps_order(near.x * u, x * nearer, @a)
-  big.at_most_quotient(near.y, @b * x, u)
+  // u divides a b x, which is b u + b^2, and it shares no factor with a.
+  divisibility.coprime_to_product(@a, @b, @b)
+  divisibility.coprime_to_divisor(@a, @b * @b, u)
+  divides_exactly(u, @b * @b)
+  divides_multiple(u, @b + @b * @b / u, @a * (@b * x))
+  divisibility.euclids_lemma(u, @a, @b * x)
+  divides_exactly(u, @b * x)
+  y = @b * x / u
+  prove x < y
+  prove @a * x * y == @b * (x + y)
 }
 
-// The pair is the one that u gives, or is none if u is 0.
-spec fn Layout.made(self, found: Pair?, u: Int) -> Bool {
-  if found is some(pair) { @gives_pair(u) and pair.value() == @solution(u) } else { u == 0 }
+// The solver's three indexes.
+spec data Place { i: Int, j: Int, k: Int }
+
+spec fn Layout.has_place(self, place: Place) -> Bool {
+  0 <= place.i < count_of(@tabled)
+    and 0 <= place.j < count_of(@inner)
+    and 0 <= place.k < count_of(@outer)
 }
 
-// The u at these indexes, if their keys match and it gives a usable pair, and otherwise 0.
-spec fn Layout.offer(self, i: Int, j: Int, k: Int, filter: any PairFilter) -> Int {
-  u = @u(i, j, k)
-  if @tabled_key(i) == @sought_key(j, k) and @gives_pair(u) and filter.allows(@solution(u)) {
-    u
+spec fn Layout.u_at(self, place: Place) -> Int { @u(place.i, place.j, place.k) }
+
+// Where the solver comes to this solution.
+spec fn Layout.place_of(self, solution: Solution) -> Place {
+  opaque
+
+  require @is_valid(), solution.solves(@a, @b)
+  claim @has_place(result) and @tabled_key(result.i) == @sought_key(result.j, result.k)
+  claim @gives_pair(@u_at(result)) and @solution(@u_at(result)) == solution
+
+  @solution_has_divisor(solution)
+  (i, j, k) = @indexes_of(@a * solution.x - @b)
+  @keys_match(i, j, k)
+  Place { i, j, k }
+}
+
+proof fn divisors_multiply(d: Int, m: Int, e: Int, n: Int) {
+  require divides(d, m * m), divides(e, n * n)
+  claim divides(d * e, (m * n) * (m * n))
+
+  divides_exactly(d, m * m)
+  divides_exactly(e, n * n)
+  products_multiply(d, m * m / d, m * m, e, n * n / e, n * n)
+  divides_multiple(d * e, (m * m / d) * (n * n / e), (m * n) * (m * n))
+}
+
+// The parts of u that come from the three groups of factors.
+spec fn Layout.parts_at(self, place: Place) -> (Int, Int, Int) {
+  require @is_valid(), @has_place(place)
+  claim @u_at(place) == result.0 * (result.1 * result.2)
+  claim divides(result.0, @s() * @s()) and divides(result.1 * result.2, @t() * @t())
+  claim divides(result.1, square_of(@inner)) and divides(result.2, square_of(@outer))
+
+  numbered_divides(@tabled, place.i, :divisor)
+  numbered_divides(@inner, place.j, :cofactor)
+  numbered_divides(@outer, place.k, :cofactor)
+  (g, h) = (numbered(@inner, place.j, :cofactor), numbered(@outer, place.k, :cofactor))
+  divisors_multiply(g, product_of(@inner), h, product_of(@outer))
+  (numbered(@tabled, place.i, :divisor), g, h)
+}
+
+proof fn Layout.place_is_unique(self, place: Place, other: Place) {
+  require @is_valid(), @has_place(place), @has_place(other), @u_at(place) == @u_at(other)
+  claim place == other
+
+  ((e, g, h), (other_e, other_g, other_h)) = (@parts_at(place), @parts_at(other))
+  divisibility.squares_are_coprime(@s(), @t())
+  divisibility.divisor_splits_one_way(
+    @s() * @s(),
+    @t() * @t(),
+    e,
+    g * h,
+    other_e,
+    other_g * other_h,
+  )
+  divisibility.squares_are_coprime(product_of(@inner), product_of(@outer))
+  divisibility.divisor_splits_one_way(square_of(@inner), square_of(@outer), g, h, other_g, other_h)
+  index_is_unique(@tabled, place.i, other.i, :divisor)
+  index_is_unique(@inner, place.j, other.j, :cofactor)
+  index_is_unique(@outer, place.k, other.k, :cofactor)
+}
+
+// Each pair that the solver makes is a solution, and it's made nowhere else.
+proof fn Layout.pair_has_one_place(self, place: Place) {
+  spec solution = @solution(@u_at(place))
+
+  require @is_valid(), @has_place(place), @gives_pair(@u_at(place))
+
+  claim solution.solves(@a, @b) and @place_of(solution) == place
+
+  (e, g, h) = @parts_at(place)
+  divisors_multiply(e, @s(), g * h, @t())
+  @divisor_has_solution(@u_at(place))
+  divides_exactly(@a, @u_at(@place_of(solution)) + @b)
+  @place_is_unique(place, @place_of(solution))
+}
+
+spec fn Cursor.layout(self) -> Layout {
+  Layout { a: @a.value(), b: @b.value(), tabled: @tabled, inner: @inner, outer: @outer }
+}
+
+spec fn Cursor.is_before(self, place: Place) -> Bool {
+  place.k < @outer_index
+    or (place.k == @outer_index
+      and (place.j < @inner_index or (place.j == @inner_index and place.i < @link)))
+}
+
+spec fn is_table_for(table: KeyTable, layout: Layout) -> Bool {
+  table.is_linked()
+    and table.keys.size == count_of(layout.tabled)
+    and every i, key in table.keys { key == layout.tabled_key(i) }
+}
+
+spec fn is_block_for(block: [u64], layout: Layout, outer_index: Int) -> Bool {
+  outer_index < count_of(layout.outer)
+    and block.size == count_of(layout.inner)
+    and every j, key in block { key == layout.sought_key(j, outer_index) }
+}
+
+spec fn Cursor.has_same_ahead(self, earlier: Cursor) -> Bool {
+  every solution: Solution { @has_ahead(solution) == earlier.has_ahead(solution) }
+}
+
+// Following a link passes just the solution that its match gives, if any.
+proof fn Cursor.passes_one_match(self, earlier: Cursor) {
+  spec layout = @layout()
+  spec place = Place { i: earlier.link - 1, j: @inner_index, k: @outer_index }
+  spec pair = layout.solution(layout.u_at(place))
+
+  require earlier.layout() == layout, layout.has_place(place), @link < earlier.link
+  require earlier.inner_index == @inner_index, earlier.outer_index == @outer_index
+  require every i in @link..place.i { layout.tabled_key(i) != layout.sought_key(place.j, place.k) }
+
+  claim if layout.gives_pair(layout.u_at(place)) {
+    pair.x <= pair.y and @has_passed(earlier, pair)
   } else {
-    0
+    @has_same_ahead(earlier)
   }
-}
 
-proof fn Layout.best_offer_is_gentlest(
-  self,
-  best_u: Int,
-  found: Pair?,
-  solution: Solution,
-  filter: any PairFilter,
-) {
-  require @is_valid(), @made(found, best_u), solution.solves(@a, @b), filter.allows(solution)
-  require every k in 0..count_of(@outer) {
-    every j in 0..count_of(@inner) {
-      every i in 0..count_of(@tabled) { @offer(i, j, k, filter) <= best_u }
+  prove every solution: Solution {
+    if layout.is_valid() and solution.solves(layout.a, layout.b) {
+      @has_ahead(solution) == (earlier.has_ahead(solution) and layout.place_of(solution) != place)
+    } else {
+      not @has_ahead(solution) and not earlier.has_ahead(solution)
     }
   }
 
-  claim found is some(pair) and pair.larger.value() <= solution.y
-
-  u = @a * solution.x - @b
-  @solution_has_divisor(solution)
-  (i, j, k) = @indexes_of(u)
-  @keys_match(i, j, k)
-  prove @offer(i, j, k, filter) == u
-  @nearer_is_gentler(u, best_u)
+  if layout.gives_pair(layout.u_at(place)) {
+    layout.pair_is_in_order(layout.u_at(place))
+    if layout.is_valid() { layout.pair_has_one_place(place) }
+  }
 }
