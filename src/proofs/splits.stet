@@ -119,7 +119,7 @@ proof fn parts_scale(denominators: [Int], common: Int, other: Int) {
 }
 
 // In lowest terms, b divides every common multiple of the denominators.
-proof fn Split.divides_multiples(self, a: Int, b: Int, multiple: Int) {
+pub proof fn Split.divides_multiples(self, a: Int, b: Int, multiple: Int) {
   require @is_of(a, b), are_coprime(a, b), is_common_multiple(multiple, @denominators)
   claim divides(b, multiple)
 
