@@ -2,14 +2,38 @@
 import ./budget { Budget, OutOfBudget }
 import ./fraction { Fraction }
 import ./primes
+import ./proofs/primality { theorems_hold }
+import ./proofs/splits { Split }
 import ./ranking { Order }
 import ./restrictions { Bound, Restrictions }
-import ./tally { Sum, Tally }
-import ./walk { Rest, Walk }
+import ./tally { Sum, Tally, ranks_before }
+import ./walk { Rest, Walk, is_sought }
 import ./whole { one }
 
 // The exercise that was set.
 pub data Question { target: Fraction, max_terms: Bound, restrictions: Restrictions }
+
+// The split is a right answer.
+pub spec fn Question.has_answer(self, split: Split) -> Bool {
+  @target.has_split(split)
+    and split.length() <= @max_terms
+    and @restrictions.allow_all(split.denominators)
+}
+
+pub spec fn Question.is_answered_by(self, sum: Sum) -> Bool {
+  any split: Split { @has_answer(split) and split.denominators == sum.values() }
+}
+
+// The sums are different right answers, and include all those of up to `length` terms.
+pub spec fn Question.is_settled_by(self, sums: [Sum], length: Int) -> Bool {
+  every sum in sums { @is_answered_by(sum) }
+    and sums.all_distinct(sum => sum.values())
+    and every split: Split {
+      if @has_answer(split) and split.length() <= length {
+        any sum in sums { sum.values() == split.denominators }
+      }
+    }
+}
 
 pub data Settings { order: Order, max_shown: Size, budget: Size }
 
@@ -18,13 +42,77 @@ pub type Key {
   pub readonly tally: Tally,
   pub readonly lengths_finished: Int,  // The budget stopped any that are longer.
 }
+  claim 1 <= @lengths_finished <= @question.max_terms
+  claim if theorems_hold() { @question.is_settled_by(@tally.counted, @lengths_finished) }
+
+// If a row isn't stopped, its count is the size of a list that has each answer of that length once.
+pub proof fn counts_are_true(key: Key, row: Row, length: Int, other: Split) {
+  spec answers = key.tally.counted.filter(sum => sum.denominators.size == length)
+
+  require theorems_hold(), key.rows().has(row), row.first <= length <= row.last
+
+  claim row.count == answers.size and answers.all_distinct(sum => sum.values())
+  claim every sum in answers { key.question.is_answered_by(sum) }
+  claim if not row.is_stopped and key.question.has_answer(other) and other.length() == length {
+    any sum in answers { sum.values() == other.denominators }
+  }
+
+  prove row.count == key.tally.counted.count(sum => sum.denominators.size == length)
+}
+
+// A key shows right answers, in order. Unless it was stopped, any other ranks after them all.
+pub proof fn shows_the_first_answers(key: Key, other: Split) {
+  spec order = key.tally.order
+
+  require theorems_hold()
+
+  claim every sum in key.tally.ranked() { key.question.is_answered_by(sum) }
+  claim every j, later in key.tally.ranked() {
+    every i in 0..j {
+      ranks_before(key.tally.ranked()[i].values(), later.values(), order)
+    }
+  }
+
+  claim if key.question.has_answer(other) and not key.is_stopped() {
+    any sum in key.tally.ranked() { sum.values() == other.denominators }
+      or (key.tally.ranked().size == key.tally.max_kept and every sum in key.tally.ranked() {
+        ranks_before(sum.values(), other.denominators, order)
+      })
+  }
+}
 
 pub fn Key.of(question: Question, settings: Settings) -> Key {
+  claim result.question == question
+  claim result.tally.order == settings.order and result.tally.max_kept == settings.max_shown
+  claim if Budget.spend failed _ { result.is_stopped() }
+
   lowest = question.target.lowest_terms()
   rest = Rest { a: whole.from_nat(lowest.numerator), b: whole.from_nat(lowest.denominator) }
+  prove every split: Split {
+    question.target.has_split(split) == split.is_of(rest.a.value(), rest.b.value())
+  } by {
+    (p, q) = (question.target.numerator.value(), question.target.denominator.value())
+    (a, b) = (rest.a.value(), rest.b.value())
+    if split.is_of(p, q) { split.is_of_equal(p, q, a, b) }
+    if split.is_of(a, b) { split.is_of_equal(a, b, p, q) }
+  }
 
   var tally = Tally(settings.order, settings.max_shown)
-  if rest.a == one and question.restrictions.accept(rest.b) { tally.add(Sum.of([rest.b])) }
+  if rest.a == one and question.restrictions.accept(rest.b) {
+    tally.add(Sum { denominators: [rest.b] })
+  }
+
+  proof splits.one_term_is_a_split(rest.b.value())
+  prove every split: Split {
+    if question.has_answer(split) and split.length() <= 1 {
+      rest.a == one and split.denominators == [rest.b.value()]
+    }
+  } by {
+    split.short_cases(rest.a.value(), rest.b.value())
+  }
+
+  prove every sum in tally.counted { sum.values() == [rest.b.value()] }
+  prove question.is_settled_by(tally.counted, 1)
 
   (shortest, longest) = lengths_to_walk(question, rest)
     else return Key { question, tally, lengths_finished: question.max_terms }
@@ -35,20 +123,40 @@ pub fn Key.of(question: Question, settings: Settings) -> Key {
   }
 
   var walk = Walk.with_tally(budget, question.restrictions, tally)
-  var lengths_finished: Int = question.max_terms
+  spec at_start = walk
   for length in shortest..longest + 1 {
+    invariant walk.continues(at_start) and Budget.spend never failed
+    invariant if theorems_hold() {
+      question.is_settled_by(walk.counted(), length - 1)
+        and every sum in walk.counted() { sum.values().size < length }
+    }
+
     walk.count(rest, factors, length) catch OutOfBudget {} {
-      lengths_finished = length - 1
-      break
+      return Key { question, tally: walk.into_tally(), lengths_finished: length - 1 }
     }
   }
 
-  Key { question, tally: walk.into_tally(), lengths_finished }
+  Key { question, tally: walk.into_tally(), lengths_finished: question.max_terms }
 }
 
 // Returns the least and the greatest length that an answer of several terms might have, or none if
 // there can be no such answer.
 fn lengths_to_walk(question: Question, rest: Rest) -> (Int, Int)? {
+  claim if result is some((least, most)) { 2 <= least <= most <= question.max_terms }
+  claim every split: Split {
+    if rest.is_lowest()
+        and 2 <= split.length() <= question.max_terms
+        and is_sought(split, rest, split.length(), question.restrictions) {
+      result is some((least, most)) and least <= split.length() <= most
+    }
+  } by {
+    high = if question.restrictions.cap() is some(limit) { limit.value() } else { split.largest() }
+    split.is_bounded(rest.a.value(), rest.b.value(), 1, high)
+    quotient_bound(rest.a.value() * high, rest.b.value(), split.length())
+    prove split.length() <= rest.a.value() * high / rest.b.value()
+    prove if question.restrictions.max_terms() is some(count) { split.length() <= count }
+  }
+
   allowed = question.restrictions
   if allowed.rule_out(rest.b) { return none }
 
@@ -69,6 +177,14 @@ pub data Row { first: Int, last: Int, count: Int, is_stopped: Bool }
 
 // Each length that had a find gets a row, and so does each run of the others that ended alike.
 pub fn Key.rows(self) -> List<Row> {
+  claim covers(result, @question.max_terms)
+  claim every row in result {
+    every length in row.first..=row.last {
+      row.count == @tally.counted.count(sum => sum.denominators.size == length)
+        and row.is_stopped == (length > @lengths_finished)
+    }
+  }
+
   var rows = List<Row>(), first = 1
   while first <= @question.max_terms {
     last = @end_of_row(first)
@@ -82,10 +198,22 @@ pub fn Key.rows(self) -> List<Row> {
 
 // There may be a billion lengths, so this doesn't look at each.
 fn Key.end_of_row(self, first: Int) -> Int {
+  require first <= @question.max_terms
+  claim first <= result <= @question.max_terms
+    and (first > @lengths_finished) == (result > @lengths_finished)
+  claim result == first or every length in first..=result { not @tally.counts.has(length) }
+
   var last = if first <= @lengths_finished { @lengths_finished } else { Int(@question.max_terms) }
   for length, _ in @tally.counts {
     if length >= first { last = min(last, length - 1) }
   }
 
   max(first, last)
+}
+
+// The rows have each length from 1 to `most` once, in order.
+spec fn covers(rows: [Row], most: Int) -> Bool {
+  (rows.last()?.last else 0) == most and every i, row in rows {
+    row.first <= row.last and row.first == if i == 0 { 1 } else { rows[i - 1].last + 1 }
+  }
 }

@@ -5,6 +5,10 @@ import ./report
 
 // There may be millions of entries, so each is printed as soon as it's worded.
 pub fn print(key: Key, shows_working: Bool) {
+  claim if key.is_stopped() {
+    last Console.print(line) returned _ and line.starts_with("  Total: at least ")
+  }
+
   Console.print("{title(key)}\n")
 
   shown = key.tally.ranked()
@@ -38,6 +42,8 @@ fn entry(rank: Int, expansion: Expansion, shows_working: Bool) -> Text {
 fn count_line(row: Row) -> Text { "  {report.lengths(row.first, row.last)}: {verdict(row)}" }
 
 fn verdict(row: Row) -> Text {
+  claim result.starts_with("stopped by its budget") == row.is_stopped
+
   count = row.count.with_commas()
   if row.is_stopped {
     return "stopped by its budget (--budget) after finding {count}"
@@ -47,6 +53,8 @@ fn verdict(row: Row) -> Text {
 }
 
 fn total_line(key: Key, shown: Size) -> Text {
+  claim if key.is_stopped() { result.starts_with("  Total: at least ") }
+
   total = key.tally.total
   hedge = if key.is_stopped() { "at least " } else { "" }
   note = if shown < total { " ({shown.with_commas()} shown)" } else { "" }

@@ -60,6 +60,27 @@ fn main() -> u8 {
     }
   }
 
+  claim before Console.print(text) {
+    Key.of called or (last report.compare returned output and text == output.text)
+  }
+
+  claim after report.compare(_, _, _) returned output { Console.print(output.text) called }
+
+  // With --all, it answers the question that was typed instead, and prints that key.
+  claim before Key.of(question, settings) {
+    any cli.read<Options>(_, _, _, _, _) returned options {
+      fraction.parse(options.fraction) == question.target
+        and options.all == question.max_terms
+        and options.max_denominator == question.restrictions.max_denominator
+        and options.parts == question.restrictions.parts
+        and options.rank == settings.order
+        and (options.show else 100) == settings.max_shown
+    }
+  }
+
+  claim before key_page.print(printed, _) { last Key.of returned made and identical(printed, made) }
+  claim after Key.of(_, _) returned _ { key_page.print called }
+
   options = cli.read<Options>("unitsum") catch e { return cli.report(e) }
   target = fraction.parse(options.fraction) catch e { return io.report(2, "unitsum: {e.message}") }
   has_expansion = if options.all is some(max_terms) {
@@ -73,9 +94,6 @@ fn main() -> u8 {
 
 // Returns whether there was any expansion.
 fn print_comparison(target: Fraction, options: Options) -> Bool {
-  claim before Console.print(text) { last report.compare returned output and text == output.text }
-  claim after report.compare(_, _, _) returned output { Console.print(output.text) called }
-
   settings = comparison.Settings {
     order: options.rank,
     limits: methods.Limits {

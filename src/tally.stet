@@ -50,6 +50,7 @@ spec fn wins_tie(a: [Int], b: [Int]) -> Bool {
 fn Sum.comes_before(self, other: Sum, order: Order) -> Bool {
   claim result == ranks_before(@values(), other.values(), order)
   claim never panics
+  claim terminates
 
   proof @largest().equals_by_value(other.largest())
   if order is :length and @length() != other.length() { return @length() < other.length() }
@@ -138,7 +139,8 @@ pub fn Tally.ranked(self) -> List<Sum> {
 
   claim every other in @counted {
     any sum in result { sum.values() == other.values() }
-      or every sum in result { ranks_before(sum.values(), other.values(), @order) }
+      or (result.size == @max_kept
+        and every sum in result { ranks_before(sum.values(), other.values(), @order) })
   }
 
   proof ranking_is_an_order(@order)

@@ -7,10 +7,10 @@
 // A stride of 1 goes through the terms in order. But a prime power of the rest's denominator has to
 // divide one of them, so it can be the stride too, and under a cap it often has far fewer
 // multiples.
-part proofs/pruning
+part proofs/counting, proofs/pruning
 
 import ./budget { Budget }
-import ./pairs { Pair, PairFilter, Solution, Solver }
+import ./pairs { Cursor, Pair, PairFilter, Solution, Solver }
 import ./primes { Factor, are_prime_powers, is_factorization }
 import ./proofs/divisibility { are_coprime, divides, gcd }
 import ./proofs/primality { theorems_hold }
@@ -47,7 +47,7 @@ pub type Walk {
   pub budget: Budget,
   pub readonly best: List<Whole>? = none,  // These are denominators, in no particular order.
   pub readonly tally: Tally? = none,
-  restrictions: Restrictions = Restrictions(none, none),
+  pub readonly restrictions: Restrictions = Restrictions(none, none),
   cap: Whole? = none,  // No denominator may be above this.
   path: List<Choice> = [],
   solver: Solver = Solver.new(),
@@ -72,8 +72,48 @@ spec fn completes(split: Split, rest: Rest, terms_left: Int, path: [Choice], cap
     and every choice in path { is_under(cap, choice.denominator.value()) }
 }
 
-spec fn is_exhausted(rest: Rest, terms_left: Int, path: [Choice], cap: Whole?) -> Bool {
-  every split: Split { not completes(split, rest, terms_left, path, cap) }
+// These denominators are those of the path and the others together, in rising order.
+spec fn joins(denominators: [Int], path: [Choice], others: [Int]) -> Bool {
+  opaque
+
+  splits.is_rising(denominators)
+    and every d in denominators {
+      others.has(d) or any choice in path { choice.denominator.value() == d }
+    }
+    and every d in others { denominators.has(d) }
+    and every choice in path { denominators.has(choice.denominator.value()) }
+}
+
+// The sums in the tally, if there is one.
+pub spec fn Walk.counted(self) -> List<Sum> {
+  if @tally is some(kept) { kept.counted } else { [] }
+}
+
+// The split is allowed, and its sum with the path hasn't been counted.
+spec fn is_missing(split: Split, path: [Choice], allowed: Restrictions, counted: [Sum]) -> Bool {
+  allowed.allow_all(split.denominators)
+    and every sum in counted { not joins(sum.values(), path, split.denominators) }
+}
+
+// The walk would be wrong to skip this way of finishing its path.
+spec fn Walk.wants(self, split: Split, rest: Rest, terms_left: Int) -> Bool {
+  completes(split, rest, terms_left, @path, @cap)
+    and is_missing(split, @path, @restrictions, @counted())
+}
+
+spec fn Walk.is_exhausted(self, rest: Rest, terms_left: Int) -> Bool {
+  every split: Split { not @wants(split, rest, terms_left) }
+}
+
+// It has the same settings, and has lost nothing that it had counted.
+pub spec fn Walk.continues(self, earlier: Walk) -> Bool {
+  @restrictions == earlier.restrictions
+    and earlier.counted().is_prefix_of(@counted())
+    and if earlier.tally is some(was) {
+      @tally is some(now) and now.order == was.order and now.max_kept == was.max_kept
+    } else {
+      @tally is none
+    }
 }
 
 // Either nothing was found, or the find was under the earlier cap, and the cap is now just below
@@ -97,6 +137,9 @@ pub fn Walk.new(budget: Budget) -> Walk { Walk { budget } }
 // denominator. If the budget runs out, this fails, and `best` is the best that it had found.
 pub fn Walk.run(edit self, target: Rest, factors: [Factor], length: Int, cap: Whole?) {
   require length >= 2
+  proved require @tally is none
+    and @restrictions.max_denominator is none
+    and @restrictions.parts is none
   proved require @best is none
     and target.is_lowest()
     and is_factorization(factors, target.b.value())
@@ -121,30 +164,76 @@ pub fn Walk.run(edit self, target: Rest, factors: [Factor], length: Int, cap: Wh
 }
 
 pub fn Walk.with_tally(budget: Budget, restrictions: Restrictions, take tally: Tally) -> Walk {
-  Walk { budget, tally, restrictions, cap: restrictions.cap() }
+  Walk { budget, tally, restrictions }
 }
 
 pub fn Walk.into_tally(take self) -> Tally { @tally else panic("this walk has a tally") }
 
+// The split is an allowed expansion of the target, with this many terms.
+pub spec fn is_sought(split: Split, target: Rest, length: Int, allowed: Restrictions) -> Bool {
+  split.is_of(target.a.value(), target.b.value())
+    and split.length() == length
+    and allowed.allow_all(split.denominators)
+}
+
 // Adds each allowed expansion of `length` terms to the tally. If the budget runs out, this fails,
 // and the tally has those that it had found.
 pub fn Walk.count(edit self, target: Rest, factors: [Factor], length: Int) {
-  require length >= 2
+  spec from = (old self).counted().size
 
+  require length >= 2
+  proved require @tally is not none
+    and target.is_lowest()
+    and is_factorization(factors, target.b.value())
+  claim @continues(old self)
+  claim if succeeds { Budget.spend never failed }
+
+  // It counts only such expansions, and none twice.
+  claim if theorems_hold() {
+    are_distinct_from(@counted(), from) and every i in from..@counted().size {
+      any split: Split {
+        is_sought(split, target, length, @restrictions)
+          and split.denominators == @counted()[i].values()
+      }
+    }
+  }
+
+  // If it finishes, it has missed none.
+  claim if succeeds and theorems_hold() {
+    every split: Split {
+      if is_sought(split, target, length, @restrictions) {
+        any sum in @counted() { sum.values() == split.denominators }
+      }
+    }
+  }
+
+  @cap = @restrictions.cap()
   @path.clear()
+  proof empty_path_adds_nothing(@path)
   @descend(target, factors, length)
+}
+
+pub spec fn are_distinct_from(sums: [Sum], from: Int) -> Bool {
+  from >= 0 and every j in from..sums.size {
+    every i in from..j { sums[i].values() != sums[j].values() }
+  }
 }
 
 // What it costs to subtract a term and work out the next one's range.
 const steps_per_term = 12
 
 fn Walk.descend(edit self, rest: Rest, earlier_factors: [Factor], terms_left: Int) {
-  proved require rest.is_lowest() and terms_left >= 2 and @is_path_under_cap()
+  spec node = (old self).node(rest, terms_left)
+  spec from = (old self).counted().size
+
+  proved require rest.is_lowest() and terms_left >= 2 and @is_path_under_cap() and is_tidy(@path)
   proved require if theorems_hold() { are_prime_powers(earlier_factors) }
   claim @follows(old self, old @path.size + terms_left)
   claim if succeeds { @path == old @path }
   claim if succeeds { Budget.spend never failed }
-  claim if succeeds and theorems_hold() { is_exhausted(rest, terms_left, @path, @cap) }
+  claim if succeeds and theorems_hold() { @is_exhausted(rest, terms_left) }
+  claim @continues(old self) and (@tally is none or @cap == old @cap)
+  claim if theorems_hold() { node.explains(@counted(), from) }
 
   @budget.spend(steps_per_term, rest.b)
   in_order = @candidates_in_order(rest, terms_left) else return
@@ -167,31 +256,48 @@ fn Walk.descend(edit self, rest: Rest, earlier_factors: [Factor], terms_left: In
   var denominator = copy first
   while not last.is_below(denominator) and @can_improve_with(denominator) {
     invariant @path == old @path and @follows(old self, @path.size + terms_left)
+    invariant @continues(old self) and (@tally is none or @cap == old @cap)
     invariant divides(stride.value(), denominator.value())
       and rest.b.value() < rest.a.value() * denominator.value()
     invariant every split: Split {
-      if theorems_hold() and completes(split, rest, terms_left, @path, @cap) {
+      if theorems_hold() and @wants(split, rest, terms_left) {
         Candidates { first: denominator, last, stride }.lead_to(split)
       }
     }
 
+    invariant if theorems_hold() {
+      node.explains(@counted(), from)
+        and node.branched_below(@counted(), from, stride.value(), denominator.value())
+    }
+
     @budget.spend(@path.size + 1, denominator)
-    if is_open(@path, denominator) and @restrictions.accept(denominator) {
+    if can_use(denominator, @path, @restrictions) {
       @path.push(Choice { denominator, stride })
+      spec choice = Choice { denominator, stride }
       next = rest.minus_unit(denominator)
+      proof stays_tidy(node.path, choice)
+      proof if theorems_hold() {
+        node.branch_is_new(@node(next, terms_left - 1), choice, @counted(), from)
+      }
+
       @descend(next, factors, terms_left - 1)
+      spec below = self
       _ = @path.pop()
 
       prove every split: Split {
-        if theorems_hold() and completes(split, rest, terms_left, @path, @cap) {
+        if theorems_hold() and @wants(split, rest, terms_left) {
           every d in split.denominators { d != denominator.value() }
         }
       } by {
-        branch_covers(split, rest, terms_left, @path, @cap, Choice { denominator, stride }, next)
+        @branch_covers(below, split, rest, terms_left, choice, next)
       }
     }
 
-    proof divisibility.multiples_are_apart(stride.value(), denominator.value())
+    prove if theorems_hold() {
+      node.explains(@counted(), from)
+        and node.branched_below(@counted(), from, stride.value(), denominator.value() + 1)
+    }
+
     denominator = @restrictions.step(denominator, stride)
   }
 }
@@ -310,7 +416,7 @@ fn Walk.finish(edit self, rest: Rest, factors: [Factor]) {
     and is_factorization(factors, rest.b.value())
     and @is_path_under_cap()
   claim @path == old @path and @follows(old self, @path.size + 2)
-  claim if succeeds and theorems_hold() { is_exhausted(rest, 2, @path, @cap) }
+  claim if succeeds and theorems_hold() { @is_exhausted(rest, 2) }
 
   var gentlest: Pair? = none
   room = Room { path: @path, cap: @cap }
@@ -358,17 +464,78 @@ fn Walk.keep(edit self, found: Pair?) {
 }
 
 fn Walk.count_pairs(edit self, rest: Rest, factors: [Factor]) {
-  edit counted = @tally else panic("this walk has a tally")
+  spec node = (old self).node(rest, 2)
+  spec from = (old self).counted().size
+
+  proved require rest.is_lowest() and is_factorization(factors, rest.b.value()) and is_tidy(@path)
+  claim @continues(old self)
+  claim if succeeds { Budget.spend never failed }
+  claim if theorems_hold() { node.explains(@counted(), from) }
+  claim if succeeds and theorems_hold() { @is_exhausted(rest, 2) }
+
+  edit finds = @tally else panic("this walk has a tally")
   var cursor = @solver.start(rest.a, rest.b, factors, edit @budget)
+  spec at_start = cursor
+  spec earlier = finds
   loop {
-    Pair { smaller, larger } = @solver.next_pair(edit cursor, edit @budget) else return
-    if not (@restrictions.accept(larger) and @restrictions.accept(smaller)) { continue }
-    if not (is_open(@path, smaller) and is_open(@path, larger)) { continue }
+    invariant @solver.serves(cursor) and cursor.covers(@budget) and cursor.continues(at_start)
+    invariant earlier.counted.is_prefix_of(finds.counted)
+      and finds.order == earlier.order
+      and finds.max_kept == earlier.max_kept
+    invariant if theorems_hold() {
+      node.has_pairs_between(at_start, cursor, finds.counted, from)
+    }
+
+    invariant if theorems_hold() { node.explains(finds.counted, from) }
+
+    spec before = cursor
+    pair = @solver.next_pair(edit cursor, edit @budget) else break
+    if not (can_use(pair.larger, @path, @restrictions)
+        and can_use(pair.smaller, @path, @restrictions)) {
+      continue
+    }
 
     // Each sum costs the same whether or not it's kept, so that --show can't change the counts.
-    @budget.spend(steps_per_term * (@path.size + 2), larger)
-    counted.add(Sum.of(@path.map(choice => choice.denominator) + [smaller, larger]))
+    @budget.spend(steps_per_term * (@path.size + 2), pair.larger)
+    sum = sum_with(@path, pair)
+    proof if theorems_hold() {
+      node.pair_is_new(at_start, before, cursor, finds.counted, from, pair.value(), sum)
+    }
+
+    finds.add(sum)
   }
+
+  prove every split: Split {
+    if theorems_hold() and node.can_end_with(split) {
+      any sum in finds.counted { joins(sum.values(), @path, split.denominators) }
+    }
+  } by {
+    two_terms_solve(split, rest.a.value(), rest.b.value())
+    (x, y) = (split.denominators[0], split.denominators[1])
+    prove split.denominators == [x, y]
+    prove node.has_pair(finds.counted, from, Solution { x, y })
+  }
+}
+
+inline fn can_use(denominator: Whole, path: [Choice], allowed: Restrictions) -> Bool {
+  is_open(path, denominator) and allowed.accept(denominator)
+}
+
+fn sum_with(path: [Choice], pair: Pair) -> Sum {
+  spec x = pair.smaller.value()
+  spec y = pair.larger.value()
+  claim if is_tidy(path) and x < y and leaves_open(path, x) and leaves_open(path, y) {
+    joins(result.values(), path, [x, y])
+  }
+
+  denominators = path.map(choice => choice.denominator) + [pair.smaller, pair.larger]
+  prove every i, choice in path { denominators[i] == choice.denominator }
+  prove denominators[path.size] == pair.smaller and denominators[path.size + 1] == pair.larger
+  prove if is_tidy(path) and x < y and leaves_open(path, x) and leaves_open(path, y) {
+    denominators.all_distinct(d => d.value())
+  }
+
+  Sum.of(denominators)
 }
 
 // What the path and the cap leave for the last two terms.

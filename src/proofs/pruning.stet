@@ -86,25 +86,27 @@ proof fn own_parts_do_not_cancel(a: Int, b: Int, d: Int) {
 }
 
 // A split that has this choice as its least multiple of the stride goes on down that branch.
-proof fn branch_covers(
+proof fn Walk.branch_covers(
+  self,
+  below: Walk,
   split: Split,
   rest: Rest,
   terms_left: Int,
-  path: [Choice],
-  cap: Whole?,
   choice: Choice,
   next: Rest,
 ) {
   spec d = choice.denominator.value()
 
-  require completes(split, rest, terms_left, path, cap), rest.is_lowest()
+  require @wants(split, rest, terms_left), rest.is_lowest()
   require every other in split.denominators {
     if divides(choice.stride.value(), other) { d <= other }
   }
 
   require next.a.value() * (rest.b.value() * d)
     == (rest.a.value() * d - rest.b.value()) * next.b.value()
-  require is_exhausted(next, terms_left - 1, path + [choice], cap)
+  require below.path == @path + [choice], below.cap == @cap
+  require below.restrictions == @restrictions, below.counted() == @counted()
+  require below.is_exhausted(next, terms_left - 1)
 
   claim every other in split.denominators { other != d }
 
@@ -112,7 +114,14 @@ proof fn branch_covers(
     (a, b) = (rest.a.value(), rest.b.value())
     split.takes_off(a, b, at)
     split.without(at).is_of_equal(a * d - b, b * d, next.a.value(), next.b.value())
-    prove completes(split.without(at), next, terms_left - 1, path + [choice], cap)
+    prove completes(split.without(at), next, terms_left - 1, below.path, @cap)
+    prove every sum in @counted() {
+      not joins(sum.values(), below.path, split.without(at).denominators)
+    } by {
+      choice_changes_sides(sum.values(), @path, choice, split.denominators, at)
+    }
+
+    prove below.wants(split.without(at), next, terms_left - 1)
   }
 }
 

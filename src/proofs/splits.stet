@@ -61,7 +61,7 @@ proof fn parts_are_bounded(denominators: [Int], common: Int, low: Int, high: Int
   }
 }
 
-proof fn Split.is_bounded(self, a: Int, b: Int, low: Int, high: Int) {
+pub proof fn Split.is_bounded(self, a: Int, b: Int, low: Int, high: Int) {
   require @is_of(a, b), b > 0, @denominators.size > 0, every d in @denominators { low <= d <= high }
   claim a > 0 and a * low <= @denominators.size * b <= a * high
 
@@ -109,6 +109,13 @@ pub proof fn Split.short_cases(self, a: Int, b: Int) {
   if @length() == 1 and are_coprime(a, b) { @is_bounded(a, b, @largest(), @largest()) }
 }
 
+pub proof fn one_term_is_a_split(d: Int) {
+  require d > 0
+  claim Split { denominators: [d], common: d }.is_of(1, d)
+
+  divides_multiple(d, 1, d)
+}
+
 proof fn parts_scale(denominators: [Int], common: Int, other: Int) {
   require is_common_multiple(common, denominators), is_common_multiple(other, denominators)
   claim parts(denominators, common) * other == parts(denominators, other) * common
@@ -116,6 +123,35 @@ proof fn parts_scale(denominators: [Int], common: Int, other: Int) {
   if denominators.last() is some(last) {
     parts_scale(denominators[..denominators.size - 1], common, other)
   }
+}
+
+// Puts in a term of 1/d at this place.
+pub spec fn Split.with_term(self, at: Int, d: Int) -> Split {
+  require 0 <= at <= @denominators.size
+
+  Split { denominators: @denominators[..at] + [d] + @denominators[at..], common: @common * d }
+}
+
+pub proof fn Split.puts_back(self, a: Int, b: Int, at: Int, d: Int) {
+  require @is_of(a * d - b, b * d), d > 0, 0 <= at <= @denominators.size
+  require every i, other in @denominators {
+    if i < at { other < d } else { d < other }
+  }
+
+  claim @with_term(at, d).is_of(a, b)
+
+  longer = @with_term(at, d)
+  prove is_rising(longer.denominators)
+  prove every other in @denominators { divides(other, longer.common) } by {
+    divides_product(other, @common, d)
+  }
+
+  divides_multiple(d, @common, longer.common)
+  prove is_common_multiple(longer.common, longer.denominators)
+  parts_scale(@denominators, @common, longer.common)
+  prove parts(@denominators, longer.common) == parts(@denominators, @common) * d
+  prove part(d, longer.common) == @common
+  prove parts(longer.denominators, longer.common) == parts(@denominators, longer.common) + @common
 }
 
 // In lowest terms, b divides every common multiple of the denominators.

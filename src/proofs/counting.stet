@@ -1,0 +1,248 @@
+// Why each sum that the walk counts is an expansion, and is counted only once.
+part of walk
+
+// Each choice is a multiple of its stride, and none is made twice.
+spec fn is_tidy(path: [Choice]) -> Bool {
+  opaque
+
+  every j, choice in path {
+    divides(choice.stride.value(), choice.denominator.value())
+      and every i in 0..j { path[i].denominator.value() != choice.denominator.value() }
+  }
+}
+
+proof fn stays_tidy(path: [Choice], choice: Choice) {
+  require is_tidy(path), leaves_open(path, choice.denominator.value())
+  require divides(choice.stride.value(), choice.denominator.value())
+  claim is_tidy(path + [choice])
+}
+
+proof fn choice_changes_sides(all: [Int], path: [Choice], choice: Choice, others: [Int], at: Int) {
+  require 0 <= at < others.size, others[at] == choice.denominator.value()
+  claim if joins(all, path + [choice], others.without(at)) { joins(all, path, others) }
+
+  if joins(all, path + [choice], others.without(at)) {
+    prove (path + [choice])[path.size] == choice
+    prove all.has(others[at])
+    prove every i in 0..at { all.has(others.without(at)[i]) }
+    prove every i in at + 1..others.size { all.has(others.without(at)[i - 1]) }
+    prove every d in others { all.has(d) }
+    prove every i in 0..path.size { all.has((path + [choice])[i].denominator.value()) }
+  }
+}
+
+proof fn empty_path_adds_nothing(path: [Choice]) {
+  require path.size == 0
+  claim every sum: Sum {
+    every split: Split {
+      if splits.is_rising(split.denominators) and joins(sum.values(), path, split.denominators) {
+        sum.values() == split.denominators
+      }
+    }
+  } by {
+    same_members_sorted(sum.values(), split.denominators, (a, b) => a < b)
+  }
+}
+
+// A point in the walk.
+spec data Node { rest: Rest, terms_left: Int, path: List<Choice>, allowed: Restrictions }
+
+spec fn Walk.node(self, rest: Rest, terms_left: Int) -> Node {
+  Node { rest, terms_left, path: @path, allowed: @restrictions }
+}
+
+spec fn Node.can_use(self, denominator: Int) -> Bool {
+  leaves_open(@path, denominator) and @allowed.allow(denominator)
+}
+
+spec fn Node.can_end_with(self, split: Split) -> Bool {
+  split.is_of(@rest.a.value(), @rest.b.value())
+    and split.length() == @terms_left
+    and every d in split.denominators { @can_use(d) }
+}
+
+// The sum is the path together with an allowed way to finish it.
+spec fn Node.leads_to(self, sum: Sum) -> Bool {
+  opaque
+
+  any split: Split {
+    @can_end_with(split) and joins(sum.values(), @path, split.denominators)
+  }
+}
+
+// It leads to each of the sums from this index on, and they're all different.
+spec fn Node.explains(self, sums: [Sum], from: Int) -> Bool {
+  opaque
+
+  claim if from == sums.size { result }
+
+  are_distinct_from(sums, from) and every i in from..sums.size { @leads_to(sums[i]) }
+}
+
+// Apart from the path, the sum has a multiple of the stride that's below the limit.
+spec fn Node.has_multiple_below(self, sum: Sum, stride: Int, limit: Int) -> Bool {
+  any d in sum.values() { leaves_open(@path, d) and divides(stride, d) and d < limit }
+}
+
+spec fn Node.branched_below(self, sums: [Sum], from: Int, stride: Int, limit: Int) -> Bool {
+  opaque
+
+  claim if from == sums.size { result }
+
+  every i, sum in sums { i < from or @has_multiple_below(sum, stride, limit) }
+}
+
+// The child is where this choice leads.
+spec fn Node.has_branch(self, child: Node, choice: Choice) -> Bool {
+  (a, b, d) = (@rest.a.value(), @rest.b.value(), choice.denominator.value())
+  is_tidy(@path)
+    and d > 0
+    and @can_use(d)
+    and divides(choice.stride.value(), d)
+    and child.path == @path + [choice]
+    and child.terms_left == @terms_left - 1
+    and child.allowed == @allowed
+    and child.rest.b.value() > 0
+    and child.rest.a.value() * (b * d) == (a * d - b) * child.rest.b.value()
+}
+
+// A sum that's down a branch has that choice as its least multiple of the stride.
+proof fn Node.sum_has_one_branch(self, child: Node, choice: Choice, sum: Sum) {
+  spec d = choice.denominator.value()
+  spec stride = choice.stride.value()
+
+  require @has_branch(child, choice), child.leads_to(sum)
+
+  claim @leads_to(sum)
+  claim @has_multiple_below(sum, stride, d + 1) and not @has_multiple_below(sum, stride, d)
+
+  prove child.path[@path.size] == choice
+  prove every split: Split {
+    if child.can_end_with(split) and joins(sum.values(), child.path, split.denominators) {
+      @leads_to(sum) and sum.values().has(d) and not @has_multiple_below(sum, stride, d)
+    }
+  } by {
+    (a, b) = (@rest.a.value(), @rest.b.value())
+    prove every other in split.denominators {
+      @can_use(other) and (d < other or not divides(stride, other))
+    }
+
+    prove sum.values().has(d)
+    prove not @has_multiple_below(sum, stride, d)
+    at = split.denominators.find_where(other => d < other) else split.length()
+    split.is_of_equal(child.rest.a.value(), child.rest.b.value(), a * d - b, b * d)
+    split.puts_back(a, b, at, d)
+    longer = split.with_term(at, d)
+    prove longer.denominators.without(at) == split.denominators
+    choice_changes_sides(sum.values(), @path, choice, longer.denominators, at)
+    prove @can_end_with(longer)
+  }
+}
+
+// So whatever the walk goes on to count down a branch, it hasn't counted down an earlier one.
+proof fn Node.branch_is_new(self, child: Node, choice: Choice, sums: [Sum], from: Int) {
+  spec d = choice.denominator.value()
+  spec stride = choice.stride.value()
+
+  require @has_branch(child, choice), from <= sums.size
+  require @explains(sums, from), @branched_below(sums, from, stride, d)
+
+  claim every later: Walk {
+    if sums.is_prefix_of(later.counted()) and child.explains(later.counted(), sums.size) {
+      @explains(later.counted(), from) and @branched_below(later.counted(), from, stride, d + 1)
+    }
+  } by {
+    all = later.counted()
+    prove every i in sums.size..all.size {
+      @leads_to(all[i])
+        and @has_multiple_below(all[i], stride, d + 1)
+        and not @has_multiple_below(all[i], stride, d)
+    } by {
+      @sum_has_one_branch(child, choice, all[i])
+    }
+
+    prove every i in from..sums.size {
+      @leads_to(all[i]) and @has_multiple_below(all[i], stride, d)
+    }
+
+    prove are_distinct_from(all, from)
+  }
+}
+
+// Of the usable pairs that were ahead of `first`, the sums from this index on have just those that
+// `cursor` has passed.
+spec fn Node.has_pairs_between(
+  self,
+  first: Cursor,
+  cursor: Cursor,
+  sums: [Sum],
+  from: Int,
+) -> Bool {
+  every pair: Solution {
+    (if cursor.has_ahead(pair) { first.has_ahead(pair) })
+      and if first.has_ahead(pair) and @can_use(pair.x) and @can_use(pair.y) {
+        cursor.has_ahead(pair) != @has_pair(sums, from, pair)
+      }
+  }
+}
+
+spec fn Node.has_pair(self, sums: [Sum], from: Int, pair: Solution) -> Bool {
+  opaque
+
+  claim if from == sums.size { not result }
+
+  any i, sum in sums { i >= from and joins(sum.values(), @path, [pair.x, pair.y]) }
+}
+
+proof fn Node.sum_has_one_pair(self, sum: Sum, pair: Solution, other: Solution) {
+  require is_tidy(@path), pair.x < pair.y, other.x < other.y, @can_use(other.x), @can_use(other.y)
+  require joins(sum.values(), @path, [pair.x, pair.y])
+  claim joins(sum.values(), @path, [other.x, other.y]) == (other == pair)
+}
+
+proof fn pair_is_a_split(pair: Solution, a: Int, b: Int) {
+  require pair.solves(a, b)
+  claim Split { denominators: [pair.x, pair.y], common: pair.x * pair.y }.is_of(a, b)
+
+  divisibility.divides_multiple(pair.x, pair.y, pair.x * pair.y)
+  divisibility.divides_multiple(pair.y, pair.x, pair.x * pair.y)
+  prove splits.parts([pair.x, pair.y], pair.x * pair.y) == pair.y + pair.x
+}
+
+proof fn Node.pair_is_new(
+  self,
+  first: Cursor,
+  before: Cursor,
+  cursor: Cursor,
+  sums: [Sum],
+  from: Int,
+  pair: Solution,
+  sum: Sum,
+) {
+  require is_tidy(@path), @terms_left == 2, 0 <= from <= sums.size
+  require @explains(sums, from), @has_pairs_between(first, before, sums, from)
+  require every other: Solution {
+    if first.has_ahead(other) { other.solves(@rest.a.value(), @rest.b.value()) }
+  }
+
+  require cursor.is_valid(), cursor.has_passed(before, pair), @can_use(pair.x), @can_use(pair.y)
+  require if pair.x < pair.y { joins(sum.values(), @path, [pair.x, pair.y]) }
+
+  claim @explains(sums + [sum], from) and @has_pairs_between(first, cursor, sums + [sum], from)
+
+  pair_is_a_split(pair, @rest.a.value(), @rest.b.value())
+  prove pair.x < pair.y
+  prove @can_end_with(Split { denominators: [pair.x, pair.y], common: pair.x * pair.y })
+  prove @leads_to(sum)
+  prove not @has_pair(sums, from, pair)
+  prove every i in from..sums.size { sums[i].values() != sum.values() }
+  prove @explains(sums + [sum], from)
+  prove every other: Solution {
+    if first.has_ahead(other) and @can_use(other.x) and @can_use(other.y) {
+      @has_pair(sums + [sum], from, other) == (@has_pair(sums, from, other) or other == pair)
+    }
+  } by {
+    @sum_has_one_pair(sum, pair, other)
+    prove (sums + [sum])[sums.size] == sum
+  }
+}
