@@ -31,6 +31,24 @@ pub spec fn Solution.solves(self, a: Int, b: Int) -> Bool {
   0 < @x < @y and a * @x * @y == b * (@x + @y)
 }
 
+// A solution whose larger denominator, which costs the most to work out, is left until it's needed.
+pub type Hit { pub readonly smaller: Whole, u: Whole, b: Whole } where u is not :word(0)
+
+pub spec fn Hit.value(self) -> Solution {
+  opaque
+
+  claim result.x == @smaller.value()
+
+  x = @smaller.value()
+  Solution { x, y: @b.value() * x / @u.value() }
+}
+
+pub inline fn Hit.pair(self) -> Pair {
+  claim result.value() == @value()
+
+  Pair { smaller: @smaller, larger: @b.mul(@smaller).div(@u) }
+}
+
 // Says which pairs a caller can use. `allows` says the same of those that the solver never builds.
 pub trait PairFilter {
   spec allows(self, solution: Solution) -> Bool
@@ -81,7 +99,13 @@ pub fn Solver.find_gentlest(
   loop {
     invariant @serves(cursor) and cursor.covers(budget) and cursor.continues(at_start)
     invariant if gentlest is some(best) {
-      filter.allows(best.value()) and best.smaller.value() <= best.larger.value()
+      filter.allows(best.value())
+        and best.smaller.value() <= best.larger.value()
+        and if at_start.is_valid() { best.value().solves(a.value(), b.value()) }
+    }
+
+    invariant every solution: Solution {
+      if cursor.has_ahead(solution) { at_start.has_ahead(solution) }
     }
 
     invariant every solution: Solution {
@@ -92,8 +116,15 @@ pub fn Solver.find_gentlest(
       }
     }
 
-    pair = @next_pair(edit cursor, edit budget) else return
-    if gentlest is some(best) and not pair.larger.is_below(best.larger) { continue }
+    hit = @next_hit(edit cursor, edit budget) else return
+    proof if gentlest is some(best) {
+      nearer_is_gentler(hit.value(), best.value(), a.value(), b.value())
+      nearer_is_gentler(best.value(), hit.value(), a.value(), b.value())
+    }
+
+    if gentlest is some(best) and not best.smaller.is_below(hit.smaller) { continue }
+
+    pair = hit.pair()
     if filter.accepts(pair) { gentlest = pair }
   }
 }
@@ -122,6 +153,8 @@ pub spec fn Cursor.is_valid(self) -> Bool {
 // This solution is still to come.
 pub spec fn Cursor.has_ahead(self, solution: Solution) -> Bool {
   opaque
+
+  claim if result { @is_valid() }
 
   @layout().is_valid()
     and solution.solves(@a.value(), @b.value())
@@ -179,7 +212,7 @@ pub inline fn Solver.start(
   claim if succeeds {
     every solution: Solution {
       if result.has_ahead(solution) {
-        solution.solves(a.value(), b.value())
+        b.value() > 0 and solution.solves(a.value(), b.value())
       } else {
         not (is_valid and result.is_countable() and solution.solves(a.value(), b.value()))
       }
@@ -206,7 +239,7 @@ pub inline fn Solver.start(
 }
 
 // Returns each solution once, in no particular order, and then none.
-pub inline fn Solver.next_pair(edit self, edit cursor: Cursor, edit budget: Budget) -> Pair? {
+pub inline fn Solver.next_hit(edit self, edit cursor: Cursor, edit budget: Budget) -> Hit? {
   proved require @serves(cursor) and cursor.covers(budget)
   claim if succeeds { Budget.spend never failed }
   claim if succeeds {
@@ -214,8 +247,8 @@ pub inline fn Solver.next_pair(edit self, edit cursor: Cursor, edit budget: Budg
   }
 
   claim if succeeds {
-    if result is some(pair) {
-      pair.smaller.value() <= pair.larger.value() and cursor.has_passed(old cursor, pair.value())
+    if result is some(hit) {
+      hit.value().x <= hit.value().y and cursor.has_passed(old cursor, hit.value())
     } else {
       cursor.is_countable() and every solution: Solution { not (old cursor).has_ahead(solution) }
     }
@@ -226,7 +259,7 @@ pub inline fn Solver.next_pair(edit self, edit cursor: Cursor, edit budget: Budg
     invariant cursor.has_same_ahead(old cursor)
 
     if cursor.link != 0 {
-      if @take_match(edit cursor, edit budget) is some(pair) { return pair }
+      if @take_match(edit cursor, edit budget) is some(hit) { return hit }
     } else if cursor.inner_index > 0 {
       @seek_match(edit cursor)
     } else if cursor.outer_index > 0 {
@@ -275,15 +308,15 @@ inline fn Solver.next_block(edit self, edit cursor: Cursor, edit budget: Budget)
 }
 
 // Moves past the match that the link leads to, and returns the solution that it gives, if any.
-inline fn Solver.take_match(self, edit cursor: Cursor, edit budget: Budget) -> Pair? {
+inline fn Solver.take_match(self, edit cursor: Cursor, edit budget: Budget) -> Hit? {
   proved require @serves(cursor) and cursor.covers(budget) and cursor.link != 0
   claim if succeeds {
     @serves(cursor) and cursor.covers(budget) and cursor.continues(old cursor)
   }
 
   claim if succeeds {
-    if result is some(pair) {
-      pair.smaller.value() <= pair.larger.value() and cursor.has_passed(old cursor, pair.value())
+    if result is some(hit) {
+      hit.value().x <= hit.value().y and cursor.has_passed(old cursor, hit.value())
     } else {
       cursor.has_same_ahead(old cursor)
     }
@@ -294,13 +327,13 @@ inline fn Solver.take_match(self, edit cursor: Cursor, edit budget: Budget) -> P
   proof cursor.passes_one_match(old cursor)
 
   budget.spend(2 * (cursor.tabled.size + cursor.inner.size + cursor.outer.size) + 4, cursor.b)
-  cursor.pair_at(tabled_index)
+  cursor.hit_at(tabled_index)
 }
 
-inline fn Cursor.pair_at(self, tabled_index: Index) -> Pair? {
+inline fn Cursor.hit_at(self, tabled_index: Index) -> Hit? {
   spec divisor = @layout().u(tabled_index, @inner_index, @outer_index)
   claim (result is not none) == @layout().gives_pair(divisor)
-  claim if result is some(pair) { pair.value() == @layout().solution(divisor) }
+  claim if result is some(hit) { hit.value() == @layout().solution(divisor) }
 
   u = divisor_at(@tabled, tabled_index)
     .mul(cofactor_at(@inner, @inner_index))
@@ -310,7 +343,7 @@ inline fn Cursor.pair_at(self, tabled_index: Index) -> Pair? {
 
   // A key is only the low word of a long residue, so it can match by chance.
   (x, :word(0)) = u.add(@b).div_rem(@a) else return none
-  Pair { smaller: x, larger: @b.mul(x).div(u) }
+  Hit { smaller: x, u, b: @b }
 }
 
 inline fn cut(factors: [Factor], at: Size) -> ([Factor], [Factor]) {

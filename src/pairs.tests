@@ -121,7 +121,7 @@ test "a cursor gives each pair once" {
     (above, below) = (whole.of(a), whole.of(b))
     factors = primes.factorize(below, edit budget)
     var cursor = solver.start(above, below, factors, edit budget)
-    while solver.next_pair(edit cursor, edit budget) is some(next) { given.push(next) }
+    while solver.next_hit(edit cursor, edit budget) is some(hit) { given.push(hit.pair()) }
     expect given.sorted_by(next => next.larger.low_word()) == plain_pairs(a, b)
   }
 }

@@ -489,11 +489,10 @@ fn Walk.count_pairs(edit self, rest: Rest, factors: [Factor]) {
     invariant if theorems_hold() { node.explains(finds.counted, from) }
 
     spec before = cursor
-    pair = @solver.next_pair(edit cursor, edit @budget) else break
-    if not (can_use(pair.larger, @path, @restrictions)
-        and can_use(pair.smaller, @path, @restrictions)) {
-      continue
-    }
+    hit = @solver.next_hit(edit cursor, edit @budget) else break
+    if not can_use(hit.smaller, @path, @restrictions) { continue }
+    pair = hit.pair()
+    if not can_use(pair.larger, @path, @restrictions) { continue }
 
     // Each sum costs the same whether or not it's kept, so that --show can't change the counts.
     @budget.spend(steps_per_term * (@path.size + 2), pair.larger)

@@ -263,6 +263,17 @@ proof fn Layout.solution_has_divisor(self, solution: Solution) {
   prove u * (@a * solution.y - @b) == @b * @b
 }
 
+proof fn nearer_is_gentler(far: Solution, near: Solution, a: Int, b: Int) {
+  claim if b > 0 and far.solves(a, b) and near.solves(a, b) and far.x <= near.x { near.y <= far.y }
+
+  if b > 0 and far.solves(a, b) and near.solves(a, b) and far.x <= near.x {
+    prove (a * far.x - b) * (a * far.y - b) == b * b
+    prove (a * near.x - b) * (a * near.y - b) == b * b
+    prove a > 0 and 0 < a * far.x - b <= a * near.x - b
+    prove a * near.y - b <= a * far.y - b
+  }
+}
+
 proof fn Layout.pair_is_in_order(self, u: Int) {
   require @gives_pair(u)
   claim @solution(u).x <= @solution(u).y
