@@ -56,8 +56,6 @@ pub proof fn counts_are_true(key: Key, row: Row, length: Int, other: Split) {
   claim if not row.is_stopped and key.question.has_answer(other) and other.length() == length {
     any sum in answers { sum.values() == other.denominators }
   }
-
-  prove row.count == key.tally.counted.count(sum => sum.denominators.size == length)
 }
 
 // A key shows right answers, in order. Unless it was stopped, any other ranks after them all.
@@ -152,7 +150,6 @@ fn lengths_to_walk(question: Question, rest: Rest) -> (Int, Int)? {
   } by {
     high = if question.restrictions.cap() is some(limit) { limit.value() } else { split.largest() }
     split.is_bounded(rest.a.value(), rest.b.value(), 1, high)
-    quotient_bound(rest.a.value() * high, rest.b.value(), split.length())
     prove split.length() <= rest.a.value() * high / rest.b.value()
     prove if question.restrictions.max_terms() is some(count) { split.length() <= count }
   }

@@ -224,12 +224,15 @@ pub inline fn Solver.start(
   budget.spend(2 * factors.size + 4, b)
   (s, t) = (product(tabled), product(sought))
   spec layout = Layout { a: a.value(), b: b.value(), tabled, inner, outer }
-  proof product_splits(factors, tabled.size)
-  proof product_splits(sought, inner.size)
-  prove s.value() == layout.s() and t.value() == layout.t()
-  prove if is_valid { layout.is_valid() } by {
-    primes.sides_are_coprime(factors, tabled.size)
-    primes.sides_are_coprime(sought, inner.size)
+
+  // Each of the two cuts leaves sides that multiply to the whole, and share no prime.
+  proof {
+    product_splits(factors, tabled.size)
+    product_splits(sought, inner.size)
+    prove if is_valid { layout.is_valid() } by {
+      primes.sides_are_coprime(factors, tabled.size)
+      primes.sides_are_coprime(sought, inner.size)
+    }
   }
 
   list_residues(tabled, t.rem(a), a, edit @table.keys, edit budget)
@@ -278,12 +281,6 @@ inline fn Solver.seek_match(self, edit cursor: Cursor) {
 
   var at = cursor.inner_index, link: Size = 0
   while link == 0 and at > 0 {
-    invariant at + min(link, 1) <= cursor.inner_index and link <= @table.keys.size
-    invariant link == 0 or @table.keys[link - 1] == @block[at]
-    invariant every j in at..cursor.inner_index {
-      every i, key in @table.keys { key != @block[j] or (j == at and i < link) }
-    }
-
     at -= 1
     link = @table.last_link_to(@block[at])
   }
@@ -338,7 +335,6 @@ inline fn Cursor.hit_at(self, tabled_index: Index) -> Hit? {
   u = divisor_at(@tabled, tabled_index)
     .mul(cofactor_at(@inner, @inner_index))
     .mul(cofactor_at(@outer, @outer_index))
-  prove u.value() == divisor
   if not u.is_below(@b) { return none }
 
   // A key is only the low word of a long residue, so it can match by chance.

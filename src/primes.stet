@@ -67,8 +67,6 @@ proof fn power_is_coprime(n: Int, p: Int, exponent: Int) {
 
   if exponent > 0 {
     divisibility.gcd_divides(n, p)
-    divides_exactly(divisibility.gcd(n, p), p)
-    prove are_coprime(n, p)
     power_is_coprime(n, p, exponent - 1)
     divisibility.coprime_to_product(n, p, p.power(exponent - 1))
   }

@@ -33,14 +33,6 @@ pub spec fn Restrictions.allow_all(self, denominators: [Int]) -> Bool {
   every d in denominators { @allow(d) }
 }
 
-proof fn Restrictions.lists_allowed(self, d: Int) {
-  claim if @parts is not none and @allow(d) {
-    any listed in @divisors { listed == d }
-  }
-
-  if @parts is some(count) and @allow(d) { divisibility.divides_exactly(d, count) }
-}
-
 pub inline fn Restrictions.new(max_denominator: Bound?, parts: Bound?) -> Restrictions {
   some(count) = parts else return Restrictions { max_denominator, parts, divisors: [] }
   Restrictions {
@@ -73,9 +65,7 @@ fn divisors_up_to(number: Bound, most: Bound) -> List<Bound> {
       any listed in found { listed == d }
     }
   } by {
-    divisibility.divides_exactly(d, number)
     divisibility.divides_multiple(number / d, d, number)
-    prove d <= number.isqrt() or number / d <= number.isqrt()
   }
 
   found.sort()
@@ -95,8 +85,6 @@ pub fn Restrictions.cap(self) -> Whole? {
     every d in split.denominators {
       if @allow(d) and result is some(most) { d <= most.value() }
     }
-  } by {
-    @lists_allowed(d)
   }
 
   (@divisors.last() else @max_denominator).map(most => whole.of(most))
@@ -115,7 +103,6 @@ pub fn Restrictions.max_terms(self) -> Int? {
       pigeonhole_in_range(split.denominators, d => d, 1, (result else 0) + 1)
     } else {
       keys = @divisors.map(listed => Int(listed))
-      prove every d in split.denominators { keys.has(d) } by { @lists_allowed(d) }
       pigeonhole(split.denominators, d => d, keys)
     }
   }
@@ -129,12 +116,8 @@ pub inline fn Restrictions.step(self, denominator: Whole, stride: Whole) -> Whol
   claim divides(stride.value(), result.value()) and denominator.value() < result.value()
   claim every d in denominator.value() + 1..result.value() {
     not (divides(stride.value(), d) and @allow(d))
-  } by {
-    @lists_allowed(d)
-    divisibility.multiples_are_apart(stride.value(), result.value())
   }
 
-  proof divisibility.multiples_are_apart(stride.value(), denominator.value())
   at = @divisors.partition_point(divisor => not denominator.is_below(whole.of(divisor)))
   next = @divisors.get(at) else return denominator.add(stride)
   whole.of(next).ceil_div(stride).mul(stride)

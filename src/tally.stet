@@ -145,10 +145,7 @@ pub fn Tally.ranked(self) -> List<Sum> {
 
   proof ranking_is_an_order(@order)
   var sums = copy @kept.unordered()
-  prove is_strict_weak_order(sums, (a, b) => a.comes_before(b, @order))
   sums.sort_with((a, b) => a.comes_before(b, @order))
-  prove sums.sorted((a, b) => a.comes_before(b, @order))
-  prove sums.sorted((a, b) => ranks_before(a.values(), b.values(), @order))
   prove are_first(sums, @left_out, @counted, @order)
   prove if @counted.all_distinct(sum => sum.values()) {
     (sums + @left_out).all_distinct(sum => sum.values())

@@ -476,12 +476,8 @@ fn Walk.count_pairs(edit self, rest: Rest, factors: [Factor]) {
   edit finds = @tally else panic("this walk has a tally")
   var cursor = @solver.start(rest.a, rest.b, factors, edit @budget)
   spec at_start = cursor
-  spec earlier = finds
   loop {
     invariant @solver.serves(cursor) and cursor.covers(@budget) and cursor.continues(at_start)
-    invariant earlier.counted.is_prefix_of(finds.counted)
-      and finds.order == earlier.order
-      and finds.max_kept == earlier.max_kept
     invariant if theorems_hold() {
       node.has_pairs_between(at_start, cursor, finds.counted, from)
     }
@@ -511,7 +507,6 @@ fn Walk.count_pairs(edit self, rest: Rest, factors: [Factor]) {
   } by {
     two_terms_solve(split, rest.a.value(), rest.b.value())
     (x, y) = (split.denominators[0], split.denominators[1])
-    prove split.denominators == [x, y]
     prove node.has_pair(finds.counted, from, Solution { x, y })
   }
 }
@@ -529,10 +524,6 @@ fn sum_with(path: [Choice], pair: Pair) -> Sum {
 
   denominators = path.map(choice => choice.denominator) + [pair.smaller, pair.larger]
   prove every i, choice in path { denominators[i] == choice.denominator }
-  prove denominators[path.size] == pair.smaller and denominators[path.size + 1] == pair.larger
-  prove if is_tidy(path) and x < y and leaves_open(path, x) and leaves_open(path, y) {
-    denominators.all_distinct(d => d.value())
-  }
 
   Sum.of(denominators)
 }

@@ -20,15 +20,6 @@ proof fn stays_tidy(path: [Choice], choice: Choice) {
 proof fn choice_changes_sides(all: [Int], path: [Choice], choice: Choice, others: [Int], at: Int) {
   require 0 <= at < others.size, others[at] == choice.denominator.value()
   claim if joins(all, path + [choice], others.without(at)) { joins(all, path, others) }
-
-  if joins(all, path + [choice], others.without(at)) {
-    prove (path + [choice])[path.size] == choice
-    prove all.has(others[at])
-    prove every i in 0..at { all.has(others.without(at)[i]) }
-    prove every i in at + 1..others.size { all.has(others.without(at)[i - 1]) }
-    prove every d in others { all.has(d) }
-    prove every i in 0..path.size { all.has((path + [choice])[i].denominator.value()) }
-  }
 }
 
 proof fn empty_path_adds_nothing(path: [Choice]) {
@@ -127,13 +118,10 @@ proof fn Node.sum_has_one_branch(self, child: Node, choice: Choice, sum: Sum) {
       @can_use(other) and (d < other or not divides(stride, other))
     }
 
-    prove sum.values().has(d)
     prove not @has_multiple_below(sum, stride, d)
     at = split.denominators.find_where(other => d < other) else split.length()
-    split.is_of_equal(child.rest.a.value(), child.rest.b.value(), a * d - b, b * d)
     split.puts_back(a, b, at, d)
     longer = split.with_term(at, d)
-    prove longer.denominators.without(at) == split.denominators
     choice_changes_sides(sum.values(), @path, choice, longer.denominators, at)
     prove @can_end_with(longer)
   }
@@ -159,10 +147,6 @@ proof fn Node.branch_is_new(self, child: Node, choice: Choice, sums: [Sum], from
         and not @has_multiple_below(all[i], stride, d)
     } by {
       @sum_has_one_branch(child, choice, all[i])
-    }
-
-    prove every i in from..sums.size {
-      @leads_to(all[i]) and @has_multiple_below(all[i], stride, d)
     }
 
     prove are_distinct_from(all, from)
@@ -203,10 +187,6 @@ proof fn Node.sum_has_one_pair(self, sum: Sum, pair: Solution, other: Solution) 
 proof fn pair_is_a_split(pair: Solution, a: Int, b: Int) {
   require pair.solves(a, b)
   claim Split { denominators: [pair.x, pair.y], common: pair.x * pair.y }.is_of(a, b)
-
-  divisibility.divides_multiple(pair.x, pair.y, pair.x * pair.y)
-  divisibility.divides_multiple(pair.y, pair.x, pair.x * pair.y)
-  prove splits.parts([pair.x, pair.y], pair.x * pair.y) == pair.y + pair.x
 }
 
 proof fn Node.pair_is_new(
@@ -231,18 +211,14 @@ proof fn Node.pair_is_new(
   claim @explains(sums + [sum], from) and @has_pairs_between(first, cursor, sums + [sum], from)
 
   pair_is_a_split(pair, @rest.a.value(), @rest.b.value())
-  prove pair.x < pair.y
-  prove @can_end_with(Split { denominators: [pair.x, pair.y], common: pair.x * pair.y })
-  prove @leads_to(sum)
+
+  // The pair was still ahead of the cursor, so no earlier sum has it.
   prove not @has_pair(sums, from, pair)
-  prove every i in from..sums.size { sums[i].values() != sum.values() }
-  prove @explains(sums + [sum], from)
   prove every other: Solution {
     if first.has_ahead(other) and @can_use(other.x) and @can_use(other.y) {
       @has_pair(sums + [sum], from, other) == (@has_pair(sums, from, other) or other == pair)
     }
   } by {
     @sum_has_one_pair(sum, pair, other)
-    prove (sums + [sum])[sums.size] == sum
   }
 }

@@ -180,7 +180,6 @@ pub proof fn divisor_splits_one_way(
   part_divides_other(m, n, of_m, of_n, other_m, other_n)
   part_divides_other(m, n, other_m, other_n, of_m, of_n)
   divides_exactly(of_m, other_m)
-  divides_exactly(other_m, of_m)
 }
 
 proof fn part_divides_other(m: Int, n: Int, of_m: Int, of_n: Int, other_m: Int, other_n: Int) {
@@ -189,8 +188,6 @@ proof fn part_divides_other(m: Int, n: Int, of_m: Int, of_n: Int, other_m: Int, 
   claim divides(of_m, other_m)
 
   coprime_to_divisor(m, n, other_n)
-  coprime_to_divisor(other_n, m, of_m)
-  divides_multiple(of_m, of_n, other_n * other_m)
   euclids_lemma(of_m, other_n, other_m)
 }
 
@@ -201,5 +198,4 @@ pub proof fn squares_are_coprime(a: Int, b: Int) {
   coprime_to_product(a, b, b)
   coprime_either_way(a, b * b)
   coprime_to_product(b * b, a, a)
-  coprime_either_way(b * b, a * a)
 }

@@ -114,7 +114,6 @@ proof fn Walk.branch_covers(
     (a, b) = (rest.a.value(), rest.b.value())
     split.takes_off(a, b, at)
     split.without(at).is_of_equal(a * d - b, b * d, next.a.value(), next.b.value())
-    prove completes(split.without(at), next, terms_left - 1, below.path, @cap)
     prove every sum in @counted() {
       not joins(sum.values(), below.path, split.without(at).denominators)
     } by {

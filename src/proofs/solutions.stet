@@ -74,11 +74,7 @@ proof fn numbered_divides(factors: [Factor], index: Int, side: Side) {
   require are_prime_powers(factors), index >= 0
   claim divides(numbered(factors, index, side), square_of(factors))
 
-  primes.product_is_positive(factors)
   sides_make_the_square(factors, index)
-  (divisor, cofactor) = (numbered(factors, index, :divisor), numbered(factors, index, :cofactor))
-  divides_multiple(divisor, cofactor, square_of(factors))
-  divides_multiple(cofactor, divisor, square_of(factors))
 }
 
 proof fn powers_rise(base: Int, j: Int, k: Int) {
@@ -103,10 +99,8 @@ proof fn index_is_unique(factors: [Factor], i: Int, j: Int, side: Side) {
   top_digit(factors, i)
   top_digit(factors, j)
   primes.sides_are_coprime(factors, earlier.size)
-  prove product_of(factors[earlier.size..]) == last.value()
   divisibility.squares_are_coprime(product_of(earlier), last.value())
   numbered_divides(earlier, i % period, :divisor)
-  numbered_divides(earlier, j % period, :divisor)
   divisibility.divisor_splits_one_way(
     square_of(earlier),
     last.value() * last.value(),
@@ -134,16 +128,9 @@ proof fn top_digit(factors: [Factor], index: Int) {
   last = factors.last() else return
   (earlier, prime) = (factors[..factors.size - 1], last.prime.value())
   (period, digit) = (count_of(earlier), index / count_of(earlier))
-  quotient_bound(index, period, 2 * last.exponent + 1)
-  prove 0 <= digit <= 2 * last.exponent
   higher_digits_are_ignored(earlier, index % period, digit)
   power_of_sum(prime, last.exponent, last.exponent)
   power_of_sum(prime, digit, 2 * last.exponent - digit)
-  divides_multiple(
-    prime.power(digit),
-    prime.power(2 * last.exponent - digit),
-    last.value() * last.value(),
-  )
 }
 
 proof fn product_splits(factors: [Factor], at: Int) {
@@ -227,7 +214,6 @@ proof fn Layout.keys_match(self, i: Int, j: Int, k: Int) {
   require @is_valid(), j >= 0, k >= 0, divides(@a, @u(i, j, k) + @b)
   claim @tabled_key(i) == @sought_key(j, k)
 
-  primes.product_is_positive(@outer)
   divisibility.coprime_to_divisor(@a, @b, @t())
 
   (e, inner, outer) =
@@ -269,7 +255,6 @@ proof fn nearer_is_gentler(far: Solution, near: Solution, a: Int, b: Int) {
   if b > 0 and far.solves(a, b) and near.solves(a, b) and far.x <= near.x {
     prove (a * far.x - b) * (a * far.y - b) == b * b
     prove (a * near.x - b) * (a * near.y - b) == b * b
-    prove a > 0 and 0 < a * far.x - b <= a * near.x - b
     prove a * near.y - b <= a * far.y - b
   }
 }
@@ -277,9 +262,6 @@ proof fn nearer_is_gentler(far: Solution, near: Solution, a: Int, b: Int) {
 proof fn Layout.pair_is_in_order(self, u: Int) {
   require @gives_pair(u)
   claim @solution(u).x <= @solution(u).y
-
-  x = (u + @b) / @a
-  big.at_most_quotient(x, @b * x, u)
 }
 
 proof fn Layout.divisor_has_solution(self, u: Int) {
@@ -287,18 +269,11 @@ proof fn Layout.divisor_has_solution(self, u: Int) {
   claim @solution(u).solves(@a, @b) and @a * @solution(u).x - @b == u
 
   x = (u + @b) / @a
-  divides_exactly(@a, u + @b)
 
   // u divides a b x, which is b u + b^2, and it shares no factor with a.
   divisibility.coprime_to_product(@a, @b, @b)
   divisibility.coprime_to_divisor(@a, @b * @b, u)
-  divides_exactly(u, @b * @b)
-  divides_multiple(u, @b + @b * @b / u, @a * (@b * x))
   divisibility.euclids_lemma(u, @a, @b * x)
-  divides_exactly(u, @b * x)
-  y = @b * x / u
-  prove x < y
-  prove @a * x * y == @b * (x + y)
 }
 
 // The solver's three indexes.
@@ -329,11 +304,6 @@ spec fn Layout.place_of(self, solution: Solution) -> Place {
 proof fn divisors_multiply(d: Int, m: Int, e: Int, n: Int) {
   require divides(d, m * m), divides(e, n * n)
   claim divides(d * e, (m * n) * (m * n))
-
-  divides_exactly(d, m * m)
-  divides_exactly(e, n * n)
-  products_multiply(d, m * m / d, m * m, e, n * n / e, n * n)
-  divides_multiple(d * e, (m * m / d) * (n * n / e), (m * n) * (m * n))
 }
 
 // The parts of u that come from the three groups of factors.
@@ -365,7 +335,6 @@ proof fn Layout.place_is_unique(self, place: Place, other: Place) {
     other_e,
     other_g * other_h,
   )
-  divisibility.squares_are_coprime(product_of(@inner), product_of(@outer))
   divisibility.divisor_splits_one_way(square_of(@inner), square_of(@outer), g, h, other_g, other_h)
   index_is_unique(@tabled, place.i, other.i, :divisor)
   index_is_unique(@inner, place.j, other.j, :cofactor)
@@ -380,10 +349,7 @@ proof fn Layout.pair_has_one_place(self, place: Place) {
 
   claim solution.solves(@a, @b) and @place_of(solution) == place
 
-  (e, g, h) = @parts_at(place)
-  divisors_multiply(e, @s(), g * h, @t())
   @divisor_has_solution(@u_at(place))
-  divides_exactly(@a, @u_at(@place_of(solution)) + @b)
   @place_is_unique(place, @place_of(solution))
 }
 

@@ -112,8 +112,6 @@ pub proof fn Split.short_cases(self, a: Int, b: Int) {
 pub proof fn one_term_is_a_split(d: Int) {
   require d > 0
   claim Split { denominators: [d], common: d }.is_of(1, d)
-
-  divides_multiple(d, 1, d)
 }
 
 proof fn parts_scale(denominators: [Int], common: Int, other: Int) {
@@ -142,16 +140,10 @@ pub proof fn Split.puts_back(self, a: Int, b: Int, at: Int, d: Int) {
 
   longer = @with_term(at, d)
   prove is_rising(longer.denominators)
-  prove every other in @denominators { divides(other, longer.common) } by {
-    divides_product(other, @common, d)
-  }
 
   divides_multiple(d, @common, longer.common)
-  prove is_common_multiple(longer.common, longer.denominators)
   parts_scale(@denominators, @common, longer.common)
   prove parts(@denominators, longer.common) == parts(@denominators, @common) * d
-  prove part(d, longer.common) == @common
-  prove parts(longer.denominators, longer.common) == parts(@denominators, longer.common) + @common
 }
 
 // In lowest terms, b divides every common multiple of the denominators.
