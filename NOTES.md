@@ -2,7 +2,8 @@
 
 ## Open questions
 
-None.
+- Should a key's title write D and P with commas? The ticket's examples are all under 1,000. For now
+  it says "up to 1,000 terms, denominators up to 1000", as no other denominator has commas.
 
 ## Rules that must always hold
 
@@ -50,7 +51,5 @@ None.
 - A key's lengths share the whole budget, shortest first, so once one is stopped, so is every longer
   one. A single term needs no budget.
 - `--show`, `--rank` and `--no-working` never change a key's counts, even when it's stopped.
-- A key's title writes N with commas, like other counts, but D and P without, like other
-  denominators.
 - A heading or the search's summary gives just the size of a denominator of over 15 digits. The sums
   always have every digit.

@@ -2,7 +2,8 @@
 
 Writes a fraction as a sum of distinct unit fractions, such as 11/12 = 1/2 + 1/3 + 1/12. It compares
 five direct methods (greedy, odd greedy, Engel, binary and Golomb) with a search for the shortest
-expansion and for gentler ones, which have a smaller largest denominator.
+expansion and for gentler ones, which have a smaller largest denominator. With `--all`, it prints an
+answer key instead, which has every expansion that meets your restrictions.
 
 Build it with `stet build -o unitsum`.
 
@@ -13,6 +14,7 @@ Build it with `stet build -o unitsum`.
        5/121 = 1/33 + 1/121 + 1/363
              = (11 + 3 + 1)/363
              = 15/363
+             = 5/121
 
     ...
 
@@ -33,8 +35,12 @@ Build it with `stet build -o unitsum`.
 | `--budget N` | 300000000 | The search's steps. The default lasts about two seconds. |
 | `--max-terms N` | 100 | Stop a direct method that needs more terms. |
 | `--max-digits N` | 10000 | Stop a direct method whose denominators total more digits. |
+| `--all N` | | Print an answer key, with every expansion of 1 to N terms. |
+| `--max-denominator D` | | In a key, allow only denominators up to and including D. |
+| `--parts P` | | In a key, allow only denominators that divide P, as for a bar of P squares. |
+| `--show K` | 100 | In a key, print only the first K, but count them all. |
 
-It exits with 0 if it printed an expansion, 1 if the limits left it with none, and 2 for a mistake in
+It exits with 0 if it found an expansion, 1 if the limits left it with none, and 2 for a mistake in
 the command line. If its output can't be written, it exits with 101 in place of 0, or with 141 for a
 closed pipe.
 
@@ -57,6 +63,49 @@ shortest. From about 30 digits, or a value of about 5, raise `--max-terms` and `
 any expansion. Checking a sum takes time that grows with the square of its length, and is about two
 seconds for 100,000 terms. The working grows like that too, so leave it out of such a sum.
 
+## Answer keys
+
+To split 3/4 into up to three different pieces, with none under a twelfth:
+
+    $ ./unitsum 3/4 --all 3 --max-denominator 12 --no-working
+    Answer key for 3/4: up to 3 terms, denominators up to 12, ranked by length
+
+    1. 2 terms, largest denominator 4
+       3/4 = 1/2 + 1/4
+
+    2. 3 terms, largest denominator 6
+       3/4 = 1/3 + 1/4 + 1/6
+
+    3. 3 terms, largest denominator 12
+       3/4 = 1/2 + 1/6 + 1/12
+
+    Count:
+      1 term: none
+      2 terms: 1
+      3 terms: 2
+      Total: 3
+
+A key splits unit fractions too. Where length and largest denominator both tie, the smaller first
+denominator comes first, then the smaller second, and so on. If `--show` leaves some out, the total
+reads like `Total: 2,400 (100 shown)`, and those that are left out take no memory.
+
+N, D and P run from 1 to 1,000,000,000, and K from 0. `--max-denominator`, `--parts` and `--show`
+need `--all`, and `--extra-terms`, `--max-terms` and `--max-digits` can't be used with it.
+
+The lengths share the whole of `--budget`, shortest first. If it runs out, what was found is still
+ranked, shown and counted:
+
+    $ ./unitsum 1 --all 8 --budget 3000
+    ...
+      4 terms: 6
+      5 terms: stopped by its budget (--budget) after finding 27
+      6 to 8 terms: stopped by its budget (--budget) after finding 0
+      Total: at least 35
+
+The default budget lasts a few seconds at most, and printing a million sums takes about five more.
+It finishes every length of any fraction with `--max-denominator 24` or `--parts 120`, and the
+248,165 answers to `1 --all 7`.
+
 ## How sure it is
 
 **Checked on every run, by a check that's proved right.** Before an expansion can be printed, it has
@@ -70,6 +119,11 @@ against every sum of distinct unit fractions, however large its denominators:
   to n terms.
 - No sum has a length that's "ruled out". Where the summary says "nothing gentler", none is gentler
   than all of the search's shorter finds.
+- Each sum that a key counts, shown or not, adds up to the fraction, repeats no denominator, meets
+  the restrictions, and is counted once. That holds for a stopped key too.
+- A key's count for a length that isn't stopped is the true one.
+- The sums that a key picks to show are in the order that was asked for. Unless it was stopped, they
+  are the first K of all the right answers.
 
 That covers lowest terms, the arithmetic on short and long numbers, factoring, the walk's bounds and
 strides, and solving the last two terms from divisors.
@@ -78,19 +132,22 @@ The proof stops at the theorems, which are needed for prime factors above 2^20. 
 below 2^64 is prime if it passes the strong test to the first twelve prime bases (Sorenson and
 Webster), and the other is Lucas's test, for longer numbers. The code is proved to carry out both
 tests. The theorems themselves are assumed, as `theorems_hold` in src/proofs/primality.stet states
-them, so a mistake in that statement would void the three lines above.
+them, so a mistake in that statement would void the lines above.
 
 **Proved outright.**
 - The working rewrites each term exactly over a common denominator, and its total is both the sum of
   those numerators and equal to the fraction.
-- If the search runs out of budget anywhere, the output says "stopped by its budget". The length
-  that ran out is recorded as stopped, and counts toward no label that needs it. Each length that
-  was tried is in just one row of the summary.
+- A key is made for the fraction, N, restrictions, order and K that were typed. Each length from 1
+  to N is in just one of its rows. If its budget runs out anywhere, its last line says "at least".
+- If the comparison's search runs out of budget anywhere, the output says "stopped by its budget".
+  The length that ran out is recorded as stopped, and counts toward no label that needs it. Each
+  length that was tried is in just one row of the summary.
 - A label is given whenever the search's record supports it, and "gentlest of up to n terms" has the
   greatest n that it supports, unless that's 1.
-- The list holds only expansions of the fraction that was typed, in the order that was asked for,
-  and none twice. It has each of the search's finds, and each method's expansion under its name. No
-  sum has the name of a method that didn't give it. For a method that gave none, the reason is kept.
+- The comparison holds only expansions of the fraction that was typed, in the order that was asked
+  for, and none twice. It has each of the search's finds, and each method's expansion under its
+  name. No sum has the name of a method that didn't give it. For a method that gave none, the reason
+  is kept.
 - A method's name ends in "on the rest" just when it's Engel, binary or Golomb and the fraction is 1
   or more.
 - A sum that's listed as plain "Engel" meets Engel's definition: each denominator is a multiple of
@@ -108,6 +165,11 @@ them, so a mistake in that statement would void the three lines above.
   goes.
 - That the common denominator is the least one, and that memory stays in proportion to the output
   when a sum has thousands of terms.
+- That the budget bounds a key's time, that the default finishes the keys named above, and that
+  memory doesn't grow with the sums that aren't shown. `--parts 120` is tried on every fraction that
+  has an answer, and `--max-denominator 24` on a sample of 400, with a thirtieth of the budget.
+- Writing out a key's title, entries and counts, and the working's last line. test/audit_key.py
+  makes whole pages from its own plain searches, and compares them with the built program's.
 - Which command lines are refused, and the exit codes.
 - Writing out the sums, the working and the methods' reasons, and putting each name and label beside
   its expansion or reason, and each verdict beside its lengths. test/audit.py reads the built
@@ -121,5 +183,9 @@ leaves the last two terms to src/pairs.stet. src/expansion.stet has the check, a
 decides the labels and the summary. src/comparison.stet gathers the results, and src/report.stet
 words them.
 
-To read the proof, start at `labels_are_true` in src/comparison.stet. src/proofs/ has the
-mathematics, which isn't compiled, and proofs/found/ has the prover's saved searches.
+For a key, src/key.stet gives the same walk src/restrictions.stet to obey and src/tally.stet to
+count its finds and keep the first, and src/key_page.stet prints the result.
+
+To read the proofs, start at `labels_are_true` in src/comparison.stet, or at `counts_are_true` and
+`shows_the_first_answers` in src/key.stet. src/proofs/ has the mathematics, which isn't compiled,
+and proofs/found/ has the prover's saved searches.
