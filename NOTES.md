@@ -2,8 +2,11 @@
 
 ## Open questions
 
-- Should a key's title write D and P with commas? The ticket's examples are all under 1,000. For now
-  it says "up to 1,000 terms, denominators up to 1000", as no other denominator has commas.
+- Should a key with `--max-denominator` or `--parts` label its fewest terms even if a shorter sum
+  exists outside the restrictions? `2/7 --all 4 --max-denominator 21` has nothing under 3 terms, but
+  2/7 = 1/4 + 1/28. The ticket says to label the 3 terms. Rule 4 and SPEC.md forbid that, as the key
+  only skipped 1/4 + 1/28, and the ticket doesn't lift them. So for now such a key has no label. If
+  one is wanted, it could have other words, such as "shortest in this key".
 
 ## Rules that must always hold
 
@@ -25,6 +28,9 @@
     any length was stopped, the total says "at least".
 11. Unless the budget stopped it, the key shows exactly the first K of all the right answers, in the
     order that I asked for.
+12. The label "shortest" changes nothing else in a key: not its sums, order, counts or exit code, and
+    the budget still bounds its time.
+13. `--rank`, `--show` and `--no-working` never change whether an answer in a key has the label.
 
 ## Other rules
 
@@ -51,5 +57,12 @@
 - A key's lengths share the whole budget, shortest first, so once one is stopped, so is every longer
   one. A single term needs no budget.
 - `--show`, `--rank` and `--no-working` never change a key's counts, even when it's stopped.
+- A key labels each answer that has the fewest terms of all that it counts, shown or not, unless
+  rule 4 forbids it. "Shortest" means the same as in the comparison: no sum at all is shorter.
+- A stopped key can have the label too, even in the length that was stopped.
+- A key with restrictions runs the comparison's search on the lengths below its fewest terms. That
+  has a `--budget` of its own, so it can't change the counts. If it's stopped without finding a
+  shorter sum, there's no label, and a line on standard error says why.
+- A key's title writes D and P without commas, like every other denominator.
 - A heading or the search's summary gives just the size of a denominator of over 15 digits. The sums
   always have every digit.
