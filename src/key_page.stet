@@ -2,9 +2,10 @@
 import ./expansion { Expansion }
 import ./key { Key, Row }
 import ./report
+import ./shortest { Shortest }
 
 // There may be millions of entries, so each is printed as soon as it's worded.
-pub fn print(key: Key, shows_working: Bool) {
+pub fn print(key: Key, labelled: Shortest, shows_working: Bool) {
   claim if key.is_stopped() {
     last Console.print(line) returned _ and line.starts_with("  Total: at least ")
   }
@@ -14,7 +15,7 @@ pub fn print(key: Key, shows_working: Bool) {
   shown = key.tally.ranked()
   for at, sum in shown {
     expansion = Expansion.of(key.question.target, sum.denominators.map(n => n.to_nat()))
-    Console.print(entry(at + 1, expansion, shows_working))
+    Console.print(entry(at + 1, expansion, labelled, shows_working))
   }
 
   Console.print("Count:")
@@ -35,8 +36,13 @@ fn title(key: Key) -> Text {
   "Answer key for {report.with_lowest_terms(question.target)}: {clauses.join(", ")}"
 }
 
-fn entry(rank: Int, expansion: Expansion, shows_working: Bool) -> Text {
-  "{rank}. {report.size_of(expansion)}\n{report.write_out(expansion, shows_working).join("\n")}\n"
+fn entry(rank: Int, expansion: Expansion, labelled: Shortest, shows_working: Bool) -> Text {
+  heading = "{rank}. {report.size_of(expansion)}{label(expansion, labelled)}"
+  "{heading}\n{report.write_out(expansion, shows_working).join("\n")}\n"
+}
+
+fn label(expansion: Expansion, labelled: Shortest) -> Str {
+  if labelled == :length(expansion.length()) { " [shortest]" } else { "" }
 }
 
 fn count_line(row: Row) -> Text { "  {report.lengths(row.first, row.last)}: {verdict(row)}" }

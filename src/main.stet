@@ -12,6 +12,7 @@ import ./methods
 import ./ranking { Order }
 import ./report
 import ./restrictions { Bound, Restrictions }
+import ./shortest
 
 // These options are optional below, so that one that's given in the wrong place can be refused.
 const default_extra_terms = 2
@@ -78,7 +79,10 @@ fn main() -> u8 {
     }
   }
 
-  claim before key_page.print(printed, _) { last Key.of returned made and identical(printed, made) }
+  claim before key_page.print(printed, _, _) {
+    last Key.of returned made and identical(printed, made)
+  }
+
   claim after Key.of(_, _) returned _ { key_page.print called }
 
   options = cli.read<Options>("unitsum") catch e { return cli.report(e) }
@@ -119,6 +123,6 @@ fn print_key(target: Fraction, max_terms: Bound, options: Options) -> Bool {
   }
 
   answers = Key.of(Question { target, max_terms, restrictions }, settings)
-  key_page.print(answers, not options.no_working)
+  key_page.print(answers, shortest.decide(answers), not options.no_working)
   answers.tally.total > 0
 }

@@ -377,7 +377,7 @@ test "a key splits a unit fraction" with scenarios {
   expected = """
     Answer key for 1/6: up to 2 terms, ranked by length
 
-    1. 1 term, largest denominator 6
+    1. 1 term, largest denominator 6 [shortest]
        1/6 = 1/6
 
     2. 2 terms, largest denominator 15
@@ -452,7 +452,7 @@ test "--show leaves sums out, but counts them" with scenarios {
   expected = """
     Answer key for 1/1: up to 6 terms, ranked by largest denominator
 
-    1. 1 term, largest denominator 1
+    1. 1 term, largest denominator 1 [shortest]
        1/1 = 1/1
 
     2. 3 terms, largest denominator 6
@@ -534,6 +534,104 @@ test "a key shows 100 sums by default" with scenarios {
   with_tool(() => {
     expect count_rows("1 --all 6").last() == "Total: 2,400 (100 shown)"
   })
+}
+
+test "a key labels its shortest answer, wherever it ranks" with scenarios {
+  expected = """
+    Answer key for 2/7: up to 3 terms, ranked by largest denominator
+
+    1. 3 terms, largest denominator 21
+       2/7 = 1/6 + 1/14 + 1/21
+
+    2. 2 terms, largest denominator 28 [shortest]
+       2/7 = 1/4 + 1/28
+
+    Count:
+      1 term: none
+      2 terms: 1
+      3 terms: 14
+      Total: 15 (2 shown)
+
+    """
+  expect_output("2/7 --all 3 --rank denominator --show 2 --no-working", expected)
+}
+
+test "a shortest answer that isn't shown passes its label to no other" with scenarios {
+  expected = """
+    Answer key for 2/7: up to 3 terms, ranked by largest denominator
+
+    1. 3 terms, largest denominator 21
+       2/7 = 1/6 + 1/14 + 1/21
+
+    Count:
+      1 term: none
+      2 terms: 1
+      3 terms: 14
+      Total: 15 (1 shown)
+
+    """
+  expect_output("2/7 --all 3 --rank denominator --show 1 --no-working", expected)
+}
+
+test "answers that tie for the fewest terms all get the label" with scenarios {
+  expected = """
+    Answer key for 2/15: up to 2 terms, ranked by length
+
+    1. 2 terms, largest denominator 20 [shortest]
+       2/15 = 1/12 + 1/20
+
+    2. 2 terms, largest denominator 30 [shortest]
+       2/15 = 1/10 + 1/30
+
+    3. 2 terms, largest denominator 45 [shortest]
+       2/15 = 1/9 + 1/45
+
+    4. 2 terms, largest denominator 120 [shortest]
+       2/15 = 1/8 + 1/120
+
+    Count:
+      1 term: none
+      2 terms: 4
+      Total: 4
+
+    """
+  expect_output("2/15 --all 2 --no-working", expected)
+}
+
+test "a longer answer gets no label" with scenarios {
+  expected = """
+    Answer key for 2/1: up to 5 terms, ranked by length
+
+    1. 4 terms, largest denominator 6 [shortest]
+       2/1 = 1/1 + 1/2 + 1/3 + 1/6
+
+    2. 5 terms, largest denominator 12
+       2/1 = 1/1 + 1/2 + 1/4 + 1/6 + 1/12
+
+    Count:
+      1 to 3 terms: none
+      4 terms: 1
+      5 terms: 6
+      Total: 7 (2 shown)
+
+    """
+  expect_output("2 --all 5 --show 2 --no-working", expected)
+}
+
+test "a single term gets the label without any budget" with scenarios {
+  expected = """
+    Answer key for 3/6 = 1/2: up to 2 terms, ranked by length
+
+    1. 1 term, largest denominator 2 [shortest]
+       3/6 = 1/2
+
+    Count:
+      1 term: 1
+      2 terms: stopped by its budget (--budget) after finding 0
+      Total: at least 1
+
+    """
+  expect_output("3/6 --all 2 --budget 0", expected)
 }
 
 fn expect_mistake(arguments: Str, message: Str) {

@@ -72,6 +72,8 @@ fn divisors_up_to(number: Bound, most: Bound) -> List<Bound> {
   found
 }
 
+pub fn Restrictions.allow_everything(self) -> Bool { @max_denominator is none and @parts is none }
+
 pub inline fn Restrictions.accept(self, denominator: Whole) -> Bool {
   claim result == @allow(denominator.value())
 

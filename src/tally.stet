@@ -127,6 +127,9 @@ pub fn Tally.count_of_length(self, length: Int) -> Int {
   @counts.get(length) else 0
 }
 
+// Returns the least length of any sum that was counted, kept or not.
+pub fn Tally.fewest_terms(self) -> Int? { @counts.keys().min() }
+
 // Returns the sums that were kept, in rank order.
 pub fn Tally.ranked(self) -> List<Sum> {
   claim result.size == min(@max_kept, @total)

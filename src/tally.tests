@@ -28,6 +28,7 @@ test "it counts every sum, and keeps the first" (choices: List<u8>, order: Order
 
   expect tally.ranked() == model.ranked(sums, order).first_items(max_kept).map(sum => sum_of(sum))
   expect tally.total == sums.size
+  expect tally.fewest_terms() == sums.map(sum => sum.size).min()
   for length in 0..=9 {
     expect tally.count_of_length(length) == sums.count(sum => sum.size == length)
   }

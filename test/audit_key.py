@@ -56,8 +56,9 @@ def terms(first, last):
     return f"{start}{last:,} term{'s' * (last > 1)}"
 
 
-def entry(number, written, found):
-    text = f"{number}. {terms(len(found), len(found))}, largest denominator {found[-1]}\n"
+def entry(number, written, found, shortest):
+    text = f"{number}. {terms(len(found), len(found))}, largest denominator {found[-1]}"
+    text += " [shortest]\n" if len(found) == shortest else "\n"
     steps = [" + ".join(f"1/{d}" for d in found)]
     if len(found) > 1:
         common = lcm(*found)
@@ -79,7 +80,8 @@ def page(sums, finished, fraction, all, max_denominator=None, parts=None, rank="
 
     by_length = sorted(sums, key=lambda found: (len(found), found[-1], found))
     shown = (by_length if rank == "length" else sorted(by_length, key=max))[:show]
-    entries = [entry(at + 1, fraction, found) for at, found in enumerate(shown)]
+    shortest = None if max_denominator or parts else min(map(len, sums), default=None)
+    entries = [entry(at + 1, fraction, found, shortest) for at, found in enumerate(shown)]
 
     counts = Counter(map(len, sums))
     ends = sorted({0, finished, all, *counts, *(length - 1 for length in counts)})
