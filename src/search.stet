@@ -13,8 +13,14 @@ import ./whole { Whole, one }
 // to find something longer.
 const shares = 3
 
-// Stops `extra_terms` lengths after the first find, or when it has used `steps`.
-pub fn search(target: Fraction, steps: Size, extra_terms: Size) -> Findings {
+// Stops `extra_terms` lengths after the first find, after `max_length`, or when it has used
+// `steps`.
+pub fn search(
+  target: Fraction,
+  steps: Size,
+  extra_terms: Size,
+  max_length: Int? = none,
+) -> Findings {
   claim every find in result.finds { find.target == target }
   claim if theorems_hold() { result.misses_nothing(target) }
 
@@ -51,6 +57,8 @@ pub fn search(target: Fraction, steps: Size, extra_terms: Size) -> Findings {
     return Findings { lengths_tried: 1, finds: [Expansion.of(target, [lowest.denominator])] }
   }
 
+  if max_length == 1 { return Findings { lengths_tried: 1 } }
+
   var budget = Budget { steps_left: steps }
   factors = primes.factorize(rest.b, edit budget) catch OutOfBudget {} {
     return Findings { lengths_tried: 2, stopped: [2], is_factored: false }
@@ -86,7 +94,8 @@ pub fn search(target: Fraction, steps: Size, extra_terms: Size) -> Findings {
     findings.lengths_tried = length
     steps_left -= allowance - walk.budget.steps_left
 
-    is_far_enough = findings.finds.first() is some(first) and length - first.length() >= extra_terms
+    is_far_enough = max_length == length
+      or (findings.finds.first() is some(first) and length - first.length() >= extra_terms)
     if is_far_enough or (steps_left == 0 and findings.stopped.has(length)) { return findings }
   }
 }
