@@ -123,6 +123,13 @@ fn print_key(target: Fraction, max_terms: Bound, options: Options) -> Bool {
   }
 
   answers = Key.of(Question { target, max_terms, restrictions }, settings)
-  key_page.print(answers, shortest.decide(answers), not options.no_working)
+  labelled = shortest.decide(answers, options.budget)
+  key_page.print(answers, labelled, not options.no_working)
+  if labelled == :stopped {
+    Log.line(
+      "unitsum: no answer is labelled shortest, as the search for a shorter sum was stopped by its budget (--budget)"
+    )
+  }
+
   answers.tally.total > 0
 }

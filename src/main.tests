@@ -346,7 +346,7 @@ test "a key lists every answer, with its working" with scenarios {
   expected = """
     Answer key for 3/4: up to 3 terms, denominators up to 12, ranked by length
 
-    1. 2 terms, largest denominator 4
+    1. 2 terms, largest denominator 4 [shortest]
        3/4 = 1/2 + 1/4
            = (2 + 1)/4
            = 3/4
@@ -405,7 +405,7 @@ test "a key takes both restrictions, and breaks ties by the first denominators" 
   expected = """
     Answer key for 18/20 = 9/10: up to 8 terms, denominators up to 20, denominators dividing 60, ranked by largest denominator
 
-    1. 3 terms, largest denominator 15
+    1. 3 terms, largest denominator 15 [shortest]
        18/20 = 1/2 + 1/3 + 1/15
 
     2. 4 terms, largest denominator 15
@@ -632,6 +632,89 @@ test "a single term gets the label without any budget" with scenarios {
 
     """
   expect_output("3/6 --all 2 --budget 0", expected)
+}
+
+test "a restricted key has the label if no sum at all is shorter" with scenarios {
+  expected = """
+    Answer key for 4/5: up to 4 terms, denominators dividing 20, ranked by length
+
+    1. 3 terms, largest denominator 10 [shortest]
+       4/5 = 1/2 + 1/5 + 1/10
+           = (5 + 2 + 1)/10
+           = 8/10
+           = 4/5
+
+    2. 3 terms, largest denominator 20 [shortest]
+       4/5 = 1/2 + 1/4 + 1/20
+           = (10 + 5 + 1)/20
+           = 16/20
+           = 4/5
+
+    Count:
+      1 to 2 terms: none
+      3 terms: 2
+      4 terms: none
+      Total: 2
+
+    """
+  expect_output("4/5 --all 4 --parts 20", expected)
+}
+
+test "a key's title writes D and P without commas" with scenarios {
+  expected = """
+    Answer key for 3/4: up to 2 terms, denominators up to 1000, denominators dividing 1200, ranked by length
+
+    1. 2 terms, largest denominator 4 [shortest]
+       3/4 = 1/2 + 1/4
+           = (2 + 1)/4
+           = 3/4
+
+    Count:
+      1 term: none
+      2 terms: 1
+      Total: 1
+
+    """
+  expect_output("3/4 --all 2 --max-denominator 1000 --parts 1200", expected)
+}
+
+test "an answer isn't called shortest if the restrictions hide a shorter sum" with scenarios {
+  expected = """
+    Answer key for 2/7: up to 3 terms, denominators up to 21, ranked by length
+
+    1. 3 terms, largest denominator 21
+       2/7 = 1/6 + 1/14 + 1/21
+
+    Count:
+      1 to 2 terms: none
+      3 terms: 1
+      Total: 1
+
+    """
+  expect_output("2/7 --all 3 --max-denominator 21 --no-working", expected)
+}
+
+test "a stopped search for a shorter sum gives no label, and says so" with scenarios {
+  expected = """
+    Answer key for 29/10: up to 12 terms, denominators dividing 120, ranked by length
+
+    1. 12 terms, largest denominator 30
+       29/10 = 1/1 + 1/2 + 1/3 + 1/4 + 1/5 + 1/6 + 1/8 + 1/10 + 1/12 + 1/15 + 1/24 + 1/30
+
+    2. 12 terms, largest denominator 40
+       29/10 = 1/1 + 1/2 + 1/3 + 1/4 + 1/5 + 1/6 + 1/8 + 1/10 + 1/12 + 1/15 + 1/20 + 1/40
+
+    Count:
+      1 to 11 terms: none
+      12 terms: 2
+      Total: 2
+
+    """
+  stderr = "unitsum: no answer is labelled shortest, as the search for a shorter sum was stopped by its budget (--budget)\n"
+  with_tool(() => {
+    expect run_command("29/10 --all 12 --parts 120 --budget 5000 --no-working")
+      == CommandResult { stdout: expected, stderr }
+  })
 }
 
 fn expect_mistake(arguments: Str, message: Str) {

@@ -1,5 +1,6 @@
 import ./fraction
 import ./key { Question, Settings }
+import ./model
 import ./ranking { Order }
 import ./restrictions { Bound, Restrictions }
 
@@ -12,13 +13,54 @@ fn key_of(target: Str, most: Bound? = none, parts: Bound? = none, budget: Size =
 }
 
 test "the fewest terms are shortest, whatever is shown" {
-  expect decide(key_of("3/6")) == :length(1)
-  expect decide(key_of("2/7")) == :length(2)
+  expect decide(key_of("3/6"), 0) == :length(1)
+  expect decide(key_of("2/7"), 0) == :length(2)
 }
 
-test "a key with no answer has no shortest" { expect decide(key_of("3")) == :no_answer }
+test "a key with no answer has no shortest" { expect decide(key_of("3"), ample) == :no_answer }
 
 test "a length that was stopped can still be the shortest" {
   key = key_of("5/121", budget: 300)
-  expect key.lengths_finished == 2 and decide(key) == :length(3)
+  expect key.lengths_finished == 2 and decide(key, 0) == :length(3)
+}
+
+// 2/7 = 1/4 + 1/28
+test "a shorter sum that the restrictions forbid still beats the answers" {
+  expect decide(key_of("2/7", most: 27), ample) == :beaten
+  expect decide(key_of("2/7", parts: 42), ample) == :beaten
+  expect decide(key_of("2/7", most: 28), ample) == :length(2)
+  expect decide(key_of("2/7", parts: 84), ample) == :length(2)
+}
+
+test "a restricted key needs a budget only to rule out two terms or more" {
+  expect decide(key_of("1/2", parts: 12), 0) == :length(1)
+  expect decide(key_of("3/4", parts: 12), 0) == :length(2)
+  expect decide(key_of("4/5", parts: 20), 0) == :stopped
+  expect decide(key_of("4/5", parts: 20), ample) == :length(3)
+}
+
+type Small = Int where 1 <= it <= 24
+
+test "the label agrees with a plain search, whatever the budget" (
+  p: Small,
+  q: Small,
+  most: Small?,
+  dozens: Small?,
+  key_steps: u16?,
+  steps: u8?,
+) {
+  budget = if key_steps is some(n) { Int(n) % 1000 } else { ample }
+  key = key_of("{p}/{q}", most.map(n => Bound(n)), dozens.map(n => Bound(12 * n)), budget)
+  verdict = decide(key, steps.map(n => Int(n)) else ample)
+
+  if key.rows().first_where(row => row.count > 0) is some(row) {
+    is_beaten = [1, 2, 3].any(n => n < row.first and model.least_largest(p, q, n) is not none)
+    if verdict == :stopped {
+      expect steps is not none and (most is not none or dozens is not none)
+    } else {
+      expect verdict == if is_beaten { :beaten } else { :length(row.first) }
+    }
+  } else {
+    expect verdict == :no_answer
+  }
 }

@@ -14,6 +14,10 @@ if hasattr(sys, "set_int_max_str_digits"):
 
 BILLION = 10**9
 STOP = "stopped by its budget (--budget) after finding"
+NO_LABEL = (
+    "unitsum: no answer is labelled shortest, as the search for a shorter sum was stopped by its"
+    " budget (--budget)\n"
+)
 
 
 def sums_in_order(rest, max_terms, least=1):
@@ -69,7 +73,8 @@ def entry(number, written, found, shortest):
     return f"{text}   {written} = " + f"\n   {' ' * len(written)} = ".join(steps)
 
 
-def page(sums, finished, fraction, all, max_denominator=None, parts=None, rank="length", show=100):
+def page(sums, finished, shortest, fraction, all, max_denominator=None, parts=None,
+         rank="length", show=100):
     """The page for these sums, if the lengths above `finished` were stopped."""
     lowest = "{}/{}".format(*Fraction(fraction).as_integer_ratio())
     title = f"Answer key for {fraction}{f' = {lowest}' * (lowest != fraction)}"
@@ -80,7 +85,6 @@ def page(sums, finished, fraction, all, max_denominator=None, parts=None, rank="
 
     by_length = sorted(sums, key=lambda found: (len(found), found[-1], found))
     shown = (by_length if rank == "length" else sorted(by_length, key=max))[:show]
-    shortest = None if max_denominator or parts else min(map(len, sums), default=None)
     entries = [entry(at + 1, fraction, found, shortest) for at, found in enumerate(shown)]
 
     counts = Counter(map(len, sums))
@@ -102,10 +106,32 @@ def run(fraction, **options):
     return subprocess.run(command, capture_output=True, text=True, timeout=120)
 
 
+def labelled(sums, fraction, budget, max_denominator=None, parts=None, **_):
+    """Returns the length that gets the label, if any, and what standard error should say."""
+    if not sums:
+        return None, "unitsum: no expansion within the limits\n"
+    fewest = min(map(len, sums))
+    if not max_denominator and not parts:
+        return fewest, ""
+
+    # A plain search can't rule out many terms, so ask the comparison, which audit.py checks.
+    summary = run(fraction, budget=budget, extra_terms=0, max_terms=0).stdout.split("Search:")[1]
+    rows = re.findall(r"^  (\d+).*?: (.*)", summary, re.M)
+    shorter = [verdict for first, verdict in rows if int(first) < fewest]
+    is_beaten = any(verdict.startswith("found") for verdict in shorter)
+    if not is_beaten and set(shorter) - {"ruled out"}:
+        return None, NO_LABEL
+    if 2 <= fewest <= 4:
+        assert is_beaten == any(sums_in_order(Fraction(fraction), fewest - 1))
+    return None if is_beaten else fewest, ""
+
+
 def audit(fraction, budget=300_000_000, **options):
-    """The key has to finish, and be the right page."""
+    """The key and its search for a shorter sum have to finish, and give the right page."""
     sums, result = answers(fraction, **options), run(fraction, budget=budget, **options)
-    assert result.stdout == page(sums, options["all"], fraction, **options)
+    shortest, message = labelled(sums, fraction, budget, **options)
+    assert result.stdout == page(sums, options["all"], shortest, fraction, **options)
+    assert result.stderr == message != NO_LABEL
     assert result.returncode == (0 if sums else 1), result.stderr
 
 
@@ -120,7 +146,9 @@ def audit_stop(fraction, budget, **options):
     right = set(answers(fraction, **options))
     assert found <= right and all(len(missed) > finished for missed in right - found)
     result = run(fraction, budget=budget, **options)
-    assert result.stdout == page(found, finished, fraction, **options)
+    shortest, message = labelled(found, fraction, budget, **options)
+    assert result.stdout == page(found, finished, shortest, fraction, **options)
+    assert result.stderr == message
     assert result.returncode == (0 if found else 1), result.stderr
     return bool(stop)
 
@@ -163,6 +191,11 @@ for _ in range(400):
 assert 100 < stops < 300
 for budget in range(0, 6000, 250):
     assert audit_stop("1/1", budget, all=5, **any_view())
+
+# Some of these budgets stop the key, some its search for a shorter sum, and some both.
+for budget in range(0, 6000, 200):
+    audit_stop("16/17", budget, all=6, parts=204, **any_view())
+    audit_stop("29/10", budget, all=12, parts=120, **any_view())
 
 # One argument can have about 130,000 bytes on Linux.
 primorial = prod(n for n in range(2, 400) if all(n % d for d in range(2, n)))
