@@ -44,6 +44,10 @@ pub type Key {
 }
   claim 1 <= @lengths_finished <= @question.max_terms
   claim if theorems_hold() { @question.is_settled_by(@tally.counted, @lengths_finished) }
+  // Nothing is found beyond the first length that was stopped.
+  claim if theorems_hold() {
+    every sum in @tally.counted { sum.denominators.size <= @lengths_finished + 1 }
+  }
 
 // If a row isn't stopped, its count is the size of a list that has each answer of that length once.
 pub proof fn counts_are_true(key: Key, row: Row, length: Int, other: Split) {

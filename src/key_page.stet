@@ -42,6 +42,9 @@ fn entry(rank: Int, expansion: Expansion, labelled: Shortest, shows_working: Boo
 }
 
 fn label(expansion: Expansion, labelled: Shortest) -> Str {
+  claim result
+    == if labelled is :length(terms) and terms == expansion.length() { " [shortest]" } else { "" }
+
   if labelled == :length(expansion.length()) { " [shortest]" } else { "" }
 }
 

@@ -83,6 +83,12 @@ fn main() -> u8 {
     last Key.of returned made and identical(printed, made)
   }
 
+  claim before key_page.print(printed, labelled, _) {
+    last shortest.decide(judged, _) returned decided
+      and identical(printed, judged)
+      and labelled == decided
+  }
+
   claim after Key.of(_, _) returned _ { key_page.print called }
 
   options = cli.read<Options>("unitsum") catch e { return cli.report(e) }

@@ -24,6 +24,12 @@ pub fn search(
   claim every find in result.finds { find.target == target }
   claim if theorems_hold() { result.misses_nothing(target) }
 
+  // It reaches `max_length` unless it has a find or a stop, and doesn't go beyond it.
+  claim if max_length is some(most) and most >= 1 {
+    every find in result.finds { find.length() <= most }
+      and (result.lengths_tried == most or result.finds.size > 0 or result.stopped.size > 0)
+  }
+
   // Running out of budget is always recorded, and a walk that finished never counts as stopped.
   claim every Walk.run(length: length) failed {
     any stop in result.stopped { stop == length } and length <= result.lengths_tried
@@ -72,6 +78,7 @@ pub fn search(
       find.target == target and find.length() <= findings.lengths_tried
     }
 
+    invariant if max_length is some(most) and most >= 1 { findings.lengths_tried < most }
     invariant every stop in findings.stopped { stop <= findings.lengths_tried }
     invariant every Walk.run(length: tried) failed {
       any stop in findings.stopped { stop == tried } and tried <= findings.lengths_tried

@@ -1,6 +1,10 @@
 // Decides which of a key's answers may be called shortest. As in the comparison, that takes ruling
 // out every shorter sum, even one that the key's restrictions forbid.
+import ./budget { Budget }
+import ./expansion
 import ./key { Key }
+import ./proofs/primality { theorems_hold }
+import ./proofs/splits { Split }
 import ./search
 
 pub type Shortest =
@@ -11,12 +15,47 @@ pub type Shortest =
 
 // The search has `steps` of its own, so it takes none from the key's counts.
 pub fn decide(key: Key, steps: Size) -> Shortest {
+  spec counted = key.tally.counted
+  spec target = key.question.target
+
+  // It's the fewest terms of all the answers that were counted.
+  claim if result is :length(terms) {
+    any sum in counted { sum.denominators.size == terms }
+      and every sum in counted { terms <= sum.denominators.size }
+  }
+
+  // No sum of distinct unit fractions beats the label, whatever its denominators.
+  claim every rival: Split {
+    if theorems_hold() and target.has_split(rival) and result is :length(terms) {
+      terms <= rival.length()
+    }
+  }
+
+  // The label is withheld only for these reasons.
+  claim (result is :no_answer) == (counted.size == 0)
+  claim if result is :beaten {
+    any rival: Split {
+      target.has_split(rival) and every sum in counted { rival.length() < sum.denominators.size }
+    }
+  }
+
+  claim if result is :beaten | :stopped {
+    key.question.restrictions.max_denominator is not none
+      or key.question.restrictions.parts is not none
+  }
+
+  claim if Budget.spend failed _ { result is :beaten | :stopped }
+
   fewest = key.tally.fewest_terms() else return :no_answer
 
   // Even a stopped key has finished each length before the last that it tried.
   if fewest == 1 or key.question.restrictions.allow_everything() { return :length(fewest) }
 
   findings = search.search(key.question.target, steps, extra_terms: 0, max_length: fewest - 1)
-  if not findings.finds.is_empty() { return :beaten }
+  if not findings.finds.is_empty() {
+    proof expansion.every_expansion_is_a_split(findings.finds[0])
+    return :beaten
+  }
+
   if findings.stopped.is_empty() { :length(fewest) } else { :stopped }
 }

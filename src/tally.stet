@@ -128,7 +128,19 @@ pub fn Tally.count_of_length(self, length: Int) -> Int {
 }
 
 // Returns the least length of any sum that was counted, kept or not.
-pub fn Tally.fewest_terms(self) -> Int? { @counts.keys().min() }
+pub fn Tally.fewest_terms(self) -> Int? {
+  claim (result is none) == (@counted.size == 0)
+  claim if result is some(fewest) {
+    any sum in @counted { sum.denominators.size == fewest }
+      and every sum in @counted { fewest <= sum.denominators.size }
+  }
+
+  prove every sum in @counted { @counts.has(sum.denominators.size) } by {
+    prove @counted.count(other => other.denominators.size == sum.denominators.size) > 0
+  }
+
+  @counts.keys().min()
+}
 
 // Returns the sums that were kept, in rank order.
 pub fn Tally.ranked(self) -> List<Sum> {
