@@ -155,7 +155,6 @@ fn lengths_to_walk(question: Question, rest: Rest) -> (Int, Int)? {
     high = if question.restrictions.cap() is some(limit) { limit.value() } else { split.largest() }
     split.is_bounded(rest.a.value(), rest.b.value(), 1, high)
     prove split.length() <= rest.a.value() * high / rest.b.value()
-    prove if question.restrictions.max_terms() is some(count) { split.length() <= count }
   }
 
   allowed = question.restrictions

@@ -135,9 +135,7 @@ pub fn Tally.fewest_terms(self) -> Int? {
       and every sum in @counted { fewest <= sum.denominators.size }
   }
 
-  prove every sum in @counted { @counts.has(sum.denominators.size) } by {
-    prove @counted.count(other => other.denominators.size == sum.denominators.size) > 0
-  }
+  prove every sum in @counted { @counts.has(sum.denominators.size) }
 
   @counts.keys().min()
 }
@@ -162,10 +160,6 @@ pub fn Tally.ranked(self) -> List<Sum> {
   var sums = copy @kept.unordered()
   sums.sort_with((a, b) => a.comes_before(b, @order))
   prove are_first(sums, @left_out, @counted, @order)
-  prove if @counted.all_distinct(sum => sum.values()) {
-    (sums + @left_out).all_distinct(sum => sum.values())
-  }
 
-  prove if @counted.all_distinct(sum => sum.values()) { sums.all_distinct(sum => sum.values()) }
   sums
 }

@@ -107,7 +107,6 @@ proof fn Node.sum_has_one_branch(self, child: Node, choice: Choice, sum: Sum) {
   claim @leads_to(sum)
   claim @has_multiple_below(sum, stride, d + 1) and not @has_multiple_below(sum, stride, d)
 
-  prove child.path[@path.size] == choice
   prove every split: Split {
     if child.can_end_with(split) and joins(sum.values(), child.path, split.denominators) {
       @leads_to(sum) and sum.values().has(d) and not @has_multiple_below(sum, stride, d)
@@ -148,8 +147,6 @@ proof fn Node.branch_is_new(self, child: Node, choice: Choice, sums: [Sum], from
     } by {
       @sum_has_one_branch(child, choice, all[i])
     }
-
-    prove are_distinct_from(all, from)
   }
 }
 

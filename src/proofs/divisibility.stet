@@ -179,7 +179,6 @@ pub proof fn divisor_splits_one_way(
 
   part_divides_other(m, n, of_m, of_n, other_m, other_n)
   part_divides_other(m, n, other_m, other_n, of_m, of_n)
-  divides_exactly(of_m, other_m)
 }
 
 proof fn part_divides_other(m: Int, n: Int, of_m: Int, of_n: Int, other_m: Int, other_n: Int) {

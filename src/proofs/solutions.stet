@@ -252,6 +252,7 @@ proof fn Layout.solution_has_divisor(self, solution: Solution) {
 proof fn nearer_is_gentler(far: Solution, near: Solution, a: Int, b: Int) {
   claim if b > 0 and far.solves(a, b) and near.solves(a, b) and far.x <= near.x { near.y <= far.y }
 
+  // Each pair splits b * b into two factors, so as one factor rises, the other falls.
   if b > 0 and far.solves(a, b) and near.solves(a, b) and far.x <= near.x {
     prove (a * far.x - b) * (a * far.y - b) == b * b
     prove (a * near.x - b) * (a * near.y - b) == b * b
