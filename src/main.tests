@@ -634,6 +634,16 @@ test "a single term gets the label without any budget" with scenarios {
   expect_output("3/6 --all 2 --budget 0", expected)
 }
 
+test "the label doesn't depend on how a key is shown" with scenarios {
+  view = "--rank {each("length", "denominator")} --show {each(2, 100)}{each("", " --no-working")}"
+  with_tool(() => {
+    lines = run_command("2/7 --all 3 --parts 84 {view}").stdout.lines()
+    labelled = lines.filter(line => line.contains("["))
+    expect labelled.size == 1
+      and labelled[0].ends_with("2 terms, largest denominator 28 [shortest]")
+  })
+}
+
 test "a restricted key has the label if no sum at all is shorter" with scenarios {
   expected = """
     Answer key for 4/5: up to 4 terms, denominators dividing 20, ranked by length
