@@ -70,7 +70,7 @@ To split 3/4 into up to three different pieces, with none under a twelfth:
     $ ./unitsum 3/4 --all 3 --max-denominator 12 --no-working
     Answer key for 3/4: up to 3 terms, denominators up to 12, ranked by length
 
-    1. 2 terms, largest denominator 4
+    1. 2 terms, largest denominator 4 [shortest]
        3/4 = 1/2 + 1/4
 
     2. 3 terms, largest denominator 6
@@ -106,6 +106,33 @@ The default budget lasts a few seconds at most, and printing a million sums take
 It finishes every length of any fraction with `--max-denominator 24` or `--parts 120`, and the
 248,165 answers to `1 --all 7`.
 
+### The shortest answers
+
+Each answer that has the fewest terms is labelled `[shortest]`, wherever it ranks, and even in a
+stopped key:
+
+    $ ./unitsum 2/7 --all 3 --rank denominator --show 2 --no-working
+    ...
+    1. 3 terms, largest denominator 21
+       2/7 = 1/6 + 1/14 + 1/21
+
+    2. 2 terms, largest denominator 28 [shortest]
+       2/7 = 1/4 + 1/28
+    ...
+
+That goes by all the answers that are counted, so with `--show 1` this key prints no label. A key
+never has the label "gentlest".
+
+As in the comparison, the label means that no sum at all is shorter. So **if your restrictions forbid
+a sum that's shorter than every answer, no answer is labelled.** With `--max-denominator 21`, the
+key above loses 1/4 + 1/28, but its 3 terms still aren't the shortest way to write 2/7. Run
+`./unitsum 2/7` to see the shorter sum.
+
+To find that out, a key with `--max-denominator` or `--parts` runs the comparison's search on the
+lengths below its fewest terms. That gets a `--budget` of its own, so it never changes the counts.
+It usually takes milliseconds, and about two seconds if it uses all of the default. If it's stopped
+with the question still open, there's no label, and a line on standard error says so.
+
 ## How sure it is
 
 **Checked on every run, by a check that's proved right.** Before an expansion can be printed, it has
@@ -114,7 +141,8 @@ the methods and the search always pass this check is only tested.
 
 **Proved, given two published theorems about prime tests.** For every fraction and budget, and
 against every sum of distinct unit fractions, however large its denominators:
-- No sum is shorter than an expansion that's labelled shortest.
+- No sum is shorter than an expansion that's labelled shortest, in the comparison or in a key, even
+  one that's restricted or stopped.
 - No sum of up to n terms has a smaller largest denominator than one that's labelled gentlest of up
   to n terms.
 - No sum has a length that's "ruled out". Where the summary says "nothing gentler", none is gentler
@@ -138,7 +166,11 @@ them, so a mistake in that statement would void the lines above.
 - The working rewrites each term exactly over a common denominator, and its total is both the sum of
   those numerators and equal to the fraction.
 - A key is made for the fraction, N, restrictions, order and K that were typed. Each length from 1
-  to N is in just one of its rows. If its budget runs out anywhere, its last line says "at least".
+  to N is in just one of its rows. If its budget runs out anywhere in counting them, its last line
+  says "at least".
+- The length that a key labels is the fewest terms of all the sums that it counts, shown or not. A
+  key with an answer and no restrictions always has such a length. One with restrictions lacks it
+  only if a shorter sum exists or the search for one is recorded as stopped.
 - If the comparison's search runs out of budget anywhere, the output says "stopped by its budget".
   The length that ran out is recorded as stopped, and counts toward no label that needs it. Each
   length that was tried is in just one row of the summary.
@@ -165,11 +197,16 @@ them, so a mistake in that statement would void the lines above.
   goes.
 - That the common denominator is the least one, and that memory stays in proportion to the output
   when a sum has thousands of terms.
-- That the budget bounds a key's time, that the default finishes the keys named above, and that
-  memory doesn't grow with the sums that aren't shown. `--parts 120` is tried on every fraction that
-  has an answer, and `--max-denominator 24` on a sample of 400, with a thirtieth of the budget.
-- Writing out a key's title, entries and counts, and the working's last line. test/audit_key.py
-  makes whole pages from its own plain searches, and compares them with the built program's.
+- That the budget bounds a key's time, that the default finishes the keys named above and settles
+  their labels, and that memory doesn't grow with the sums that aren't shown. `--parts 120` is tried
+  on every fraction that has an answer, and `--max-denominator 24` on a sample of 400, with a
+  thirtieth of the budget.
+- That `--rank`, `--show` and `--no-working` don't change a key's labels, and that a stopped search
+  for a shorter sum says so.
+- Writing out a key's title, entries, labels and counts, and the working's last line.
+  test/audit_key.py makes whole pages from its own plain searches, and compares them with the built
+  program's. Whether a restricted key of over 4 terms has a shorter sum, and whether a budget stops
+  the search for one, it takes from the comparison.
 - Which command lines are refused, and the exit codes.
 - Writing out the sums, the working and the methods' reasons, and putting each name and label beside
   its expansion or reason, and each verdict beside its lengths. test/audit.py reads the built
@@ -184,8 +221,9 @@ decides the labels and the summary. src/comparison.stet gathers the results, and
 words them.
 
 For a key, src/key.stet gives the same walk src/restrictions.stet to obey and src/tally.stet to
-count its finds and keep the first, and src/key_page.stet prints the result.
+count its finds and keep the first. src/shortest.stet decides the label, and src/key_page.stet
+prints the result.
 
-To read the proofs, start at `labels_are_true` in src/comparison.stet, or at `counts_are_true` and
-`shows_the_first_answers` in src/key.stet. src/proofs/ has the mathematics, which isn't compiled,
-and proofs/found/ has the prover's saved searches.
+To read the proofs, start at `labels_are_true` in src/comparison.stet, at `counts_are_true` and
+`shows_the_first_answers` in src/key.stet, or at `decide` in src/shortest.stet. src/proofs/ has the
+mathematics, which isn't compiled, and proofs/found/ has the prover's saved searches.
