@@ -174,8 +174,8 @@ them, so a mistake in that statement would void the lines above.
 - If the comparison's search runs out of budget anywhere, the output says "stopped by its budget".
   The length that ran out is recorded as stopped, and counts toward no label that needs it. Each
   length that was tried is in just one row of the summary.
-- A label is given whenever the search's record supports it, and "gentlest of up to n terms" has the
-  greatest n that it supports, unless that's 1.
+- The comparison gives a label whenever the search's record supports it, and "gentlest of up to n
+  terms" has the greatest n that it supports, unless that's 1.
 - The comparison holds only expansions of the fraction that was typed, in the order that was asked
   for, and none twice. It has each of the search's finds, and each method's expansion under its
   name. No sum has the name of a method that didn't give it. For a method that gave none, the reason
