@@ -135,66 +135,71 @@ with the question still open, there's no label, and a line on standard error say
 
 ## How sure it is
 
+Two gaps apply to every proof below:
+- The proofs are about the answers that the program works out. Reading the options and writing the
+  answers on the page are only tested, apart from the two warnings that the budget ran out.
+- They don't say that the program finishes, or how far it gets on a budget. A search that gave up
+  early and said so would satisfy them.
+
 **Checked on every run, by a check that's proved right.** Before an expansion can be printed, it has
 to add up exactly to the fraction and repeat no denominator. A wrong one would end the program. That
 the methods and the search always pass this check is only tested.
 
-**Proved, given two published theorems about prime tests.** For every fraction and budget, and
-against every sum of distinct unit fractions, however large its denominators:
-- No sum is shorter than an expansion that's labelled shortest, in the comparison or in a key, even
-  one that's restricted or stopped.
-- No sum of up to n terms has a smaller largest denominator than one that's labelled gentlest of up
-  to n terms.
-- No sum has a length that's "ruled out". Where the summary says "nothing gentler", none is gentler
-  than all of the search's shorter finds.
+**Proved, given two published theorems about prime tests.** These hold for every fraction and budget.
+"No sum" means no sum of distinct unit fractions that makes your fraction, however large its
+denominators.
+- No sum is shorter than one that's labelled shortest. That holds in the comparison and in a key,
+  even a restricted or stopped one.
+- No sum of up to n terms is gentler than one that's labelled "gentlest of up to n terms".
+- No sum has a length that's "ruled out".
+- Where a length has "nothing gentler", no sum of that length is gentler than the best that the
+  search found with fewer terms.
 - Each sum that a key counts, shown or not, adds up to the fraction, repeats no denominator, meets
   the restrictions, and is counted once. That holds for a stopped key too.
 - A key's count for a length that isn't stopped is the true one.
-- The sums that a key picks to show are in the order that was asked for. Unless it was stopped, they
-  are the first K of all the right answers.
+- A key shows its sums in the order that you asked for. Unless it was stopped, they are the first K
+  of all the right answers. A stopped key may miss answers that would rank above those shown.
 
-That covers lowest terms, the arithmetic on short and long numbers, factoring, the walk's bounds and
-strides, and solving the last two terms from divisors.
+The two theorems are needed for prime factors above 2^20. One is that a number below 2^64 is prime
+if it passes the strong test to the first twelve prime bases (Sorenson and Webster), and the other
+is Lucas's test, for longer numbers. The code is proved to carry out both tests. The theorems
+themselves are assumed, as `theorems_hold` in src/proofs/primality.stet states them, so a mistake in
+that statement would void the list above.
 
-The proof stops at the theorems, which are needed for prime factors above 2^20. One is that a number
-below 2^64 is prime if it passes the strong test to the first twelve prime bases (Sorenson and
-Webster), and the other is Lucas's test, for longer numbers. The code is proved to carry out both
-tests. The theorems themselves are assumed, as `theorems_hold` in src/proofs/primality.stet states
-them, so a mistake in that statement would void the lines above.
+**Proved outright.** The working rewrites each term exactly over a common denominator. Its total is
+the sum of those numerators, and equals the fraction.
 
-**Proved outright.**
-- The working rewrites each term exactly over a common denominator, and its total is both the sum of
-  those numerators and equal to the fraction.
-- A key is made for the fraction, N, restrictions, order and K that were typed. Each length from 1
-  to N is in just one of its rows. If its budget runs out anywhere in counting them, its last line
-  says "at least".
-- The length that a key labels is the fewest terms of all the sums that it counts, shown or not. A
-  key with an answer and no restrictions always has such a length. One with restrictions lacks it
-  only if a shorter sum exists or the search for one is recorded as stopped.
-- If the comparison's search runs out of budget anywhere, the output says "stopped by its budget".
-  The length that ran out is recorded as stopped, and counts toward no label that needs it. Each
-  length that was tried is in just one row of the summary.
-- The comparison gives a label whenever the search's record supports it, and "gentlest of up to n
-  terms" has the greatest n that it supports, unless that's 1.
-- The comparison holds only expansions of the fraction that was typed, in the order that was asked
-  for, and none twice. It has each of the search's finds, and each method's expansion under its
-  name. No sum has the name of a method that didn't give it. For a method that gave none, the reason
-  is kept.
+In a key:
+- It's made for your fraction, `--all`, `--max-denominator`, `--parts`, `--rank` and `--show`.
+- Each length from 1 to N is in just one row of the count.
+- If the budget runs out while it's counting, its last line says "at least".
+- The label "shortest" goes to the fewest terms of all the sums that it counts, shown or not.
+- If it has an answer and no restrictions, some length always gets that label. With restrictions,
+  the label is withheld only if a shorter sum exists or the search for one was stopped.
+
+In the comparison:
+- It lists only expansions of your fraction, in the order that you asked for, and none twice.
+- It lists each of the search's finds, and each method's sum under that method's name. No sum has
+  the name of a method that didn't give it. A method that gave none is listed with its reason.
+- If the search runs out of budget anywhere, the output says "stopped by its budget". No label
+  relies on a length that was stopped.
+- Each length that the search tried is in just one row of its summary.
+- A sum gets every label that the finished lengths justify. "Gentlest of up to n terms" has the
+  greatest such n, and is left out if that's 1.
 - A method's name ends in "on the rest" just when it's Engel, binary or Golomb and the fraction is 1
   or more.
 - A sum that's listed as plain "Engel" meets Engel's definition: each denominator is a multiple of
   the one before, by a factor that never falls.
 
 **Only tested.**
-- That the program ends without crashing, and how far the search gets on a budget. The proofs are
-  about the runs that finish, and a search that gave up early and said so would satisfy them. The
-  search is compared with plain exhaustive searches, on small fractions and on ones that outgrow a
-  machine word, and with the published first fractions that need 2 to 8 terms.
-- That a sum under any other method's name, including the three "on the rest", is the expansion that
-  the name stands for, and that each method stops just at its limits. Every printed name is compared
-  with its definition in test/textbook.py.
-- That each find is gentler than the one before, and that `--extra-terms` sets how far the search
-  goes.
+- That the program ends without crashing, and how far the search gets on a budget. The search is
+  compared with plain exhaustive searches, on small fractions and on ones that outgrow a machine
+  word, and with the published first fractions that need 2 to 8 terms.
+- That greedy, odd greedy, binary, Golomb and the three methods "on the rest" give the expansions
+  that their names stand for, and that each method stops just at its limits. Every printed name is
+  compared with its definition in test/textbook.py.
+- That each of the search's finds is gentler than the one before, and that `--budget` and
+  `--extra-terms` set how far it goes.
 - That the common denominator is the least one, and that memory stays in proportion to the output
   when a sum has thousands of terms.
 - That the budget bounds a key's time, that the default finishes the keys named above and settles
@@ -207,7 +212,7 @@ them, so a mistake in that statement would void the lines above.
   test/audit_key.py makes whole pages from its own plain searches, and compares them with the built
   program's. Whether a restricted key of over 4 terms has a shorter sum, and whether a budget stops
   the search for one, it takes from the comparison.
-- Which command lines are refused, and the exit codes.
+- Reading the options, which command lines are refused, and the exit codes.
 - Writing out the sums, the working and the methods' reasons, and putting each name and label beside
   its expansion or reason, and each verdict beside its lengths. test/audit.py reads the built
   program's output, and checks its sums, working, order, names, labels and summary with Python's
