@@ -49,3 +49,50 @@ README.md or NOTES.md names each of these, but each could still catch a writer o
   "stopped" and "at least", though not that the list may be the wrong hundred.
 - **No limit bounds the working, and it's on by default.** `7 --max-terms 10000 --max-digits 1000000`
   printed 868 MB, in 79 seconds and 1.7 GB of memory. Its sums alone are 1.7 MB.
+
+## 2027-01-08, a second review, at 6e6c3e7
+
+I found no wrong sum, count or label, and no panic. There is one more bug of speed, which needs
+`--budget` raised, as a stopped key advises. The code hasn't changed, so the two above are still open.
+
+### What I tried
+
+- 4,000 restricted keys, against a subset-sum table in Python: counts, sums and exit codes, and that
+  no longer answer had the label. They had up to 28 allowed denominators and `--parts` up to a
+  billion, and 210 were stopped.
+- 18,784 fractions up to 5 with `--max-denominator 24`, nine in ten of them with no answer. Each
+  finished on a tenth of the default budget. 400 keys built from known sums, with limits of 30 to
+  100, all settled their labels on the default.
+- The two-term counts for 2,085 products and powers of primes near the end of trial division.
+- Budgets up to 10^12. `1 --all 8` finishes with 151,430,544 answers, in 5 minutes and under 2 MB.
+  Also 1,000 comparisons at seven budgets each: more budget never lost "shortest" or a shorter length.
+- README.md's rough sizes for where the defaults run out, on 3,870 fractions of 3 to 28 digits. They
+  are fair.
+- About 50 odd command lines. A slow non-blocking pipe, an output file cut short, closed standard
+  output, and a full, closed or broken standard error under the label's warning. Lost output always
+  gave 101, and a lost warning changed neither the key nor its exit code.
+
+### Bug
+
+1. **A key with only 30 allowed denominators takes four minutes to finish.**
+   - Input: `unitsum 1 --all 30 --parts 720 --no-working --budget 1000000000000`. (The default budget
+     stops at 13 terms, with "at least 218,789", and names `--budget`.)
+   - Right: the same page in seconds. A plain recursion in Python lists all 676,328 answers and ranks
+     the first 100 in 1.1 seconds.
+   - Seen: the right total after 241 seconds. `1 --all 36 --parts 1440`, for the minutes of a day, had
+     printed nothing on that budget when I ended it after 9 minutes. Python lists its 21,049,559
+     answers in 35 seconds.
+   - It shows at the default budget too, on the degrees of a circle. `1 --all 24 --parts 360` stops at
+     22 terms with "at least 22,209". That is the exact total, which Python reaches in 0.04 seconds.
+
+### For the owner to decide
+
+Neither breaks a rule, and the output says "stopped" in both.
+
+- **A plainly impossible key blames the budget.** All of 1/1 to 1/100 add up to just 5.19, yet
+  `6 --all 100 --max-denominator 100` ends with "74 to 100 terms: stopped by its budget" and
+  "at least 0". A hundred times the budget took over four minutes, and only moved the 74 to 79.
+- **More budget can make the comparison's gentlest sum harsher.** For `469098/1614815`, the least
+  largest denominator on the page is 93013344 with `--budget 30000000`, and 360103745 with the
+  default, which is ten times that. It happened to 3 of 300 random fractions of five to eight
+  digits. README.md doesn't warn a writer to keep the earlier page.
