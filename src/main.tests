@@ -530,6 +530,13 @@ test "a stopped key says so, in its rows and its total" with scenarios {
   })
 }
 
+test "the default budget finishes a key for the degrees of a circle" with scenarios {
+  with_tool(() => {
+    expect count_rows("1 --all 24 --parts 360 --show 3")[17..]
+      == ["18 terms: 4", "19 terms: 1", "20 to 24 terms: none", "Total: 22,209 (3 shown)"]
+  })
+}
+
 test "a key shows 100 sums by default" with scenarios {
   with_tool(() => {
     expect count_rows("1 --all 6").last() == "Total: 2,400 (100 shown)"

@@ -1,0 +1,28 @@
+#!/usr/bin/env python3
+"""Runs the built program with its limits raised. Each run gets several times what it needs."""
+import os
+import re
+import resource
+import subprocess
+
+
+def run(arguments, seconds):
+    """Returns the page. The limit is on processor time, so a busy machine doesn't matter."""
+    print(arguments[:100], flush=True)
+    result = subprocess.run(
+        [os.environ["PROGRAM"], *arguments.split(), "--no-working"],
+        capture_output=True,
+        text=True,
+        preexec_fn=lambda: resource.setrlimit(resource.RLIMIT_CPU, (seconds, seconds)),
+    )
+    assert result.returncode >= 0, f"it was killed, with a limit of {seconds} s"
+    assert result.returncode == (0 if "\n1. " in result.stdout else 1), result.stderr
+    return result.stdout
+
+
+page = run("1 --all 30 --parts 720 --show 3 --rank denominator --budget 1000000000000", seconds=30)
+assert re.findall(r"^  \d.*: (.*)", page, re.M) == (
+    "1 none 1 5 31 203 994 3,782 11,448 27,609 53,600 84,873 110,599 119,163 106,190 77,895 46,472"
+    " 22,174 8,262 2,402 525 89 10 none"
+).split()
+assert page.endswith("  24 to 30 terms: none\n  Total: 676,328 (3 shown)\n")
