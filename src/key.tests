@@ -54,6 +54,16 @@ test "a key agrees with a plain search, as far as its budget went" (
   }
 }
 
+// All the pieces of such a bar make less than four bars.
+test "a bar's key takes steps in proportion to its answers" (share: u16) {
+  parts = each(60, 120, 144, 180, 240, 360)
+  squares = Int(share) % (4 * parts) + 1
+  answers = model.count_by_table(squares, parts)
+  settings = with_budget(20_000 + 1500 * answers)
+  key = key_of("{squares}/{parts}", 1_000_000_000, parts: parts, settings: settings)
+  expect not key.is_stopped() and key.tally.total == answers
+}
+
 test "a finished length and a stopped one don't share a row" {
   expect key_of("3/7", 9, settings: with_budget(0)).rows() == [
     Row { first: 1, last: 1, count: 0, is_stopped: false },

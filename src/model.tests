@@ -78,3 +78,17 @@ pub fn every_sum(
 }
 
 expect every_sum(3, 4, 3, 12, 0) == [[2, 6, 12], [3, 4, 6]]
+
+// Returns how many sets of different pieces of a bar of `parts` squares have `squares` in all.
+pub fn count_by_table(squares: Size, parts: Size) -> Int {
+  var ways = List.filled(squares + 1, 0)
+  ways[0] = 1
+  for piece in 1..=parts {
+    if parts % piece != 0 { continue }
+    for total in reverse piece..squares + 1 { ways[total] += ways[total - piece] }
+  }
+
+  ways[squares]
+}
+
+expect count_by_table(12, 12) == 3
