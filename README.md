@@ -103,8 +103,10 @@ ranked, shown and counted:
       Total: at least 35
 
 The default budget lasts a few seconds at most, and printing a million sums takes about five more.
-It finishes every length of any fraction with `--max-denominator 24` or `--parts 120`, and the
-248,165 answers to `1 --all 7`.
+It finishes every length of any fraction with `--max-denominator 24` or `--parts 360`, and the
+248,165 answers to `1 --all 7`. With `--budget 1000000000000`, the 676,328 answers to
+`1 --all 30 --parts 720` take about four seconds, and the 21,049,559 to `1 --all 36 --parts 1440`
+about two minutes.
 
 ### The shortest answers
 
@@ -202,10 +204,11 @@ In the comparison:
   `--extra-terms` set how far it goes.
 - That the common denominator is the least one, and that memory stays in proportion to the output
   when a sum has thousands of terms.
-- That the budget bounds a key's time, that the default finishes the keys named above and settles
-  their labels, and that memory doesn't grow with the sums that aren't shown. `--parts 120` is tried
-  on every fraction that has an answer, and `--max-denominator 24` on a sample of 400, with a
-  thirtieth of the budget.
+- That the budget bounds a key's time, that the default finishes the keys named above, and that
+  memory doesn't grow with the sums that aren't shown. `--parts 120` is tried on every fraction that
+  has an answer, and `--max-denominator 24` on a sample of 400, with a thirtieth of the budget, which
+  settles their labels too. slow/bars.py tries `--parts 360` on every fraction that has an answer.
+  The search for a shorter sum may be stopped for the larger of those.
 - That `--rank`, `--show` and `--no-working` don't change a key's labels, and that a stopped search
   for a shorter sum says so.
 - Writing out a key's title, entries, labels and counts, and the working's last line.
@@ -226,8 +229,9 @@ decides the labels and the summary. src/comparison.stet gathers the results, and
 words them.
 
 For a key, src/key.stet gives the same walk src/restrictions.stet to obey and src/tally.stet to
-count its finds and keep the first. src/shortest.stet decides the label, and src/key_page.stet
-prints the result.
+count its finds and keep the first. With `--parts`, src/stock.stet tells the walk when the pieces
+that are left can't make the rest. src/shortest.stet decides the label, and src/key_page.stet prints
+the result.
 
 To read the proofs, start at `labels_are_true` in src/comparison.stet, at `counts_are_true` and
 `shows_the_first_answers` in src/key.stet, or at `decide` in src/shortest.stet. src/proofs/ has the

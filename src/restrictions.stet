@@ -8,7 +8,8 @@ pub type Bound = Int where 1 <= it <= 1_000_000_000
 pub type Restrictions {
   pub readonly max_denominator: Bound?,
   pub readonly parts: Bound?,
-  divisors: List<Bound>,  // These are the allowed divisors of `parts`, in order, if it's given.
+  // These are the allowed divisors of `parts`, in order, if it's given.
+  pub readonly divisors: List<Bound>,
 }
   claim if @parts is some(count) {
     lists_divisors(@divisors, count, @max_denominator else count)

@@ -16,6 +16,7 @@ import ./proofs/divisibility { are_coprime, divides, gcd }
 import ./proofs/primality { theorems_hold }
 import ./proofs/splits { Split }
 import ./restrictions { Restrictions }
+import ./stock { Stock }
 import ./tally { Sum, Tally }
 import ./whole { Whole, one }
 
@@ -160,7 +161,7 @@ pub fn Walk.run(edit self, target: Rest, factors: [Factor], length: Int, cap: Wh
 
   @cap = cap
   @path.clear()
-  @descend(target, factors, length)
+  @descend(target, factors, length, Stock.of(@restrictions))
 }
 
 pub fn Walk.with_tally(budget: Budget, restrictions: Restrictions, take tally: Tally) -> Walk {
@@ -210,7 +211,7 @@ pub fn Walk.count(edit self, target: Rest, factors: [Factor], length: Int) {
   @cap = @restrictions.cap()
   @path.clear()
   proof empty_path_adds_nothing(@path)
-  @descend(target, factors, length)
+  @descend(target, factors, length, Stock.of(@restrictions))
 }
 
 pub spec fn are_distinct_from(sums: [Sum], from: Int) -> Bool {
@@ -222,12 +223,18 @@ pub spec fn are_distinct_from(sums: [Sum], from: Int) -> Bool {
 // What it costs to subtract a term and work out the next one's range.
 const steps_per_term = 12
 
-fn Walk.descend(edit self, rest: Rest, earlier_factors: [Factor], terms_left: Int) {
+fn Walk.descend(edit self, rest: Rest, earlier_factors: [Factor], terms_left: Int, pieces: Stock) {
   spec node = (old self).node(rest, terms_left)
   spec from = (old self).counted().size
 
   proved require rest.is_lowest() and terms_left >= 2 and @is_path_under_cap() and is_tidy(@path)
   proved require if theorems_hold() { are_prime_powers(earlier_factors) }
+  proved require every split: Split {
+    if every d in split.denominators { leaves_open(@path, d) and @restrictions.allow(d) } {
+      pieces.supplies(split)
+    }
+  }
+
   claim @follows(old self, old @path.size + terms_left)
   claim if succeeds { @path == old @path }
   claim if succeeds { Budget.spend never failed }
@@ -237,6 +244,10 @@ fn Walk.descend(edit self, rest: Rest, earlier_factors: [Factor], terms_left: In
 
   @budget.spend(steps_per_term, rest.b)
   in_order = @candidates_in_order(rest, terms_left) else return
+
+  // The stock's checks cost no steps, so they can only take a walk further on its budget.
+  if not pieces.might_make(rest.a, rest.b, terms_left, in_order.first) { return }
+
   factors = @factorize(rest.b, earlier_factors)
   prove every split: Split {
     if theorems_hold() and completes(split, rest, terms_left, @path, @cap) {
@@ -253,7 +264,7 @@ fn Walk.descend(edit self, rest: Rest, earlier_factors: [Factor], terms_left: In
     return
   }
 
-  var denominator = copy first
+  var denominator = copy first, untried = copy pieces
   while not last.is_below(denominator) and @can_improve_with(denominator) {
     invariant @path == old @path and @follows(old self, @path.size + terms_left)
     invariant @continues(old self) and (@tally is none or @cap == old @cap)
@@ -270,6 +281,14 @@ fn Walk.descend(edit self, rest: Rest, earlier_factors: [Factor], terms_left: In
         and node.branched_below(@counted(), from, stride.value(), denominator.value())
     }
 
+    invariant every split: Split {
+      if pieces.supplies(split) and every d in split.denominators {
+        if divides(stride.value(), d) { denominator.value() <= d }
+      } {
+        untried.supplies(split)
+      }
+    }
+
     @budget.spend(@path.size + 1, denominator)
     if can_use(denominator, @path, @restrictions) {
       @path.push(Choice { denominator, stride })
@@ -280,7 +299,8 @@ fn Walk.descend(edit self, rest: Rest, earlier_factors: [Factor], terms_left: In
         node.branch_is_new(@node(next, terms_left - 1), choice, @counted(), from)
       }
 
-      @descend(next, factors, terms_left - 1)
+      untried.remove(denominator)
+      @descend(next, factors, terms_left - 1, untried)
       spec below = self
       _ = @path.pop()
 
@@ -291,6 +311,14 @@ fn Walk.descend(edit self, rest: Rest, earlier_factors: [Factor], terms_left: In
       } by {
         @branch_covers(below, split, rest, terms_left, choice, next)
       }
+
+      prove every split: Split {
+        if theorems_hold() and @wants(split, rest, terms_left) {
+          untried.supplies(split) and in_order.lead_to(split)
+        }
+      }
+
+      if not untried.might_make(rest.a, rest.b, terms_left, in_order.first) { return }
     }
 
     prove if theorems_hold() {

@@ -123,6 +123,14 @@ proof fn parts_scale(denominators: [Int], common: Int, other: Int) {
   }
 }
 
+// Any other common multiple will do as well.
+pub proof fn Split.is_of_over(self, a: Int, b: Int, multiple: Int) {
+  require @is_of(a, b), is_common_multiple(multiple, @denominators)
+  claim parts(@denominators, multiple) * b == a * multiple
+
+  parts_scale(@denominators, @common, multiple)
+}
+
 // Puts in a term of 1/d at this place.
 pub spec fn Split.with_term(self, at: Int, d: Int) -> Split {
   require 0 <= at <= @denominators.size

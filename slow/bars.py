@@ -1,0 +1,34 @@
+#!/usr/bin/env python3
+"""Compares the counts for two large bars with a subset-sum table. It takes about ten minutes of
+processor time, so the gate doesn't run it. Run it as `PROGRAM=./unitsum slow/bars.py`."""
+import os
+import re
+import subprocess
+from collections import Counter
+from concurrent.futures import ThreadPoolExecutor
+
+
+def table(parts):
+    """Counts the sets of a bar's pieces by their squares and their number."""
+    ways = Counter({(0, 0): 1})
+    for piece in (n for n in range(1, parts + 1) if parts % n == 0):
+        ways += Counter({(squares + piece, terms + 1): n for (squares, terms), n in ways.items()})
+    return ways
+
+
+def audit(squares, parts, ways, *options):
+    arguments = f"{squares}/{parts} --all 1000 --parts {parts} --show 0".split()
+    command = [os.environ["PROGRAM"], *arguments, *options]
+    page = subprocess.run(command, capture_output=True, text=True, timeout=600).stdout
+    counts = {terms: n for (total, terms), n in ways.items() if total == squares}
+    rows = re.findall(r"^  (\d+) terms?: (\d+)$", page.replace(",", ""), re.M)
+    assert "Total" in page and "stopped" not in page, command
+    assert {int(terms): int(n) for terms, n in rows} == counts, command
+
+
+circle = table(360)
+with ThreadPoolExecutor(os.cpu_count()) as pool:
+    runs = [pool.submit(audit, 1440, 1440, table(1440), "--budget", "1000000000000")]
+    runs += [pool.submit(audit, squares, 360, circle) for squares in range(1, 4 * 360)]
+    for run in runs:
+        run.result()
