@@ -708,7 +708,24 @@ test "an answer isn't called shortest if the restrictions hide a shorter sum" wi
       Total: 1
 
     """
-  expect_output("2/7 --all 3 --max-denominator 21 --no-working", expected)
+  with_tool(() => {
+    expect run_command("2/7 --all 3 --max-denominator 21 --no-working")
+      == CommandResult { stdout: expected, stderr: forbidden("2/7 = 1/4 + 1/28") }
+  })
+}
+
+fn forbidden(sum: Str) -> Text {
+  "unitsum: no answer is labelled shortest, as your restrictions forbid a shorter sum: {sum}\n"
+}
+
+test "a key names the shorter sum, however it's shown" with scenarios {
+  view = "--rank {each("length", "denominator")} --show {each(0, 100)}{each("", " --no-working")}"
+  target = each("11/20", "22/40")
+  with_tool(() => {
+    outcome = run_command("{target} --all 6 --max-denominator 12 {view}")
+    expect outcome.exit_code == 0 and not outcome.stdout.contains("[")
+    expect outcome.stderr == forbidden("{target} = 1/2 + 1/20")
+  })
 }
 
 test "a stopped search for a shorter sum gives no label, and says so" with scenarios {
