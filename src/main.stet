@@ -121,6 +121,11 @@ fn print_comparison(target: Fraction, options: Options) -> Bool {
 
 // Returns whether it found any expansion, even if none was shown.
 fn print_key(target: Fraction, max_terms: Bound, options: Options) -> Bool {
+  // A key that has an answer never loses its label without a word.
+  claim after shortest.decide(_, _) returned verdict {
+    verdict is :length(_) | :no_answer or Log.line called or io.print_error called
+  }
+
   restrictions = Restrictions(options.max_denominator, options.parts)
   settings = key.Settings {
     order: options.rank,

@@ -18,6 +18,7 @@ NO_LABEL = (
     "unitsum: no answer is labelled shortest, as the search for a shorter sum was stopped by its"
     " budget (--budget)\n"
 )
+FORBIDDEN = "unitsum: no answer is labelled shortest, as your restrictions forbid a shorter sum: "
 
 
 def sums_in_order(rest, max_terms, least=1):
@@ -123,7 +124,17 @@ def labelled(sums, fraction, budget, max_denominator=None, parts=None, **_):
         return None, NO_LABEL
     if 2 <= fewest <= 4:
         assert is_beaten == any(sums_in_order(Fraction(fraction), fewest - 1))
-    return None if is_beaten else fewest, ""
+    return (None, FORBIDDEN) if is_beaten else (fewest, "")
+
+
+def audit_message(stderr, message, sums, fraction):
+    """Any true sum may follow FORBIDDEN, if it's shorter than all of the key's."""
+    if message == FORBIDDEN:
+        named = sorted({int(d) for d in re.findall(r"[=+] 1/(\d+)", stderr)})
+        assert sum(Fraction(1, d) for d in named) == Fraction(fraction), stderr
+        assert len(named) < min(map(len, sums))
+        message += f"{fraction} = {' + '.join(f'1/{d}' for d in named)}\n"
+    assert stderr == message
 
 
 def audit(fraction, budget=300_000_000, **options):
@@ -131,7 +142,8 @@ def audit(fraction, budget=300_000_000, **options):
     sums, result = answers(fraction, **options), run(fraction, budget=budget, **options)
     shortest, message = labelled(sums, fraction, budget, **options)
     assert result.stdout == page(sums, options["all"], shortest, fraction, **options)
-    assert result.stderr == message != NO_LABEL
+    assert message != NO_LABEL
+    audit_message(result.stderr, message, sums, fraction)
     assert result.returncode == (0 if sums else 1), result.stderr
 
 
@@ -148,7 +160,7 @@ def audit_stop(fraction, budget, **options):
     result = run(fraction, budget=budget, **options)
     shortest, message = labelled(found, fraction, budget, **options)
     assert result.stdout == page(found, finished, shortest, fraction, **options)
-    assert result.stderr == message
+    audit_message(result.stderr, message, found, fraction)
     assert result.returncode == (0 if found else 1), result.stderr
     return bool(stop)
 
@@ -172,6 +184,9 @@ for q in range(1, 13):
         audit(f"{p}/{q}", all=rng.randint(1, 4 if q < 5 else 3), **any_view())
 audit("1/1", all=5)
 audit("1/55440", all=2, show=1000)
+
+# The shorter sum on standard error mustn't be cut short, as a log would cut it.
+audit(written(Fraction(11, 20), 10**5000), all=6, max_denominator=12)
 
 # These have to finish on the default budget, so they're given a small part of it.
 for squares in range(1, 362):
