@@ -127,8 +127,10 @@ never has the label "gentlest".
 
 As in the comparison, the label means that no sum at all is shorter. So **if your restrictions forbid
 a sum that's shorter than every answer, no answer is labelled.** With `--max-denominator 21`, the
-key above loses 1/4 + 1/28, but its 3 terms still aren't the shortest way to write 2/7. Run
-`./unitsum 2/7` to see the shorter sum.
+key above loses 1/4 + 1/28, but its 3 terms still aren't the shortest way to write 2/7. A line on
+standard error gives the shorter sum, whatever the key shows, and the exit code is still 0:
+
+    unitsum: no answer is labelled shortest, as your restrictions forbid a shorter sum: 2/7 = 1/4 + 1/28
 
 To find that out, a key with `--max-denominator` or `--parts` runs the comparison's search on the
 lengths below its fewest terms. That gets a `--budget` of its own, so it never changes the counts.
@@ -158,6 +160,7 @@ denominators.
   search found with fewer terms.
 - Each sum that a key counts, shown or not, adds up to the fraction, repeats no denominator, meets
   the restrictions, and is counted once. That holds for a stopped key too.
+- If a shorter sum costs a key its label, your restrictions do forbid it.
 - A key's count for a length that isn't stopped is the true one.
 - A key shows its sums in the order that you asked for. Unless it was stopped, they are the first K
   of all the right answers. A stopped key may miss answers that would rank above those shown.
@@ -177,7 +180,8 @@ In a key:
 - If the budget runs out while it's counting, its last line says "at least".
 - The label "shortest" goes to the fewest terms of all the sums that it counts, shown or not.
 - If it has an answer and no restrictions, some length always gets that label. With restrictions,
-  the label is withheld only if a shorter sum exists or the search for one was stopped.
+  the label is withheld only if the search for a shorter sum was stopped, or found one that makes
+  your fraction with fewer terms than every counted answer. Either way, a line goes to standard error.
 
 In the comparison:
 - It lists only expansions of your fraction, in the order that you asked for, and none twice.
@@ -209,8 +213,8 @@ In the comparison:
   has an answer, and `--max-denominator 24` on a sample of 400, with a thirtieth of the budget, which
   settles their labels too. slow/bars.py tries `--parts 360` on every fraction that has an answer.
   The search for a shorter sum may be stopped for the larger of those.
-- That `--rank`, `--show` and `--no-working` don't change a key's labels, and that a stopped search
-  for a shorter sum says so.
+- That `--rank`, `--show` and `--no-working` don't change a key's labels, and what the line about a
+  missing label says, including how it writes the shorter sum.
 - Writing out a key's title, entries, labels and counts, and the working's last line.
   test/audit_key.py makes whole pages from its own plain searches, and compares them with the built
   program's. Whether a restricted key of over 4 terms has a shorter sum, and whether a budget stops

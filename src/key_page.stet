@@ -48,6 +48,15 @@ fn label(expansion: Expansion, labelled: Shortest) -> Str {
   if labelled == :length(expansion.length()) { " [shortest]" } else { "" }
 }
 
+// Returns none if the key has its label, or has no answer to put it on.
+pub fn why_unlabelled(labelled: Shortest) -> Text? {
+  match labelled {
+    :length(_) | :no_answer => none
+    :beaten(shorter) => "your restrictions forbid a shorter sum: {report.equation(shorter)}"
+    :stopped => "the search for a shorter sum was stopped by its budget (--budget)"
+  }
+}
+
 fn count_line(row: Row) -> Text { "  {report.lengths(row.first, row.last)}: {verdict(row)}" }
 
 fn verdict(row: Row) -> Text {

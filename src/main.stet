@@ -86,7 +86,7 @@ fn main() -> u8 {
   claim before key_page.print(printed, labelled, _) {
     last shortest.decide(judged, _) returned decided
       and identical(printed, judged)
-      and labelled == decided
+      and identical(labelled, decided)
   }
 
   claim after Key.of(_, _) returned _ { key_page.print called }
@@ -123,7 +123,7 @@ fn print_comparison(target: Fraction, options: Options) -> Bool {
 fn print_key(target: Fraction, max_terms: Bound, options: Options) -> Bool {
   // A key that has an answer never loses its label without a word.
   claim after shortest.decide(_, _) returned verdict {
-    verdict is :length(_) | :no_answer or Log.line called or io.print_error called
+    verdict is :length(_) | :no_answer or io.print_error called
   }
 
   restrictions = Restrictions(options.max_denominator, options.parts)
@@ -136,10 +136,9 @@ fn print_key(target: Fraction, max_terms: Bound, options: Options) -> Bool {
   answers = Key.of(Question { target, max_terms, restrictions }, settings)
   labelled = shortest.decide(answers, options.budget)
   key_page.print(answers, labelled, not options.no_working)
-  if labelled == :stopped {
-    Log.line(
-      "unitsum: no answer is labelled shortest, as the search for a shorter sum was stopped by its budget (--budget)"
-    )
+  if key_page.why_unlabelled(labelled) is some(reason) {
+    // A log line would cut a long sum short.
+    io.print_error("unitsum: no answer is labelled shortest, as {reason}")
   }
 
   answers.tally.total > 0

@@ -70,12 +70,13 @@ pub fn size_of(expansion: Expansion) -> Text {
   "{terms(expansion.length())}, largest denominator {brief(expansion.largest_denominator())}"
 }
 
+pub fn equation(expansion: Expansion) -> Text {
+  "{expansion.target} = {expansion.denominators.map(n => "1/{n}").join(" + ")}"
+}
+
 // Returns the lines of the sum and its working.
 pub fn write_out(expansion: Expansion, shows_working: Bool) -> List<Text> {
-  var lines: List<Text> = [
-    "   {expansion.target} = {expansion.denominators.map(n => "1/{n}").join(" + ")}",
-  ]
-
+  var lines: List<Text> = ["   {equation(expansion)}"]
   if shows_working and expansion.length() > 1 { lines.append(working(expansion)) }
   lines
 }

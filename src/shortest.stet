@@ -1,7 +1,7 @@
 // Decides which of a key's answers may be called shortest. As in the comparison, that takes ruling
 // out every shorter sum, even one that the key's restrictions forbid.
 import ./budget { Budget }
-import ./expansion
+import ./expansion { Expansion }
 import ./key { Key }
 import ./proofs/primality { theorems_hold }
 import ./proofs/splits { Split }
@@ -10,8 +10,8 @@ import ./search
 pub type Shortest =
   | length(Int)  // No sum has fewer terms, so the answers of this length get the label.
   | no_answer
-  | beaten   // The restrictions forbid a sum that's shorter than every answer.
-  | stopped  // The search for such a sum ran out of budget.
+  | beaten(Expansion)  // The restrictions forbid this sum, which is shorter than every answer.
+  | stopped            // The search for such a sum ran out of budget.
 
 // The search has `steps` of its own, so it takes none from the key's counts.
 pub fn decide(key: Key, steps: Size) -> Shortest {
@@ -33,18 +33,22 @@ pub fn decide(key: Key, steps: Size) -> Shortest {
 
   // The label is withheld only for these reasons.
   claim (result is :no_answer) == (counted.size == 0)
-  claim if result is :beaten {
-    any rival: Split {
-      target.has_split(rival) and every sum in counted { rival.length() < sum.denominators.size }
-    }
+  claim if result is :beaten(shorter) {
+    shorter.target == target
+      and target.has_split(shorter.split())
+      and every sum in counted { shorter.length() < sum.denominators.size }
   }
 
-  claim if result is :beaten | :stopped {
+  claim if theorems_hold() and result is :beaten(shorter) {
+    not key.question.restrictions.allow_all(shorter.split().denominators)
+  }
+
+  claim if result is :beaten(_) | :stopped {
     key.question.restrictions.max_denominator is not none
       or key.question.restrictions.parts is not none
   }
 
-  claim if Budget.spend failed _ { result is :beaten | :stopped }
+  claim if Budget.spend failed _ { result is :beaten(_) | :stopped }
 
   fewest = key.tally.fewest_terms() else return :no_answer
 
@@ -52,9 +56,9 @@ pub fn decide(key: Key, steps: Size) -> Shortest {
   if fewest == 1 or key.question.restrictions.allow_everything() { return :length(fewest) }
 
   findings = search.search(key.question.target, steps, extra_terms: 0, max_length: fewest - 1)
-  if not findings.finds.is_empty() {
-    proof expansion.every_expansion_is_a_split(findings.finds[0])
-    return :beaten
+  if findings.finds.first() is some(shorter) {
+    proof expansion.every_expansion_is_a_split(shorter)
+    return :beaten(shorter)
   }
 
   if findings.stopped.is_empty() { :length(fewest) } else { :stopped }

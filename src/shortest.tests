@@ -1,4 +1,5 @@
 import ./fraction
+import ./helpers { expansion_of }
 import ./key { Question, Settings }
 import ./model
 import ./ranking { Order }
@@ -24,10 +25,10 @@ test "a length that was stopped can still be the shortest" {
   expect key.lengths_finished == 2 and decide(key, 0) == :length(3)
 }
 
-// 2/7 = 1/4 + 1/28
 test "a shorter sum that the restrictions forbid still beats the answers" {
-  expect decide(key_of("2/7", most: 27), ample) == :beaten
-  expect decide(key_of("2/7", parts: 42), ample) == :beaten
+  shorter = expansion_of("2/7", [4, 28])
+  expect decide(key_of("2/7", most: 27), ample) == :beaten(shorter)
+  expect decide(key_of("2/7", parts: 42), ample) == :beaten(shorter)
   expect decide(key_of("2/7", most: 28), ample) == :length(2)
   expect decide(key_of("2/7", parts: 84), ample) == :length(2)
 }
@@ -49,6 +50,22 @@ test "the label agrees with a plain search, whatever the budget" (
   key_steps: u16?,
   steps: u8?,
 ) {
+  agrees_with_model(p, q, most, dozens, key_steps, steps)
+}
+
+// Few of the generated keys are beaten.
+test "the label agrees with a plain search where a shorter sum is often forbidden" {
+  agrees_with_model(each(2, 3, 6, 11), each(7, 20), each(12, 24), none, none, each(none, 60))
+}
+
+fn agrees_with_model(
+  p: Small,
+  q: Small,
+  most: Small?,
+  dozens: Small?,
+  key_steps: u16?,
+  steps: u8?,
+) {
   budget = if key_steps is some(n) { Int(n) % 1000 } else { ample }
   key = key_of("{p}/{q}", most.map(n => Bound(n)), dozens.map(n => Bound(12 * n)), budget)
   verdict = decide(key, steps.map(n => Int(n)) else ample)
@@ -57,8 +74,10 @@ test "the label agrees with a plain search, whatever the budget" (
     is_beaten = [1, 2, 3].any(n => n < row.first and model.least_largest(p, q, n) is not none)
     if verdict == :stopped {
       expect steps is not none and (most is not none or dozens is not none)
+    } else if is_beaten {
+      expect verdict is :beaten(shorter) and shorter.length() < row.first
     } else {
-      expect verdict == if is_beaten { :beaten } else { :length(row.first) }
+      expect verdict == :length(row.first)
     }
   } else {
     expect verdict == :no_answer
