@@ -537,6 +537,31 @@ test "the default budget finishes a key for the degrees of a circle" with scenar
   })
 }
 
+test "a plainly impossible key doesn't blame the budget" with scenarios {
+  (options, most) = each(("--all 100 --max-denominator 100", 100), ("--all 200", 200))
+  with_tool(() => {
+    expect count_rows("6 {options}") == ["1 to {most} terms: none", "Total: 0"]
+    expect run_command("6 {options}").exit_code == 1
+  })
+}
+
+test "a key's only answer may need every allowed piece" with scenarios {
+  expected = """
+    Answer key for 49/20: up to 9 terms, denominators up to 6, ranked by length
+
+    1. 6 terms, largest denominator 6 [shortest]
+       49/20 = 1/1 + 1/2 + 1/3 + 1/4 + 1/5 + 1/6
+
+    Count:
+      1 to 5 terms: none
+      6 terms: 1
+      7 to 9 terms: none
+      Total: 1
+
+    """
+  expect_output("49/20 --all 9 --max-denominator 6 --no-working", expected)
+}
+
 test "a key shows 100 sums by default" with scenarios {
   with_tool(() => {
     expect count_rows("1 --all 6").last() == "Total: 2,400 (100 shown)"
