@@ -1,6 +1,6 @@
 import tasks
 import ./fraction
-import ./helpers { sum_of }
+import ./helpers { nat, sum_of }
 import ./model
 
 const ample = 1 << 50
@@ -87,6 +87,35 @@ test "the restrictions rule out a huge fraction without any budget" {
 test "lengths whose least terms would add up to too much take no budget" {
   key = key_of("1/499999999", 1_000_000_000, most: 1_000_000_000, settings: with_budget(10_000))
   expect not key.is_stopped()
+}
+
+type Pieces = Int where 1 <= it <= 1000
+
+test "a fraction just above its largest pieces' sum has a finished, empty key" (count: Pieces) {
+  limits: List<(Bound, Bound?, Bound?)> = [
+    (count, none, none),
+    (count, 1_000_000_000, none),
+    (1_000_000_000, count, none),
+    (count, none, 735_134_400),
+    (1_000_000_000, count, 720_720),
+  ]
+  (max_terms, most, parts) = each(limits)
+  restrictions = Restrictions(most, parts)
+  allowed = if parts is none {
+    List.filled_by(count, i => Bound(i + 1))
+  } else {
+    copy restrictions.divisors
+  }
+
+  largest = allowed.first_items(count).map(d => nat(d))
+
+  // The excess is the least that keeps to the pieces' common denominator.
+  var common = nat(1), above = nat(1)
+  for d in largest { common = common.mul(fraction.quotient(d, d.gcd(common))) }
+  for d in largest { above = above.add(fraction.quotient(common, d)) }
+
+  key = key_of("{above}/{common}", max_terms, most, parts, with_budget(100_000))
+  expect key.rows() == [Row { first: 1, last: max_terms, count: 0, is_stopped: false }]
 }
 
 // Trying every number would take four million steps for the first term alone.
