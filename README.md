@@ -108,6 +108,11 @@ It finishes every length of any fraction with `--max-denominator 24` or `--parts
 `1 --all 30 --parts 720` take about four seconds, and the 21,049,559 to `1 --all 36 --parts 1440`
 about two minutes.
 
+If even the n largest allowed pieces add up to less than the fraction, the default budget gives "none"
+for n terms, so `6 --all 200` ends at once with "Total: 0". With `--parts`, that holds for any n.
+Otherwise it holds for up to 1,000 pieces, and a longer length may be stopped though it's impossible,
+as in `8 --all 1500`.
+
 ### The shortest answers
 
 Each answer that has the fewest terms is labelled `[shortest]`, wherever it ranks, and even in a

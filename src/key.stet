@@ -1,11 +1,12 @@
 // An answer key, which counts every expansion of each length and shows those that rank first.
 import ./budget { Budget, OutOfBudget }
 import ./fraction { Fraction }
+import ./harmonic
 import ./primes
 import ./proofs/primality { theorems_hold }
 import ./proofs/splits { Split }
 import ./ranking { Order }
-import ./restrictions { Bound, Restrictions }
+import ./restrictions { Bound, Restrictions, max_factorial }
 import ./tally { Sum, Tally, ranks_before }
 import ./walk { Rest, Walk, is_sought }
 import ./whole { one }
@@ -161,7 +162,11 @@ fn lengths_to_walk(question: Question, rest: Rest) -> (Int, Int)? {
   if allowed.rule_out(rest.b) { return none }
 
   // No term is above 1. This also keeps a about as narrow as b, whose width sets a step's cost.
-  shortest = rest.a.ceil_div(rest.b).max(whole.of(2))
+  var shortest = rest.a.ceil_div(rest.b).max(whole.of(2))
+
+  // Nor is the nth term above 1/n. A bar's pieces are smaller still, which the walk sees at once.
+  needed = harmonic.terms_to_reach(rest.a, rest.b, min(question.max_terms, max_factorial))
+  shortest = shortest.max(whole.of(needed))
 
   var longest = whole.of(question.max_terms)
   if allowed.max_terms() is some(most) { longest = longest.min(whole.of(most)) }

@@ -127,7 +127,7 @@ pub inline fn Restrictions.step(self, denominator: Whole, stride: Whole) -> Whol
 }
 
 // A factorial up to this takes well under a millisecond, so it needs no budget.
-const max_factorial = 1000
+pub const max_factorial = 1000
 
 // Whether it's plain, without factoring b, that no allowed sum has it as its denominator in lowest
 // terms. That would divide every common multiple of the allowed denominators.
@@ -151,7 +151,7 @@ pub fn Restrictions.rule_out(self, b: Whole) -> Bool {
     or (@max_denominator is some(most) and most <= max_factorial and not b.divides(factorial(most)))
 }
 
-spec fn product_up_to(n: Int) -> Int {
+pub spec fn product_up_to(n: Int) -> Int {
   claim result > 0 and every d in 1..=n { divides(d, result) }
 
   if n <= 0 { return 1 }
@@ -164,7 +164,7 @@ spec fn product_up_to(n: Int) -> Int {
   earlier * n
 }
 
-fn factorial(n: Bound) -> Whole {
+pub fn factorial(n: Bound) -> Whole {
   claim result.value() == product_up_to(n)
 
   var product = one
