@@ -4,6 +4,11 @@ import os
 import re
 import resource
 import subprocess
+import sys
+from fractions import Fraction
+
+if hasattr(sys, "set_int_max_str_digits"):
+    sys.set_int_max_str_digits(0)
 
 
 def run(arguments, seconds):
@@ -20,9 +25,21 @@ def run(arguments, seconds):
     return result.stdout
 
 
+def terms_of(name, page):
+    """Returns the length of the sum that has this name, after adding it up."""
+    target, terms = re.search(rf"^\d\. {name}: .*\n +(\S+) = (.*)", page, re.M).groups()
+    denominators = [int(term[2:]) for term in terms.split(" + ")]
+    assert denominators == sorted(set(denominators))
+    assert sum(Fraction(1, d) for d in denominators) == Fraction(target)
+    return len(denominators)
+
+
 page = run("1 --all 30 --parts 720 --show 3 --rank denominator --budget 1000000000000", seconds=30)
 assert re.findall(r"^  \d.*: (.*)", page, re.M) == (
     "1 none 1 5 31 203 994 3,782 11,448 27,609 53,600 84,873 110,599 119,163 106,190 77,895 46,472"
     " 22,174 8,262 2,402 525 89 10 none"
 ).split()
 assert page.endswith("  24 to 30 terms: none\n  Total: 676,328 (3 shown)\n")
+
+page = run("8 --max-terms 20000 --max-digits 10000000", seconds=50)
+assert terms_of("Golomb on the rest", page) == 18_280
