@@ -1,6 +1,7 @@
 #!/usr/bin/env python3
 """Runs the built program with its limits raised. Each run gets several times what it needs."""
 import os
+import random
 import re
 import resource
 import subprocess
@@ -34,6 +35,8 @@ def terms_of(name, page):
     return len(denominators)
 
 
+rng = random.Random(1)
+
 page = run("1 --all 30 --parts 720 --show 3 --rank denominator --budget 1000000000000", seconds=30)
 assert re.findall(r"^  \d.*: (.*)", page, re.M) == (
     "1 none 1 5 31 203 994 3,782 11,448 27,609 53,600 84,873 110,599 119,163 106,190 77,895 46,472"
@@ -43,3 +46,13 @@ assert page.endswith("  24 to 30 terms: none\n  Total: 676,328 (3 shown)\n")
 
 page = run("8 --max-terms 20000 --max-digits 10000000", seconds=50)
 assert terms_of("Golomb on the rest", page) == 18_280
+
+# A few megabytes of sums should take a few seconds, whether the terms are many or long. Golomb's
+# sum has as many terms as every second quotient of the continued fraction adds up to.
+for count, size in (4, 50_000), (40, 2000), (400, 100):
+    quotients = [rng.randint(size // 2, size) for _ in range(count)]
+    value = Fraction(0)
+    for quotient in reversed(quotients):
+        value = 1 / (quotient + value)
+    page = run(f"{value} --max-terms 100000 --max-digits 12000000 --budget 0", seconds=40)
+    assert terms_of("Golomb", page) == sum(quotients[1::2])
