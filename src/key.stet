@@ -8,8 +8,9 @@ import ./proofs/splits { Split }
 import ./ranking { Order }
 import ./restrictions { Bound, Restrictions, max_factorial }
 import ./tally { Sum, Tally, ranks_before }
-import ./walk { Rest, Walk, is_sought }
+import ./walk { Walk, is_sought }
 import ./whole { one }
+import ./remainder { Rest }
 
 // The exercise that was set.
 pub data Question { target: Fraction, max_terms: Bound, restrictions: Restrictions }
@@ -91,6 +92,7 @@ pub fn Key.of(question: Question, settings: Settings) -> Key {
 
   lowest = question.target.lowest_terms()
   rest = Rest { a: whole.from_nat(lowest.numerator), b: whole.from_nat(lowest.denominator) }
+
   prove every split: Split {
     question.target.has_split(split) == split.is_of(rest.a.value(), rest.b.value())
   } by {

@@ -6,8 +6,9 @@ import ./fraction { Fraction }
 import ./primes
 import ./proofs/primality { theorems_hold }
 import ./proofs/splits { Split }
-import ./walk { Rest, Walk }
+import ./walk { Walk }
 import ./whole { Whole, one }
+import ./remainder { Rest }
 
 // One length may use only a share of the budget. If it can't be settled, there's then enough left
 // to find something longer.
@@ -41,6 +42,7 @@ pub fn search(
 
   lowest = target.lowest_terms()
   rest = Rest { a: whole.from_nat(lowest.numerator), b: whole.from_nat(copy lowest.denominator) }
+
   prove every split: Split {
     if target.has_split(split) {
       split.is_of(rest.a.value(), rest.b.value())

@@ -12,18 +12,14 @@ part proofs/counting, proofs/pruning
 import ./budget { Budget }
 import ./pairs { Cursor, Pair, PairFilter, Solution, Solver }
 import ./primes { Factor, are_prime_powers, is_factorization }
-import ./proofs/divisibility { are_coprime, divides, gcd }
+import ./proofs/divisibility { are_coprime, divides }
 import ./proofs/primality { theorems_hold }
 import ./proofs/splits { Split }
 import ./restrictions { Restrictions }
 import ./stock { Stock }
 import ./tally { Sum, Tally }
 import ./whole { Whole, one }
-
-// What's left to expand, which is a/b in lowest terms.
-pub data Rest { a: Whole, b: Whole }
-
-pub spec fn Rest.is_lowest(self) -> Bool { are_coprime(@a.value(), @b.value()) }
+import ./remainder { Rest }
 
 // No later term may be a multiple of `stride` unless it's above `denominator`. That keeps the
 // denominators distinct, and means that the walk reaches each set of them only once.
@@ -569,27 +565,4 @@ Room is PairFilter {
       and is_open(@path, pair.smaller)
       and is_open(@path, pair.larger)
   }
-}
-
-// Only a divisor of what the two denominators share can cancel (Knuth, section 4.5.1).
-inline fn Rest.minus_unit(self, denominator: Whole) -> Rest {
-  spec d = denominator.value()
-  claim if @is_lowest() and @b.value() < @a.value() * d {
-    result.is_lowest()
-      and result.a.value() * (@b.value() * d) == (@a.value() * d - @b.value()) * result.b.value()
-  }
-
-  proof if @is_lowest() and @b.value() < @a.value() * d {
-    difference_is_lowest(@a.value(), @b.value(), d)
-  }
-
-  shared_part = denominator.gcd(@b.rem(denominator))
-  if shared_part == one {
-    return Rest { a: @a.mul(denominator).sub(@b), b: @b.mul(denominator) }
-  }
-
-  own_part = @b.div(shared_part)
-  numerator = @a.mul(denominator.div(shared_part)).sub(own_part)
-  canceled = shared_part.gcd(numerator.rem(shared_part))
-  Rest { a: numerator.div(canceled), b: own_part.mul(denominator.div(canceled)) }
 }

@@ -39,52 +39,6 @@ proof fn prime_powers_are_strides(split: Split, a: Int, b: Int, factors: [Factor
   }
 }
 
-// The sums that `minus_unit` does, which come to the same thing if b and d share nothing.
-proof fn difference_is_lowest(a: Int, b: Int, d: Int) {
-  spec shared_part = gcd(b, d)
-  spec numerator = a * (d / shared_part) - b / shared_part
-  spec canceled = gcd(numerator, shared_part)
-  spec below = b / shared_part * (d / canceled)
-
-  require are_coprime(a, b), d > 0, b < a * d
-
-  claim numerator > 0
-    and are_coprime(numerator / canceled, below)
-    and numerator / canceled * (b * d) == (a * d - b) * below
-
-  (own_b, own_d) = (b / shared_part, d / shared_part)
-  divisibility.canceling_leaves_coprime(b, d)
-  divisibility.coprime_to_divisor(a, b, own_b)
-  own_parts_do_not_cancel(a, own_b, own_d)
-
-  (above, kept) = (numerator / canceled, shared_part / canceled)
-  divisibility.canceling_leaves_coprime(numerator, shared_part)
-  divisibility.divides_multiple(above, canceled, numerator)
-  divisibility.coprime_to_product(above, own_b * own_d, kept)
-  divisibility.divides_multiple(canceled, kept * own_d, d)
-
-  // The new numerator shares nothing with any of these three.
-  prove below == own_b * own_d * kept
-}
-
-proof fn own_parts_do_not_cancel(a: Int, b: Int, d: Int) {
-  spec numerator = a * d - b
-
-  require are_coprime(a, b), are_coprime(b, d), numerator > 0
-
-  claim are_coprime(b * d, numerator)
-
-  with_b = gcd(numerator, b)
-  divisibility.coprime_either_way(a, b)
-  divisibility.only_one_divides_both(b, a * d, with_b)
-
-  with_d = gcd(numerator, d)
-  divisibility.gcd_divides(numerator, d)
-  divisibility.only_one_divides_both(b, d, with_d)
-
-  divisibility.coprime_to_product(numerator, b, d)
-}
-
 // A split that has this choice as its least multiple of the stride goes on down that branch.
 proof fn Walk.branch_covers(
   self,
