@@ -60,8 +60,9 @@ nothing is left, as for 3/2, and for a method that a limit stopped.
 A denominator of up to three digits usually takes a few milliseconds. From about five digits the
 budget starts to stop the search for gentler expansions, and from about eight the search for the
 shortest. From about 30 digits, or a value of about 5, raise `--max-terms` and `--max-digits` to get
-any expansion. Checking a sum takes time that grows with the square of its length, and is about two
-seconds for 100,000 terms. The working grows like that too, so leave it out of such a sum.
+any expansion. `8 --max-terms 20000 --max-digits 10000000 --no-working` takes about seven seconds, and
+has a sum of 18,280 terms. The working grows with the square of a sum's length, and no limit bounds
+it, so leave it out of a sum of thousands of terms.
 
 ## Answer keys
 
@@ -233,9 +234,9 @@ In the comparison:
 ## The code
 
 src/methods.stet has the direct methods. src/search.stet tries each length with src/walk.stet, which
-leaves the last two terms to src/pairs.stet. src/expansion.stet has the check, and src/findings.stet
-decides the labels and the summary. src/comparison.stet gathers the results, and src/report.stet
-words them.
+leaves the last two terms to src/pairs.stet. src/expansion.stet has the check, which like the walk
+takes terms off with src/remainder.stet. src/findings.stet decides the labels and the summary,
+src/comparison.stet gathers the results, and src/report.stet words them.
 
 For a key, src/key.stet gives the same walk src/restrictions.stet to obey and src/tally.stet to
 count its finds and keep the first. With `--parts`, src/stock.stet tells the walk when the pieces

@@ -1,34 +1,21 @@
 // An expansion and its working. The methods and the search only propose denominators, and nothing
 // that they propose can be printed until it has passed the check here.
 import big { Nat }
+import ./euclid
 import ./fraction { Fraction, quotient }
 import ./proofs/divisibility { divides }
-import ./proofs/splits { Split, part }
+import ./proofs/splits { Split }
+import ./remainder { Rest }
+import ./whole
 
-// The working isn't stored, since it can be thousands of times as long as the sum.
-pub type Expansion {
-  pub readonly target: Fraction,
-  pub readonly common_denominator: Nat,
-  pub readonly denominators: List<Nat>,
-}
+// The working is only made when it's shown, since it can be thousands of times as long as the sum.
+// Even its common denominator can take minutes.
+pub type Expansion { pub readonly target: Fraction, pub readonly denominators: List<Nat> }
   claim @denominators.size > 0
-  claim is_common_multiple(@common_denominator, @denominators)
-  claim adds_up(@denominators, @common_denominator, @target)
+  claim @target.has_split(split_of(@denominators))
   claim is_rising(@denominators)
 
-spec fn is_common_multiple(common: Nat, denominators: [Nat]) -> Bool {
-  common.value() > 0 and every d in denominators { divides(d.value(), common.value()) }
-}
-
-// The numerator of the sum, over the common denominator.
-spec fn sum_over(common: Nat, denominators: [Nat]) -> Int {
-  denominators.sum(d => part(d.value(), common.value()))
-}
-
-spec fn adds_up(denominators: [Nat], common: Nat, target: Fraction) -> Bool {
-  sum_over(common, denominators) * target.denominator.value()
-    == target.numerator.value() * common.value()
-}
+spec fn split_of(denominators: [Nat]) -> Split { Split.of(denominators.map(d => d.value())) }
 
 pub spec fn is_rising(denominators: [Nat]) -> Bool {
   every i in 1..denominators.size { denominators[i - 1].value() < denominators[i].value() }
@@ -39,9 +26,7 @@ pub proof fn no_denominator_repeats(expansion: Expansion, i: Int, j: Int) {
   claim expansion.denominators[i].value() < expansion.denominators[j].value()
 }
 
-pub spec fn Expansion.split(self) -> Split {
-  Split { denominators: @denominators.map(d => d.value()), common: @common_denominator.value() }
-}
+pub spec fn Expansion.split(self) -> Split { split_of(@denominators) }
 
 // So what's proved of every split is true of every expansion that passes the check.
 pub proof fn every_expansion_is_a_split(expansion: Expansion) {
@@ -56,59 +41,96 @@ pub fn Expansion.of(target: Fraction, take denominators: List<Nat>) -> Expansion
   claim if is_rising(denominators) { result.denominators == denominators }
 
   denominators.sort_with((a, b) => a.compare(b) < 0)
-
-  var common = Nat.from_u64(1)
-  for denominator in denominators {
-    common = common.mul(quotient(denominator, common.gcd(denominator)))
-  }
-
-  check(target, common, denominators) else panic("a wrong expansion of {target} was proposed")
+  check(target, denominators) else panic("a wrong expansion of {target} was proposed")
 }
 
-fn check(target: Fraction, common: Nat, take denominators: List<Nat>) -> Expansion? {
+// Takes each term off in turn. In lowest terms, what's left stays about as long as one term.
+fn check(target: Fraction, take denominators: List<Nat>) -> Expansion? {
+  spec split = split_of(old denominators)
+
   claim (result is not none)
-    == (denominators.size > 0
-      and is_common_multiple(common, denominators)
-      and adds_up(denominators, common, target)
-      and is_rising(denominators))
+    == (denominators.size > 0 and target.has_split(split) and is_rising(denominators))
   claim if result is some(checked) {
     checked.target == target and checked.denominators == denominators
   }
 
-  if denominators.is_empty() or common.is_zero() { return none }
-
-  var total = Nat.zero()
-  for i, denominator in denominators {
-    invariant total.value() == sum_over(common, denominators[..i])
-
-    if i > 0 and denominators[i - 1].compare(denominator) >= 0 { return none }
-    division = try common.div_rem(denominator)
-    if not division.remainder.is_zero() { return none }
-    total = total.add(division.quotient)
+  last = whole.from_nat(copy (try denominators.last()))
+  if denominators[0].is_zero() { return none }
+  for i in 1..denominators.size {
+    if denominators[i - 1].compare(denominators[i]) >= 0 { return none }
   }
 
-  if total.mul(target.denominator).compare(target.numerator.mul(common)) != 0 { return none }
-  Expansion { target, common_denominator: common, denominators }
+  prove splits.is_rising(split.denominators)
+  prove splits.is_common_multiple(split.common, split.denominators)
+
+  var rest = Rest.of(target)
+  for i in 0..denominators.size - 1 {
+    invariant rest.is_lowest()
+    invariant target.has_split(split) == split.ends_with(i, rest.a.value(), rest.b.value())
+
+    denominator = whole.from_nat(copy denominators[i])
+    proof split.term_leaves_more(i, rest.a.value(), rest.b.value())
+    if not rest.b.is_below(rest.a.mul(denominator)) { return none }
+    next = rest.minus_unit(denominator)
+    proof split.ending_moves_on(i, rest.a.value(), rest.b.value(), next.a.value(), next.b.value())
+    rest = next
+  }
+
+  proof split.term_leaves_more(denominators.size - 1, rest.a.value(), rest.b.value())
+  proof rest.b.equals_by_value(rest.a.mul(last))
+  if rest.a.mul(last) != rest.b { return none }
+  Expansion { target, denominators }
 }
 
 // The numerators of the terms and of their sum, over the common denominator.
-pub data Working { parts: List<Nat>, total: Nat }
+pub data Working { common: Nat, parts: List<Nat>, total: Nat }
 
 pub fn Expansion.working(self) -> Working {
-  spec common = @common_denominator.value()
+  claim result.common.value() > 0
   claim result.parts.size == @length()
-  claim every i, parts in result.parts { parts.value() * @denominators[i].value() == common }
-  claim result.total.value() == result.parts.sum(parts => parts.value())
-  claim result.total.value() * @target.denominator.value() == @target.numerator.value() * common
+  claim every i, parts in result.parts {
+    parts.value() * @denominators[i].value() == result.common.value()
+  }
 
+  claim result.total.value() == result.parts.sum(parts => parts.value())
+  claim result.total.value() * @target.denominator.value()
+    == @target.numerator.value() * result.common.value()
+
+  common = least_common_multiple(@denominators)
   var parts = List<Nat>(), total = Nat.zero()
-  for denominator in @denominators {
-    share = quotient(@common_denominator, denominator)
+  for done, denominator in @denominators {
+    invariant total.value() == splits.parts(@split().denominators[..done], common.value())
+
+    share = quotient(common, denominator)
     total = total.add(share)
     parts.push(share)
   }
 
-  Working { parts, total }
+  proof @split().is_of_over(@target.numerator.value(), @target.denominator.value(), common.value())
+  Working { common, parts, total }
+}
+
+fn least_common_multiple(numbers: [Nat]) -> Nat {
+  proved require every n in numbers { n.value() > 0 }
+  claim result.value() > 0 and every n in numbers { divides(n.value(), result.value()) }
+
+  var common = Nat.from_u64(1)
+  for done, number in numbers {
+    invariant common.value() > 0
+    invariant every i in 0..done { divides(numbers[i].value(), common.value()) }
+
+    missing = quotient(number, euclid.long_gcd(common, number))
+    proof divisibility.completes_a_multiple(common.value(), number.value())
+    prove every i in 0..done {
+      divides(numbers[i].value(), common.value() * missing.value())
+    } by {
+      divisibility.divides_product(numbers[i].value(), common.value(), missing.value())
+    }
+
+    common = common.mul(missing)
+  }
+
+  common
 }
 
 pub fn Expansion.length(self) -> Size { @denominators.size }

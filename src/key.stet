@@ -6,11 +6,11 @@ import ./primes
 import ./proofs/primality { theorems_hold }
 import ./proofs/splits { Split }
 import ./ranking { Order }
+import ./remainder { Rest }
 import ./restrictions { Bound, Restrictions, max_factorial }
 import ./tally { Sum, Tally, ranks_before }
 import ./walk { Walk, is_sought }
 import ./whole { one }
-import ./remainder { Rest }
 
 // The exercise that was set.
 pub data Question { target: Fraction, max_terms: Bound, restrictions: Restrictions }
@@ -90,18 +90,7 @@ pub fn Key.of(question: Question, settings: Settings) -> Key {
   claim result.tally.order == settings.order and result.tally.max_kept == settings.max_shown
   claim if Budget.spend failed _ { result.is_stopped() }
 
-  lowest = question.target.lowest_terms()
-  rest = Rest { a: whole.from_nat(lowest.numerator), b: whole.from_nat(lowest.denominator) }
-
-  prove every split: Split {
-    question.target.has_split(split) == split.is_of(rest.a.value(), rest.b.value())
-  } by {
-    (p, q) = (question.target.numerator.value(), question.target.denominator.value())
-    (a, b) = (rest.a.value(), rest.b.value())
-    if split.is_of(p, q) { split.is_of_equal(p, q, a, b) }
-    if split.is_of(a, b) { split.is_of_equal(a, b, p, q) }
-  }
-
+  rest = Rest.of(question.target)
   var tally = Tally(settings.order, settings.max_shown)
   if rest.a == one and question.restrictions.accept(rest.b) {
     tally.add(Sum { denominators: [rest.b] })

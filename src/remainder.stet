@@ -1,11 +1,28 @@
 // Takes unit fractions off a fraction, exactly.
+import ./fraction { Fraction }
 import ./proofs/divisibility { are_coprime, gcd }
+import ./proofs/splits { Split }
 import ./whole { Whole, one }
 
 // What's left to expand, which is a/b in lowest terms.
 pub data Rest { a: Whole, b: Whole }
 
 pub spec fn Rest.is_lowest(self) -> Bool { are_coprime(@a.value(), @b.value()) }
+
+pub fn Rest.of(target: Fraction) -> Rest {
+  claim result.is_lowest()
+  claim every split: Split {
+    target.has_split(split) == split.is_of(result.a.value(), result.b.value())
+  } by {
+    (p, q) = (target.numerator.value(), target.denominator.value())
+    (a, b) = (result.a.value(), result.b.value())
+    if split.is_of(p, q) { split.is_of_equal(p, q, a, b) }
+    if split.is_of(a, b) { split.is_of_equal(a, b, p, q) }
+  }
+
+  lowest = target.lowest_terms()
+  Rest { a: whole.from_nat(lowest.numerator), b: whole.from_nat(lowest.denominator) }
+}
 
 // Only a divisor of what the two denominators share can cancel (Knuth, section 4.5.1).
 pub inline fn Rest.minus_unit(self, denominator: Whole) -> Rest {

@@ -101,10 +101,10 @@ fn labels(expansion: Expansion, findings: Findings) -> Text {
 fn working(expansion: Expansion) -> List<Text> {
   target = "{expansion.target}"
   margin = " ".repeat("   {target}".size)
-  Working { parts, total } = expansion.working()
-  sum = "{total}/{expansion.common_denominator}"
+  Working { common, parts, total } = expansion.working()
+  sum = "{total}/{common}"
   var lines: List<Text> = [
-    "{margin} = ({parts.map(n => "{n}").join(" + ")})/{expansion.common_denominator}",
+    "{margin} = ({parts.map(n => "{n}").join(" + ")})/{common}",
     "{margin} = {sum}",
   ]
 

@@ -6,9 +6,9 @@ import ./fraction { Fraction }
 import ./primes
 import ./proofs/primality { theorems_hold }
 import ./proofs/splits { Split }
+import ./remainder { Rest }
 import ./walk { Walk }
 import ./whole { Whole, one }
-import ./remainder { Rest }
 
 // One length may use only a share of the budget. If it can't be settled, there's then enough left
 // to find something longer.
@@ -40,8 +40,7 @@ pub fn search(
   claim if Budget.spend failed _ { result.has_stop() }
   claim if not result.is_factored { result.stopped == [2] and result.lengths_tried == 2 }
 
-  lowest = target.lowest_terms()
-  rest = Rest { a: whole.from_nat(lowest.numerator), b: whole.from_nat(copy lowest.denominator) }
+  rest = Rest.of(target)
 
   prove every split: Split {
     if target.has_split(split) {
@@ -50,19 +49,13 @@ pub fn search(
         and (split.length() > 1 or (rest.a == one and split.largest() == rest.b.value()))
     }
   } by {
-    split.is_of_equal(
-      target.numerator.value(),
-      target.denominator.value(),
-      rest.a.value(),
-      rest.b.value(),
-    )
     split.short_cases(rest.a.value(), rest.b.value())
   }
 
   // One term needs no search. If it's enough, every other term would be smaller, and so less
   // gentle.
   if rest.a == one {
-    return Findings { lengths_tried: 1, finds: [Expansion.of(target, [lowest.denominator])] }
+    return Findings { lengths_tried: 1, finds: [Expansion.of(target, [rest.b.to_nat()])] }
   }
 
   if max_length == 1 { return Findings { lengths_tried: 1 } }

@@ -15,11 +15,11 @@ import ./primes { Factor, are_prime_powers, is_factorization }
 import ./proofs/divisibility { are_coprime, divides }
 import ./proofs/primality { theorems_hold }
 import ./proofs/splits { Split }
+import ./remainder { Rest }
 import ./restrictions { Restrictions }
 import ./stock { Stock }
 import ./tally { Sum, Tally }
 import ./whole { Whole, one }
-import ./remainder { Rest }
 
 // No later term may be a multiple of `stride` unless it's above `denominator`. That keeps the
 // denominators distinct, and means that the walk reaches each set of them only once.

@@ -144,6 +144,14 @@ pub proof fn canceling_leaves_coprime(a: Int, b: Int) {
   gcd_scales(a / common, b / common, common)
 }
 
+pub proof fn completes_a_multiple(a: Int, b: Int) {
+  require a > 0, b > 0
+  claim b / gcd(a, b) > 0 and divides(b, a * (b / gcd(a, b)))
+
+  canceling_leaves_coprime(a, b)
+  divides_multiple(b, a / gcd(a, b), a * (b / gcd(a, b)))
+}
+
 // Writes a divisor of m n as a divisor of m times a divisor of n.
 pub spec fn split_divisor(d: Int, m: Int, n: Int) -> (Int, Int) {
   opaque

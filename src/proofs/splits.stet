@@ -19,6 +19,26 @@ pub spec fn Split.is_of(self, a: Int, b: Int) -> Bool {
     and parts(@denominators, @common) * b == a * @common
 }
 
+pub spec fn Split.of(denominators: List<Int>) -> Split {
+  Split { denominators, common: product_of(denominators) }
+}
+
+spec fn product_of(denominators: [Int]) -> Int {
+  opaque
+
+  claim if every d in denominators { d > 0 } { is_common_multiple(result, denominators) }
+
+  last = denominators.last() else return 1
+  earlier = denominators[..denominators.size - 1]
+  so_far = product_of(earlier)
+  proof if every d in denominators { d > 0 } {
+    prove every d in earlier { divides(d, so_far * last) } by { divides_product(d, so_far, last) }
+    divides_multiple(last, so_far, so_far * last)
+  }
+
+  so_far * last
+}
+
 pub spec fn Split.length(self) -> Int { @denominators.size }
 
 pub spec fn Split.largest(self) -> Int { @denominators.last() else 0 }
@@ -82,6 +102,36 @@ pub spec fn Split.without(self, at: Int) -> Split {
 pub proof fn Split.takes_off(self, a: Int, b: Int, at: Int) {
   require @is_of(a, b), 0 <= at < @denominators.size
   claim @without(at).is_of(a * @denominators[at] - b, b * @denominators[at])
+}
+
+// Its terms from this index on add up to a/b.
+pub spec fn Split.ends_with(self, from: Int, a: Int, b: Int) -> Bool {
+  opaque
+
+  0 <= from <= @length() and parts(@denominators[from..], @common) * b == a * @common
+}
+
+// The last term is all that's left, and any other is less.
+pub proof fn Split.term_leaves_more(self, at: Int, a: Int, b: Int) {
+  require is_common_multiple(@common, @denominators), 0 <= at < @length(), b > 0
+  claim if at == @length() - 1 { @ends_with(at, a, b) == (b == a * @denominators[at]) }
+  claim if at < @length() - 1 and @ends_with(at, a, b) { b < a * @denominators[at] }
+
+  later = parts(@denominators[at + 1..], @common)
+  prove parts(@denominators[at..], @common) == part(@denominators[at], @common) + later
+  prove if at == @length() - 1 { later == 0 } else { later > 0 }
+}
+
+// Here p/q is a/b without the term at this index.
+pub proof fn Split.ending_moves_on(self, at: Int, a: Int, b: Int, p: Int, q: Int) {
+  require is_common_multiple(@common, @denominators), 0 <= at < @length(), b > 0, q > 0
+  require p * (b * @denominators[at]) == (a * @denominators[at] - b) * q
+  claim @ends_with(at, a, b) == @ends_with(at + 1, p, q)
+
+  (own, later) = (part(@denominators[at], @common), parts(@denominators[at + 1..], @common))
+  prove parts(@denominators[at..], @common) == own + later
+  prove p * b * @common == (a * @common - b * own) * q
+  prove ((own + later) * b - a * @common) * q == (later * q - p * @common) * b
 }
 
 // The largest term is less than the whole sum, and more than an equal share of it. Under a cap, it
