@@ -35,6 +35,10 @@ def terms_of(name, page):
     return len(denominators)
 
 
+def limits_reached(page):
+    return re.findall(r"\(--max-(\w+)\)", page)
+
+
 rng = random.Random(1)
 
 page = run("1 --all 30 --parts 720 --show 3 --rank denominator --budget 1000000000000", seconds=30)
@@ -56,3 +60,23 @@ for count, size in (4, 50_000), (40, 2000), (400, 100):
         value = 1 / (quotient + value)
     page = run(f"{value} --max-terms 100000 --max-digits 12000000 --budget 0", seconds=40)
     assert terms_of("Golomb", page) == sum(quotients[1::2])
+
+page = run("20 --max-terms 200000 --max-digits 10000000 --budget 0", seconds=5)
+assert page == """\
+Expansions of 20/1, ranked by length
+
+No expansion from:
+  greedy: stopped after 200,000 terms (--max-terms)
+  odd greedy: stopped after 200,000 terms (--max-terms)
+  Engel on the rest: stopped after 200,000 terms (--max-terms)
+  binary on the rest: stopped after 200,000 terms (--max-terms)
+  Golomb on the rest: stopped after 200,000 terms (--max-terms)
+
+Search:
+  1 term: ruled out
+  2 terms: stopped by its budget (--budget) while factoring the denominator, so not ruled out
+"""
+
+page = run("9 --max-terms 1000000 --max-digits 10000000", seconds=50)
+assert limits_reached(page) == ["digits", "terms", "digits", "digits", "digits"]
+assert "  odd greedy: stopped after 1,000,000 terms (--max-terms)\n" in page
