@@ -80,3 +80,17 @@ Search:
 page = run("9 --max-terms 1000000 --max-digits 10000000", seconds=50)
 assert limits_reached(page) == ["digits", "terms", "digits", "digits", "digits"]
 assert "  odd greedy: stopped after 1,000,000 terms (--max-terms)\n" in page
+
+# The time is in proportion to the limits for any value, whether its leading terms 1/1, 1/2 and so
+# on end before a limit or run into it. Here 150,000 terms have 788,895 digits, or 844,445 if odd.
+# The leading terms of a value below 12.4 are fewer than that, and long terms follow them.
+for low, high in (11, 12), (12, 12.3), (13, 30), (10**50, 10**60):
+    value = Fraction(rng.randrange(int(low * 1001), int(high * 1001)), 1001)
+    for digits, odd, plain in (
+        (788_894, "digits", "digits"),
+        (844_444, "digits", "terms"),
+        (844_445, "terms", "terms"),
+    ):
+        page = run(f"{value} --max-terms 150000 --max-digits {digits} --budget 0", seconds=20)
+        plain = plain if low >= 13 else "digits"
+        assert limits_reached(page) == [plain, odd, plain, plain, plain]
