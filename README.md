@@ -64,6 +64,9 @@ any expansion. `8 --max-terms 20000 --max-digits 10000000 --no-working` takes ab
 has a sum of 18,280 terms. The working grows with the square of a sum's length, and no limit bounds
 it, so leave it out of a sum of thousands of terms.
 
+With `--max-terms 1000000 --max-digits 10000000`, the methods take under a second to reach their limits
+for a value of 20, about five for 9, and about fifteen for 14, which has 675,213 leading terms to add up.
+
 ## Answer keys
 
 To split 3/4 into up to three different pieces, with none under a twelfth:

@@ -30,6 +30,11 @@ pub type Refusal = too_many_digits | too_many_terms | even_denominator
 // denominators.
 pub data Limits { digits: Size, terms: Size }
 
+fn Limits.spend(edit self, denominator: Nat) {
+  @terms = Size.of(@terms - 1) else fail Refusal.too_many_terms
+  @digits = Size.of(@digits - denominator.decimal().size) else fail Refusal.too_many_digits
+}
+
 pub fn expand(method: Method, target: Fraction, limits: Limits) -> Expansion {
   claim if succeeds { result.target == target }
   claim if succeeds and method == :engel and target.is_proper() {
@@ -56,9 +61,7 @@ const one = Nat.from_u64(1)
 type Draft { above: Nat, below: Nat, left: Limits, denominators: List<Nat> = [] }
 
 fn Draft.write(edit self, take denominator: Nat) {
-  @left.terms = Size.of(@left.terms - 1) else fail Refusal.too_many_terms
-  @left.digits =
-    Size.of(@left.digits - denominator.decimal().size) else fail Refusal.too_many_digits
+  @left.spend(denominator)
   @denominators.push(denominator)
 }
 
@@ -67,6 +70,53 @@ fn Draft.take_off(edit self, denominator: Nat) {
   @write(denominator)
   @above = difference(@above.mul(denominator), @below)
   @below = @below.mul(denominator)
+}
+
+// The binary places to which leading terms are rounded. Fewer would only be slower.
+const places_kept = 64
+
+// Begins the sum with those of 1/1, 1/(1 + step) and so on that surely fit, and leaves a close call
+// to the caller. Taking each off in turn would make the rest longer every time. So it counts them
+// with each rounded up, and only adds them up exactly if they're within the limits.
+fn Draft.take_leading(edit self, step: Int) {
+  claim if (old @above).value() < (old @below).value() { succeeds and self == old self }
+
+  if @above.compare(@below) < 0 { return }
+
+  unit = one.shl(places_kept)
+  room = quotient(@above.shl(places_kept), @below)
+  var count = 0, total = Nat.zero()
+  loop {
+    next = leading_term(count, step)
+    total = total.add(ceiling(unit, next))
+    if total.compare(room) > 0 { break }
+    @left.spend(next)
+    count += 1
+  }
+
+  @denominators = List.filled_by(count, at => leading_term(at, step))
+  taken = sum_of(@denominators)
+  @above = difference(@above.mul(taken.denominator), taken.numerator.mul(@below))
+  @below = @below.mul(taken.denominator)
+}
+
+fn leading_term(at: Int, step: Int) -> Nat { Nat.from_u64(u64(1 + at * step)) }
+
+// Adds up unit fractions by halves, so that few of the numbers are long.
+fn sum_of(denominators: [Nat]) -> Fraction {
+  require denominators.size > 0
+
+  if denominators is [denominator] { return Fraction { numerator: one, denominator } }
+
+  half = denominators.size / 2
+  (first, second) = (sum_of(denominators[..half]), sum_of(denominators[half..]))
+  common = first.denominator.gcd(second.denominator)
+  first_scale = quotient(second.denominator, common)
+  second_scale = quotient(first.denominator, common)
+  Fraction {
+    numerator: first.numerator.mul(first_scale).add(second.numerator.mul(second_scale)),
+    denominator: first.denominator.mul(first_scale),
+  }
 }
 
 // The least denominator above those written so far whose unit fraction fits in what's left.
@@ -78,12 +128,15 @@ fn Draft.first_fit(self) -> Nat {
 
 // Always takes the largest unit fraction that fits.
 fn Draft.greedy(edit self) {
+  @take_leading(step: 1)
   while not @above.is_zero() { @take_off(@first_fit()) }
 }
 
 // The same, with odd denominators only. Their sum always has an odd denominator too.
 fn Draft.odd_greedy(edit self) {
   if not @below.is_odd() { fail Refusal.even_denominator }
+
+  @take_leading(step: 2)
   while not @above.is_zero() {
     fit = @first_fit()
     @take_off(if fit.is_odd() { fit } else { fit.add(one) })
@@ -95,7 +148,9 @@ fn Draft.odd_greedy(edit self) {
 fn Draft.make_proper(edit self) {
   if @above.compare(@below) < 0 { return }
 
-  var next = one
+  @take_leading(step: 1)
+
+  var next = leading_term(@denominators.size, step: 1)
   while @above.mul(next).compare(@below) >= 0 {
     @take_off(next)
     next = next.add(one)

@@ -7,6 +7,7 @@ import subprocess
 import sys
 from collections import namedtuple
 from fractions import Fraction
+from itertools import product
 from math import inf, lcm, prod
 
 sys.dont_write_bytecode = True
@@ -176,10 +177,10 @@ for _ in range(300):
     limits = "--max-terms", str(rng.randrange(16)), "--max-digits", str(rng.randrange(60))
     audit(f"{rng.randrange(1, 2 * q)}/{q}", "--budget", "0", *limits)
 
-# These are at and around 1/1 + ... + 1/n, where one more leading term starts to fit. The second run
-# stops the methods among those terms.
-for n in range(1, 13):
-    leading = sum(Fraction(1, d) for d in range(1, n + 1))
+# These are at and around 1/1 + ... + 1/n, where one more leading term starts to fit, and likewise
+# for odd terms. The second run stops the methods among those terms.
+for step, n in product((1, 2), range(1, 13)):
+    leading = sum(Fraction(1, 1 + step * at) for at in range(n))
     for gap in Fraction(1, rng.randrange(2, 1000)), Fraction(1, 2**64), Fraction(1, 10**40):
         for value in leading - gap, leading, leading + gap:
             scale = rng.randrange(1, 10)
