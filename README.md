@@ -213,6 +213,8 @@ In the comparison:
 - That greedy, odd greedy, binary, Golomb and the three methods "on the rest" give the expansions
   that their names stand for, and that each method stops just at its limits. Every printed name is
   compared with its definition in test/textbook.py.
+- The times given above for raised limits, to within a wide margin, by test/speed.py and the scripts
+  in slow/, which `stet test` doesn't run. The time for 14 was only measured by hand.
 - That each of the search's finds is gentler than the one before, and that `--budget` and
   `--extra-terms` set how far it goes.
 - That the common denominator is the least one, and that memory stays in proportion to the output
@@ -242,9 +244,9 @@ takes terms off with src/remainder.stet. src/findings.stet decides the labels an
 src/comparison.stet gathers the results, and src/report.stet words them.
 
 For a key, src/key.stet gives the same walk src/restrictions.stet to obey and src/tally.stet to
-count its finds and keep the first. With `--parts`, src/stock.stet tells the walk when the pieces
-that are left can't make the rest. src/shortest.stet decides the label, and src/key_page.stet prints
-the result.
+count its finds and keep the first. src/harmonic.stet says which lengths are too short to try, and
+with `--parts`, src/stock.stet tells the walk when the pieces that are left can't make the rest.
+src/shortest.stet decides the label, and src/key_page.stet prints the result.
 
 To read the proofs, start at `labels_are_true` in src/comparison.stet, at `counts_are_true` and
 `shows_the_first_answers` in src/key.stet, or at `decide` in src/shortest.stet. src/proofs/ has the

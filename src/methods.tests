@@ -56,6 +56,18 @@ test "the limit on terms is exact" {
   expect written(:golomb, "4/5", terms: 3) fails :too_many_terms
 }
 
+// These two would run out of time if the work grew with the square of the terms.
+test "a sum of thousands of long terms is checked in seconds" {
+  set_time_limit(60s)
+  limits = Limits { digits: 10_000_000, terms: 20_000 }
+  expect expand(:golomb, fraction.parse("8"), limits).length() == 18_280
+}
+
+test "a million leading terms reach their limit in seconds" {
+  set_time_limit(60s)
+  expect written(:odd_greedy, "9", 10_000_000, 1_000_000) fails :too_many_terms
+}
+
 test "greedy takes 31/311 to a denominator of over 500 digits" {
   expansion = expand(:greedy, fraction.parse("31/311"), roomy)
   expect expansion.length() == 10
