@@ -61,11 +61,9 @@ fn check(target: Fraction, take denominators: List<Nat>) -> Expansion? {
   }
 
   prove splits.is_rising(split.denominators)
-  prove splits.is_common_multiple(split.common, split.denominators)
 
   var rest = Rest.of(target)
   for i in 0..denominators.size - 1 {
-    invariant rest.is_lowest()
     invariant target.has_split(split) == split.ends_with(i, rest.a.value(), rest.b.value())
 
     denominator = whole.from_nat(copy denominators[i])
@@ -116,9 +114,6 @@ fn least_common_multiple(numbers: [Nat]) -> Nat {
 
   var common = Nat.from_u64(1)
   for done, number in numbers {
-    invariant common.value() > 0
-    invariant every i in 0..done { divides(numbers[i].value(), common.value()) }
-
     missing = quotient(number, euclid.long_gcd(common, number))
     proof divisibility.completes_a_multiple(common.value(), number.value())
     prove every i in 0..done {

@@ -17,6 +17,8 @@ pub fn terms_to_reach(a: Whole, b: Whole, most: Bound) -> Int {
   var count = 0, total = whole.zero
   while count <= most and total.is_below(goal) {
     invariant count >= 0 and total.value() == sum_over(common.value(), count)
+
+    // Each count that has fallen short is ruled out.
     invariant every split: Split {
       if split.is_of(a.value(), b.value()) { count <= split.length() }
     }
@@ -58,6 +60,5 @@ proof fn no_parts_are_larger(denominators: [Int], own: Int, common: Int) {
 
   last = denominators.last() else return
   no_parts_are_larger(denominators[..denominators.size - 1], own, common)
-  prove last >= denominators.size
   prove splits.part(last, own) * common <= splits.part(denominators.size, common) * own
 }

@@ -13,11 +13,6 @@ pub fn Rest.of(target: Fraction) -> Rest {
   claim result.is_lowest()
   claim every split: Split {
     target.has_split(split) == split.is_of(result.a.value(), result.b.value())
-  } by {
-    (p, q) = (target.numerator.value(), target.denominator.value())
-    (a, b) = (result.a.value(), result.b.value())
-    if split.is_of(p, q) { split.is_of_equal(p, q, a, b) }
-    if split.is_of(a, b) { split.is_of_equal(a, b, p, q) }
   }
 
   lowest = target.lowest_terms()

@@ -56,10 +56,7 @@ pub fn decide(key: Key, steps: Size) -> Shortest {
   if fewest == 1 or key.question.restrictions.allow_everything() { return :length(fewest) }
 
   findings = search.search(key.question.target, steps, extra_terms: 0, max_length: fewest - 1)
-  if findings.finds.first() is some(shorter) {
-    proof expansion.every_expansion_is_a_split(shorter)
-    return :beaten(shorter)
-  }
+  if findings.finds.first() is some(shorter) { return :beaten(shorter) }
 
   if findings.stopped.is_empty() { :length(fewest) } else { :stopped }
 }

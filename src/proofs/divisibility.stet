@@ -149,7 +149,6 @@ pub proof fn completes_a_multiple(a: Int, b: Int) {
   claim b / gcd(a, b) > 0 and divides(b, a * (b / gcd(a, b)))
 
   canceling_leaves_coprime(a, b)
-  divides_multiple(b, a / gcd(a, b), a * (b / gcd(a, b)))
 }
 
 // Writes a divisor of m n as a divisor of m times a divisor of n.

@@ -119,7 +119,6 @@ pub proof fn Split.term_leaves_more(self, at: Int, a: Int, b: Int) {
 
   later = parts(@denominators[at + 1..], @common)
   prove parts(@denominators[at..], @common) == part(@denominators[at], @common) + later
-  prove if at == @length() - 1 { later == 0 } else { later > 0 }
 }
 
 // Here p/q is a/b without the term at this index.
@@ -129,8 +128,9 @@ pub proof fn Split.ending_moves_on(self, at: Int, a: Int, b: Int, p: Int, q: Int
   claim @ends_with(at, a, b) == @ends_with(at + 1, p, q)
 
   (own, later) = (part(@denominators[at], @common), parts(@denominators[at + 1..], @common))
-  prove parts(@denominators[at..], @common) == own + later
   prove p * b * @common == (a * @common - b * own) * q
+
+  // So if either ending misses its fraction, the other misses by as much.
   prove ((own + later) * b - a * @common) * q == (later * q - p * @common) * b
 }
 
