@@ -2,7 +2,8 @@
 
 ## Rules that must always hold
 
-1. Every expansion that's printed, on standard error too, adds up exactly to the fraction that I typed.
+1. Every expansion that's printed, on standard error too, adds up exactly to the fraction that I
+   typed.
 2. No denominator appears twice in an expansion.
 3. The working is right: each term is rewritten exactly over the common denominator.
 4. An expansion is called shortest only if every shorter length was ruled out, and gentlest only if
@@ -55,8 +56,8 @@
 - A key with restrictions runs the comparison's search on the lengths below its fewest terms. That
   has a `--budget` of its own, so it can't change the counts. If it's stopped without finding a
   shorter sum, there's no label, and a line on standard error says why.
-- If that search finds a shorter sum, even if it's then stopped, the key has no label of any kind, and
-  one line on standard error gives that sum, with no working.
+- If that search finds a shorter sum, even if it's then stopped, the key has no label of any kind,
+  and one line on standard error gives that sum, with no working.
 - A key's title writes D and P without commas, like every other denominator.
 - A heading or the search's summary gives just the size of a denominator of over 15 digits. The sums
   always have every digit.

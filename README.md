@@ -60,12 +60,13 @@ nothing is left, as for 3/2, and for a method that a limit stopped.
 A denominator of up to three digits usually takes a few milliseconds. From about five digits the
 budget starts to stop the search for gentler expansions, and from about eight the search for the
 shortest. From about 30 digits, or a value of about 5, raise `--max-terms` and `--max-digits` to get
-any expansion. `8 --max-terms 20000 --max-digits 10000000 --no-working` takes about seven seconds, and
-has a sum of 18,280 terms. The working grows with the square of a sum's length, and no limit bounds
-it, so leave it out of a sum of thousands of terms.
+any expansion. `8 --max-terms 20000 --max-digits 10000000 --no-working` takes about seven seconds,
+and has a sum of 18,280 terms. The working grows with the square of a sum's length, and no limit
+bounds it, so leave it out of a sum of thousands of terms.
 
-With `--max-terms 1000000 --max-digits 10000000`, the methods take under a second to reach their limits
-for a value of 20, about five for 9, and about fifteen for 14, which has 675,213 leading terms to add up.
+With `--max-terms 1000000 --max-digits 10000000`, the methods take under a second to reach their
+limits for a value of 20, about five for 9, and about fifteen for 14, which has 675,213 leading
+terms to add up.
 
 ## Answer keys
 
@@ -112,10 +113,10 @@ It finishes every length of any fraction with `--max-denominator 24` or `--parts
 `1 --all 30 --parts 720` take about four seconds, and the 21,049,559 to `1 --all 36 --parts 1440`
 about two minutes.
 
-If even the n largest allowed pieces add up to less than the fraction, the default budget gives "none"
-for n terms, so `6 --all 200` ends at once with "Total: 0". With `--parts`, that holds for any n.
-Otherwise it holds for up to 1,000 pieces, and a longer length may be stopped though it's impossible,
-as in `8 --all 1500`.
+If even the n largest allowed pieces add up to less than the fraction, the default budget gives
+"none" for n terms, so `6 --all 200` ends at once with "Total: 0". With `--parts`, that holds for
+any n. Otherwise it holds for up to 1,000 pieces, and a longer length may be stopped though it's
+impossible, as in `8 --all 1500`.
 
 ### The shortest answers
 
@@ -190,7 +191,8 @@ In a key:
 - The label "shortest" goes to the fewest terms of all the sums that it counts, shown or not.
 - If it has an answer and no restrictions, some length always gets that label. With restrictions,
   the label is withheld only if the search for a shorter sum was stopped, or found one that makes
-  your fraction with fewer terms than every counted answer. Either way, a line goes to standard error.
+  your fraction with fewer terms than every counted answer. Either way, a line goes to standard
+  error.
 
 In the comparison:
 - It lists only expansions of your fraction, in the order that you asked for, and none twice.
@@ -221,9 +223,9 @@ In the comparison:
   when a sum has thousands of terms.
 - That the budget bounds a key's time, that the default finishes the keys named above, and that
   memory doesn't grow with the sums that aren't shown. `--parts 120` is tried on every fraction that
-  has an answer, and `--max-denominator 24` on a sample of 400, with a thirtieth of the budget, which
-  settles their labels too. slow/bars.py tries `--parts 360` on every fraction that has an answer.
-  The search for a shorter sum may be stopped for the larger of those.
+  has an answer, and `--max-denominator 24` on a sample of 400, with a thirtieth of the budget,
+  which settles their labels too. slow/bars.py tries `--parts 360` on every fraction that has an
+  answer. The larger of those may lack a label, because the search for a shorter sum is stopped.
 - That `--rank`, `--show` and `--no-working` don't change a key's labels, and what the line about a
   missing label says, including how it writes the shorter sum.
 - Writing out a key's title, entries, labels and counts, and the working's last line.
