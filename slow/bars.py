@@ -1,5 +1,5 @@
 #!/usr/bin/env python3
-"""Compares the counts for two large bars with a subset-sum table. It takes about ten minutes of
+"""Compares the counts for two large bars with a subset-sum table. It takes over three minutes of
 processor time, so the gate doesn't run it. Run it as `PROGRAM=./unitsum slow/bars.py`."""
 import os
 import re
