@@ -107,6 +107,37 @@ test "--extra-terms says how far to look for something gentler" with scenarios {
   })
 }
 
+test "a gentler sum can outrank the shortest" with scenarios {
+  expected = """
+    Expansions of 3/7, ranked by largest denominator
+
+    1. search: 4 terms, largest denominator 21 [gentlest of up to 4 terms]
+       3/7 = 1/6 + 1/7 + 1/14 + 1/21
+
+    2. search: 3 terms, largest denominator 28 [shortest, gentlest of up to 3 terms]
+       3/7 = 1/4 + 1/7 + 1/28
+
+    3. Golomb: 3 terms, largest denominator 35 [shortest]
+       3/7 = 1/3 + 1/15 + 1/35
+
+    4. binary: 4 terms, largest denominator 56
+       3/7 = 1/4 + 1/8 + 1/28 + 1/56
+
+    5. Engel: 3 terms, largest denominator 84 [shortest]
+       3/7 = 1/3 + 1/12 + 1/84
+
+    6. greedy, odd greedy: 3 terms, largest denominator 231 [shortest]
+       3/7 = 1/3 + 1/11 + 1/231
+
+    Search:
+      1 to 2 terms: ruled out
+      3 terms: found one with largest denominator 28
+      4 terms: found one with largest denominator 21
+
+    """
+  expect_output("3/7 --extra-terms 1 --rank denominator --no-working", expected)
+}
+
 test "a unit fraction isn't split by the search" with scenarios {
   expected = """
     Expansions of 1/2, ranked by length
@@ -135,6 +166,30 @@ test "a stopped search says so, and nothing longer is called shortest" with scen
       "2 terms: stopped by its budget (--budget) while factoring the denominator, so not ruled out",
     ]
   })
+}
+
+test "with no budget, the methods' sums are listed without labels" with scenarios {
+  expected = """
+    Expansions of 5/31, ranked by largest denominator
+
+    1. Golomb: 5 terms, largest denominator 775
+       5/31 = 1/7 + 1/91 + 1/247 + 1/475 + 1/775
+
+    2. binary: 4 terms, largest denominator 992
+       5/31 = 1/8 + 1/32 + 1/248 + 1/992
+
+    3. Engel: 3 terms, largest denominator 1736
+       5/31 = 1/7 + 1/56 + 1/1736
+
+    4. greedy, odd greedy: 5 terms, largest denominator of 16 digits
+       5/31 = 1/7 + 1/55 + 1/3979 + 1/23744683 + 1/1127619917796295
+
+    Search:
+      1 term: ruled out
+      2 terms: stopped by its budget (--budget) while factoring the denominator, so not ruled out
+
+    """
+  expect_output("5/31 --budget 0 --rank denominator --no-working", expected)
 }
 
 test "a find that came before the stop is shortest, but not gentlest" with scenarios {

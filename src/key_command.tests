@@ -2,6 +2,13 @@
 import server/scenarios { CommandResult, run_command }
 import ./commands { expect_output, lines_under, with_tool }
 
+fn expect_no_answer(arguments: Str, stdout: Str) {
+  stderr = "unitsum: no expansion within the limits\n"
+  with_tool(() => {
+    expect run_command(arguments) == CommandResult { exit_code: 1, stdout, stderr }
+  })
+}
+
 // The answers.
 
 test "a key lists every answer, with its working" with scenarios {
@@ -145,6 +152,25 @@ test "a key's only answer may need every allowed piece" with scenarios {
   expect_output("49/20 --all 9 --max-denominator 6 --no-working", expected)
 }
 
+test "a key's heading gives only the size of a long denominator" with scenarios {
+  expected = """
+    Answer key for 1/1000000000000000003: up to 2 terms, ranked by length
+
+    1. 1 term, largest denominator of 19 digits [shortest]
+       1/1000000000000000003 = 1/1000000000000000003
+
+    2. 2 terms, largest denominator of 37 digits
+       1/1000000000000000003 = 1/1000000000000000004 + 1/1000000000000000007000000000000000012
+
+    Count:
+      1 term: 1
+      2 terms: 1
+      Total: 2
+
+    """
+  expect_output("1/1000000000000000003 --all 2 --no-working", expected)
+}
+
 test "a key with no answer gives exit code 1" with scenarios {
   expected = """
     Answer key for 3/7: up to 3 terms, denominators up to 27, ranked by length
@@ -154,11 +180,7 @@ test "a key with no answer gives exit code 1" with scenarios {
       Total: 0
 
     """
-  stderr = "unitsum: no expansion within the limits\n"
-  with_tool(() => {
-    expect run_command("3/7 --all 3 --max-denominator 27")
-      == CommandResult { exit_code: 1, stdout: expected, stderr }
-  })
+  expect_no_answer("3/7 --all 3 --max-denominator 27", expected)
 }
 
 // How many are shown.
@@ -232,6 +254,29 @@ test "a stopped key says so, in its rows and its total" with scenarios {
   })
 }
 
+test "a stopped key still shows and labels what it found" with scenarios {
+  expected = """
+    Answer key for 1/1: up to 8 terms, ranked by length
+
+    1. 1 term, largest denominator 1 [shortest]
+       1/1 = 1/1
+
+    2. 3 terms, largest denominator 6
+       1/1 = 1/2 + 1/3 + 1/6
+
+    Count:
+      1 term: 1
+      2 terms: none
+      3 terms: 1
+      4 terms: 6
+      5 terms: stopped by its budget (--budget) after finding 27
+      6 to 8 terms: stopped by its budget (--budget) after finding 0
+      Total: at least 35 (2 shown)
+
+    """
+  expect_output("1 --all 8 --budget 3000 --show 2 --no-working", expected)
+}
+
 test "the default budget finishes a key for the degrees of a circle" with scenarios {
   with_tool(() => {
     expect lines_under("Count:", "1 --all 24 --parts 360 --show 3")[17..]
@@ -245,4 +290,17 @@ test "a plainly impossible key doesn't blame the budget" with scenarios {
     expect lines_under("Count:", "6 {options}") == ["1 to {most} terms: none", "Total: 0"]
     expect run_command("6 {options}").exit_code == 1
   })
+}
+
+test "only up to 1,000 pieces are ruled out without any budget" with scenarios {
+  expected = """
+    Answer key for 8/1: up to 1,500 terms, ranked by length
+
+    Count:
+      1 to 1,000 terms: none
+      1,001 to 1,500 terms: stopped by its budget (--budget) after finding 0
+      Total: at least 0
+
+    """
+  expect_no_answer("8 --all 1500 --budget 0", expected)
 }

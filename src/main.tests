@@ -17,7 +17,7 @@ test "a bad fraction is refused" with scenarios {
   with_tool(() => {
     expect run_command("0/3") == refusal("zero isn't a sum of unit fractions")
     expect run_command("3/0") == refusal("the denominator can't be zero")
-    expect run_command("-1/3")
+    expect run_command(each("-1/3", "'1 1/2'"))
       == refusal("write the fraction as two whole numbers above zero, as in 5/121")
     expect run_command("").exit_code == 2
   })
