@@ -1,28 +1,13 @@
 import tasks
 import ./fraction
-import ./helpers { nat, sum_of }
+import ./helpers { Small, ample, key_of, nat, sum_of }
 import ./model
-
-const ample = 1 << 50
-
-fn key_of(
-  target: Str,
-  max_terms: Bound,
-  most: Bound? = none,
-  parts: Bound? = none,
-  settings: Settings = Settings { order: :length, max_shown: 3, budget: ample },
-) -> Key {
-  restrictions = Restrictions(most, parts)
-  Key.of(Question { target: fraction.parse(target), max_terms, restrictions }, settings)
-}
 
 fn with_budget(budget: Size) -> Settings { Settings { order: :length, max_shown: 3, budget } }
 
 test "the counts for 1 are the published ones (OEIS A006585)" {
   expect key_of("1", 7).rows().map(row => row.count) == [1, 0, 1, 6, 72, 2320, 245765]
 }
-
-type Small = Int where 1 <= it <= 24
 
 test "a key agrees with a plain search, as far as its budget went" (
   p: Small,

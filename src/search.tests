@@ -3,10 +3,10 @@ import ./helpers { nat, spelled }
 import ./methods { Method }
 import ./model
 
-const ample = 1_000_000_000
+const billion = 1_000_000_000
 
 fn finds(target: Str, extra_terms: Size = 0) -> List<Text> {
-  findings = search(fraction.parse(target), ample, extra_terms)
+  findings = search(fraction.parse(target), billion, extra_terms)
   expect findings.stopped == []
   findings.finds.map(find => spelled(find))
 }
@@ -21,7 +21,7 @@ test "well-known shortest expansions" {
 // These are from OEIS A097048 and A097049.
 test "the first fractions that need 2, 3, 4, 5 and 6 terms" {
   for at, target in ["2/3", "4/5", "8/11", "16/17", "77/79"] {
-    expect search(fraction.parse(target), ample, 0).finds.map(find => find.length()) == [at + 2]
+    expect search(fraction.parse(target), billion, 0).finds.map(find => find.length()) == [at + 2]
   }
 }
 
@@ -35,8 +35,8 @@ test "more terms are reported only if they're gentler" {
 test "it goes no further than its greatest length" {
   target = fraction.parse("8/11")
   expect search(target, 0, 0, 1) == Findings { lengths_tried: 1 }
-  expect search(target, ample, 0, 3) == Findings { lengths_tried: 3 }
-  expect search(target, ample, 0, each(4, 9)) == search(target, ample, 0)
+  expect search(target, billion, 0, 3) == Findings { lengths_tried: 3 }
+  expect search(target, billion, 0, each(4, 9)) == search(target, billion, 0)
 }
 
 test "a denominator that can't be factored rules out only one term" {
@@ -82,7 +82,7 @@ test "with enough budget, the first find is called shortest and the last gentles
   for q in 2..=16 {
     for p in 2..q {
       if p.gcd(q) != 1 { continue }
-      findings = search(Fraction { numerator: nat(p), denominator: nat(q) }, ample, 2)
+      findings = search(Fraction { numerator: nat(p), denominator: nat(q) }, billion, 2)
       (first, last) = (findings.finds[0], findings.finds[findings.finds.size - 1])
       expect findings.is_shortest(first)
       expect findings.gentlest_up_to(last) == first.length() + 2

@@ -1,46 +1,42 @@
-import ./fraction
-import ./helpers { expansion_of }
-import ./key { Question, Settings }
+import ./helpers { Small, ample, expansion_of, key_of }
+import ./key { Settings }
 import ./model
 import ./ranking { Order }
-import ./restrictions { Bound, Restrictions }
+import ./restrictions { Bound }
 
-const ample = 1 << 50
-
-fn key_of(target: Str, most: Bound? = none, parts: Bound? = none, budget: Size = ample) -> Key {
-  restrictions = Restrictions(most, parts)
-  question = Question { target: fraction.parse(target), max_terms: 4, restrictions }
-  Key.of(question, Settings { order: each(Order.all), max_shown: each(0, 1, 100), budget })
+// The label mustn't depend on how a key is shown, so each test runs for all of these.
+fn each_view(budget: Size = ample) -> Settings {
+  Settings { order: each(Order.all), max_shown: each(0, 1, 100), budget }
 }
 
 test "the fewest terms are shortest, whatever is shown" {
-  expect decide(key_of("3/6"), 0) == :length(1)
-  expect decide(key_of("2/7"), 0) == :length(2)
+  expect decide(key_of("3/6", 4, settings: each_view()), 0) == :length(1)
+  expect decide(key_of("2/7", 4, settings: each_view()), 0) == :length(2)
 }
 
-test "a key with no answer has no shortest" { expect decide(key_of("3"), ample) == :no_answer }
+test "a key with no answer has no shortest" {
+  expect decide(key_of("3", 4, settings: each_view()), ample) == :no_answer
+}
 
 test "a length that was stopped can still be the shortest" {
-  key = key_of("5/121", budget: 300)
+  key = key_of("5/121", 4, settings: each_view(300))
   expect key.lengths_finished == 2 and decide(key, 0) == :length(3)
 }
 
 test "a shorter sum that the restrictions forbid still beats the answers" {
   shorter = expansion_of("2/7", [4, 28])
-  expect decide(key_of("2/7", most: 27), ample) == :beaten(shorter)
-  expect decide(key_of("2/7", parts: 42), ample) == :beaten(shorter)
-  expect decide(key_of("2/7", most: 28), ample) == :length(2)
-  expect decide(key_of("2/7", parts: 84), ample) == :length(2)
+  expect decide(key_of("2/7", 4, most: 27, settings: each_view()), ample) == :beaten(shorter)
+  expect decide(key_of("2/7", 4, parts: 42, settings: each_view()), ample) == :beaten(shorter)
+  expect decide(key_of("2/7", 4, most: 28, settings: each_view()), ample) == :length(2)
+  expect decide(key_of("2/7", 4, parts: 84, settings: each_view()), ample) == :length(2)
 }
 
 test "a restricted key needs a budget only to rule out two terms or more" {
-  expect decide(key_of("1/2", parts: 12), 0) == :length(1)
-  expect decide(key_of("3/4", parts: 12), 0) == :length(2)
-  expect decide(key_of("4/5", parts: 20), 0) == :stopped
-  expect decide(key_of("4/5", parts: 20), ample) == :length(3)
+  expect decide(key_of("1/2", 4, parts: 12, settings: each_view()), 0) == :length(1)
+  expect decide(key_of("3/4", 4, parts: 12, settings: each_view()), 0) == :length(2)
+  expect decide(key_of("4/5", 4, parts: 20, settings: each_view()), 0) == :stopped
+  expect decide(key_of("4/5", 4, parts: 20, settings: each_view()), ample) == :length(3)
 }
-
-type Small = Int where 1 <= it <= 24
 
 test "the label agrees with a plain search, whatever the budget" (
   p: Small,
@@ -67,7 +63,8 @@ fn agrees_with_model(
   steps: u8?,
 ) {
   budget = if key_steps is some(n) { Int(n) % 1000 } else { ample }
-  key = key_of("{p}/{q}", most.map(n => Bound(n)), dozens.map(n => Bound(12 * n)), budget)
+  parts = dozens.map(n => Bound(12 * n))
+  key = key_of("{p}/{q}", 4, most.map(n => Bound(n)), parts, each_view(budget))
   verdict = decide(key, steps.map(n => Int(n)) else ample)
 
   if key.rows().first_where(row => row.count > 0) is some(row) {
