@@ -3,9 +3,14 @@
 processor time, so the gate doesn't run it. Run it as `PROGRAM=./unitsum slow/bars.py`."""
 import os
 import re
-import subprocess
+import sys
 from collections import Counter
 from concurrent.futures import ThreadPoolExecutor
+from pathlib import Path
+
+sys.dont_write_bytecode = True
+sys.path.append(str(Path(__file__).resolve().parent.parent / "test"))
+import program
 
 
 def table(parts):
@@ -18,12 +23,11 @@ def table(parts):
 
 def audit(squares, parts, ways, *options):
     arguments = f"{squares}/{parts} --all 1000 --parts {parts} --show 0".split()
-    command = [os.environ["PROGRAM"], *arguments, *options]
-    page = subprocess.run(command, capture_output=True, text=True, timeout=600).stdout
+    page = program.run(*arguments, *options, seconds=600).stdout
     counts = {terms: n for (total, terms), n in ways.items() if total == squares}
     rows = re.findall(r"^  (\d+) terms?: (\d+)$", page.replace(",", ""), re.M)
-    assert "Total" in page and "stopped" not in page, command
-    assert {int(terms): int(n) for terms, n in rows} == counts, command
+    assert "Total" in page and "stopped" not in page, arguments
+    assert {int(terms): int(n) for terms, n in rows} == counts, arguments
 
 
 circle = table(360)

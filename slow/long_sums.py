@@ -9,7 +9,7 @@ from pathlib import Path
 
 sys.dont_write_bytecode = True
 sys.path.append(str(Path(__file__).resolve().parent.parent / "test"))
-from timed import limits_reached, run
+from program import limits_reached, sums_page
 
 
 def terms_of(name, page):
@@ -23,9 +23,9 @@ def terms_of(name, page):
 
 rng = random.Random(1)
 
-page = run("8 --max-terms 20000 --max-digits 10000000", seconds=50)
+page = sums_page("8 --max-terms 20000 --max-digits 10000000", seconds=50)
 assert terms_of("Golomb on the rest", page) == 18_280
-page = run("15/2 --max-terms 20000 --max-digits 10000000", seconds=30)
+page = sums_page("15/2 --max-terms 20000 --max-digits 10000000", seconds=30)
 assert terms_of("Golomb on the rest", page) == 8253
 
 # A few megabytes of sums should take a few seconds, whether the terms are many or long. Golomb's
@@ -35,9 +35,9 @@ for count, size in (4, 50_000), (40, 2000), (400, 100):
     value = Fraction(0)
     for quotient in reversed(quotients):
         value = 1 / (quotient + value)
-    page = run(f"{value} --max-terms 100000 --max-digits 12000000 --budget 0", seconds=40)
+    page = sums_page(f"{value} --max-terms 100000 --max-digits 12000000 --budget 0", seconds=40)
     assert terms_of("Golomb", page) == sum(quotients[1::2])
 
-page = run("9 --max-terms 1000000 --max-digits 10000000", seconds=50)
+page = sums_page("9 --max-terms 1000000 --max-digits 10000000", seconds=50)
 assert limits_reached(page) == ["digits", "terms", "digits", "digits", "digits"]
 assert "  odd greedy: stopped after 1,000,000 terms (--max-terms)\n" in page

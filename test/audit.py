@@ -1,9 +1,7 @@
 #!/usr/bin/env python3
 """Reads what the built program prints, and checks every line of it with Python's own fractions."""
-import os
 import random
 import re
-import subprocess
 import sys
 from collections import namedtuple
 from fractions import Fraction
@@ -11,6 +9,7 @@ from itertools import product
 from math import inf, lcm, prod
 
 sys.dont_write_bytecode = True
+import program
 import textbook
 
 if hasattr(sys, "set_int_max_str_digits"):
@@ -117,9 +116,7 @@ def audit_summary(lines, entries, target, checks_labels):
 
 def audit(fraction, *options, checks_labels=False):
     """Returns the output."""
-    print(fraction[:60], *options)
-    command = [os.environ["PROGRAM"], fraction, *options]
-    run = subprocess.run(command, capture_output=True, text=True, timeout=120)
+    run = program.run(fraction, *options)
     listing, summary = run.stdout.split("\n\nSearch:\n")
     target = Fraction(fraction)
     texts = [text for text in listing.split("\n\n") if text[0].isdigit()]

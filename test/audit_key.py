@@ -1,13 +1,14 @@
 #!/usr/bin/env python3
 """Compares the built program's answer keys with pages that are made here, by plain searches."""
-import os
 import random
 import re
-import subprocess
 import sys
 from collections import Counter, defaultdict
 from fractions import Fraction
 from math import lcm, prod
+
+sys.dont_write_bytecode = True
+import program
 
 if hasattr(sys, "set_int_max_str_digits"):
     sys.set_int_max_str_digits(0)
@@ -102,9 +103,7 @@ def page(sums, finished, shortest, fraction, all, max_denominator=None, parts=No
 
 def run(fraction, **options):
     words = [f"--{name.replace('_', '-')}={value}" for name, value in options.items()]
-    print(fraction[:60], *words)
-    command = [os.environ["PROGRAM"], fraction, *words]
-    return subprocess.run(command, capture_output=True, text=True, timeout=120)
+    return program.run(fraction, *words)
 
 
 def labelled(sums, fraction, budget, max_denominator=None, parts=None, **_):

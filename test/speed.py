@@ -6,18 +6,19 @@ import sys
 from fractions import Fraction
 
 sys.dont_write_bytecode = True
-from timed import limits_reached, run
+from program import limits_reached, sums_page
 
 rng = random.Random(1)
 
-page = run("1 --all 30 --parts 720 --show 3 --rank denominator --budget 1000000000000", seconds=60)
+bar = "1 --all 30 --parts 720 --show 3 --rank denominator"
+page = sums_page(f"{bar} --budget 1000000000000", seconds=60)
 assert re.findall(r"^  \d.*: (.*)", page, re.M) == (
     "1 none 1 5 31 203 994 3,782 11,448 27,609 53,600 84,873 110,599 119,163 106,190 77,895 46,472"
     " 22,174 8,262 2,402 525 89 10 none"
 ).split()
 assert page.endswith("  24 to 30 terms: none\n  Total: 676,328 (3 shown)\n")
 
-page = run("20 --max-terms 200000 --max-digits 10000000 --budget 0", seconds=5)
+page = sums_page("20 --max-terms 200000 --max-digits 10000000 --budget 0", seconds=5)
 assert page == """\
 Expansions of 20/1, ranked by length
 
@@ -43,6 +44,6 @@ for low, high in (11, 12), (12, 12.3), (13, 30), (10**50, 10**60):
         (844_444, "digits", "terms"),
         (844_445, "terms", "terms"),
     ):
-        page = run(f"{value} --max-terms 150000 --max-digits {digits} --budget 0", seconds=20)
+        page = sums_page(f"{value} --max-terms 150000 --max-digits {digits} --budget 0", seconds=20)
         plain = plain if low >= 13 else "digits"
         assert limits_reached(page) == [plain, odd, plain, plain, plain]
