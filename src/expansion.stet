@@ -5,11 +5,10 @@ import ./euclid
 import ./fraction { Fraction, quotient }
 import ./proofs/divisibility { divides }
 import ./proofs/splits { Split }
-import ./remainder { Rest }
+import ./rest as remainder { Rest }
 import ./whole
 
-// The working is only made when it's shown, since it can be thousands of times as long as the sum.
-// Even its common denominator can take minutes.
+// Distinct unit fractions that add up to the target, by their denominators in rising order.
 pub type Expansion { pub readonly target: Fraction, pub readonly denominators: List<Nat> }
   claim @denominators.size > 0
   claim @target.has_split(split_of(@denominators))
@@ -27,11 +26,6 @@ pub proof fn no_denominator_repeats(expansion: Expansion, i: Int, j: Int) {
 }
 
 pub spec fn Expansion.split(self) -> Split { split_of(@denominators) }
-
-// So what's proved of every split is true of every expansion that passes the check.
-pub proof fn every_expansion_is_a_split(expansion: Expansion) {
-  claim expansion.target.has_split(expansion.split())
-}
 
 // Returns the expansion with these denominators, in any order. It panics if they aren't one, which
 // would be a bug in whatever proposed them.
@@ -83,6 +77,8 @@ fn check(target: Fraction, take denominators: List<Nat>) -> Expansion? {
 // The numerators of the terms and of their sum, over the common denominator.
 pub data Working { common: Nat, parts: List<Nat>, total: Nat }
 
+// An expansion doesn't store this, since it can be thousands of times as long as the sum. Even its
+// common denominator can take minutes.
 pub fn Expansion.working(self) -> Working {
   claim result.common.value() > 0
   claim result.parts.size == @length()

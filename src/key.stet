@@ -6,7 +6,7 @@ import ./primes
 import ./proofs/primality { theorems_hold }
 import ./proofs/splits { Split }
 import ./ranking { Order }
-import ./remainder { Rest }
+import ./rest as remainder { Rest }
 import ./restrictions { Bound, Restrictions, max_factorial }
 import ./tally { Sum, Tally, ranks_before }
 import ./walk { Walk, is_sought }

@@ -137,7 +137,7 @@ fn print_key(target: Fraction, max_terms: Bound, options: Options) -> Bool {
   labelled = shortest.decide(answers, options.budget)
   key_page.print(answers, labelled, not options.no_working)
   if key_page.why_unlabelled(labelled) is some(reason) {
-    // A log line would cut a long sum short.
+    // The reason may hold a sum of any length, and `io.report` would cut that short.
     io.print_error("unitsum: no answer is labelled shortest, as {reason}")
   }
 

@@ -95,7 +95,7 @@ fn Draft.take_leading(edit self, step: Int) {
   }
 
   @denominators = List.filled_by(count, at => leading_term(at, step))
-  taken = sum_of(@denominators)
+  taken = add_up_units(@denominators)
   @above = difference(@above.mul(taken.denominator), taken.numerator.mul(@below))
   @below = @below.mul(taken.denominator)
 }
@@ -103,13 +103,13 @@ fn Draft.take_leading(edit self, step: Int) {
 fn leading_term(at: Int, step: Int) -> Nat { Nat.from_u64(u64(1 + at * step)) }
 
 // Adds up unit fractions by halves, so that few of the numbers are long.
-fn sum_of(denominators: [Nat]) -> Fraction {
+fn add_up_units(denominators: [Nat]) -> Fraction {
   require denominators.size > 0
 
   if denominators is [denominator] { return Fraction { numerator: one, denominator } }
 
   half = denominators.size / 2
-  (first, second) = (sum_of(denominators[..half]), sum_of(denominators[half..]))
+  (first, second) = (add_up_units(denominators[..half]), add_up_units(denominators[half..]))
   common = first.denominator.gcd(second.denominator)
   first_scale = quotient(second.denominator, common)
   second_scale = quotient(first.denominator, common)

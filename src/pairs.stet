@@ -11,7 +11,7 @@ part proofs/numbering, proofs/solutions
 
 import big
 import ./budget { Budget }
-import ./key_table { KeyTable }
+import ./residue_table { ResidueTable }
 import ./primes { Factor, are_prime_powers, product_of }
 import ./proofs/divisibility { are_coprime, divides, divides_exactly, divides_multiple }
 import ./proofs/primality
@@ -60,7 +60,7 @@ pub trait PairFilter {
 const max_block_size = 1 << 18
 
 // Holds only scratch space, so that solving doesn't allocate.
-pub type Solver { table: KeyTable = KeyTable.new(), block: List<u64> = [] }
+pub type Solver { table: ResidueTable = ResidueTable.new(), block: List<u64> = [] }
 
 pub fn Solver.new() -> Solver { Solver {} }
 

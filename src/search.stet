@@ -6,7 +6,7 @@ import ./fraction { Fraction }
 import ./primes
 import ./proofs/primality { theorems_hold }
 import ./proofs/splits { Split }
-import ./remainder { Rest }
+import ./rest as remainder { Rest }
 import ./walk { Walk }
 import ./whole { Whole, one }
 

@@ -15,7 +15,7 @@ import ./primes { Factor, are_prime_powers, is_factorization }
 import ./proofs/divisibility { are_coprime, divides }
 import ./proofs/primality { theorems_hold }
 import ./proofs/splits { Split }
-import ./remainder { Rest }
+import ./rest as remainder { Rest }
 import ./restrictions { Restrictions }
 import ./stock { Stock }
 import ./tally { Sum, Tally }

@@ -71,7 +71,7 @@ test "five and six terms under a cap agree with a plain search" {
 }
 
 // The sum of these unit fractions, in lowest terms.
-fn sum_of(planted: [Nat]) -> Fraction {
+fn add_up(planted: [Nat]) -> Fraction {
   var above = nat(0), below = nat(1)
   for n in planted { (above, below) = (above.mul(n).add(below), below.mul(n)) }
   Fraction { numerator: above, denominator: below }.lowest_terms()
@@ -80,7 +80,7 @@ fn sum_of(planted: [Nat]) -> Fraction {
 // Like `walked`, for the sum of the planted terms, whose denominator may be too hard to factor
 // whole.
 fn walked_to(planted: [Nat], cap: Nat?) -> Nat? {
-  target = sum_of(planted)
+  target = add_up(planted)
   rest = Rest { a: whole.from_nat(target.numerator), b: whole.from_nat(target.denominator) }
 
   var walk = Walk.new(ample_budget()), known = List<Whole>(), factors = List<Factor>()
@@ -101,7 +101,7 @@ fn walked_to(planted: [Nat], cap: Nat?) -> Nat? {
 fn agrees_near(bits: Size, distances: [Int]) {
   window = List.filled_by(20, i => whole.of(2).pow(bits).sub(whole.of(16)).to_nat().add(nat(i)))
   planted = distances.map(distance => window[19 - distance])
-  Fraction { numerator, denominator } = sum_of(planted)
+  Fraction { numerator, denominator } = add_up(planted)
   for at in 16..20 {
     expect walked_to(planted, window[at])
       == model.least_largest_among(numerator, denominator, planted.size, window[..=at])
@@ -133,7 +133,7 @@ test "a stride may be longer than a word" {
   prime = nat(1).shl(64).add(nat(13))
   multiples: List<Int> = each([2, 3, 7], [3, 4, 5, 9], [4, 6, 9, 10, 15])
   planted = multiples.map(n => prime.mul(nat(n)))
-  Fraction { numerator, denominator } = sum_of(planted)
+  Fraction { numerator, denominator } = add_up(planted)
   for most in 1..=16 {
     allowed = List.filled_by(most, i => prime.mul(nat(i + 1)))
     expect walked_to(planted, prime.mul(nat(most)))

@@ -364,7 +364,7 @@ spec fn Cursor.is_before(self, place: Place) -> Bool {
       and (place.j < @inner_index or (place.j == @inner_index and place.i < @link)))
 }
 
-spec fn is_table_for(table: KeyTable, layout: Layout) -> Bool {
+spec fn is_table_for(table: ResidueTable, layout: Layout) -> Bool {
   table.is_linked()
     and table.keys.size == count_of(layout.tabled)
     and every i, key in table.keys { key == layout.tabled_key(i) }

@@ -1,10 +1,10 @@
-// Takes unit fractions off a fraction, exactly.
+// What's left of a fraction as unit fractions are taken off it.
 import ./fraction { Fraction }
 import ./proofs/divisibility { are_coprime, gcd }
 import ./proofs/splits { Split }
 import ./whole { Whole, one }
 
-// What's left to expand, which is a/b in lowest terms.
+// The fraction a/b, in lowest terms.
 pub data Rest { a: Whole, b: Whole }
 
 pub spec fn Rest.is_lowest(self) -> Bool { are_coprime(@a.value(), @b.value()) }

@@ -1,7 +1,8 @@
-// A hash table that gives the indexes at which a key appears in `keys`, from the last to the first.
+// The pair solver's hash table. Its keys are the low words of residues, and it gives the indexes at
+// which one appears in `keys`, from the last to the first.
 
 // A link is one more than an index, and 0 ends a chain. Call `link_keys` after changing `keys`.
-pub type KeyTable {
+pub type ResidueTable {
   pub keys: List<u64> = [],
   heads: List<u32> = [],
   links: List<u32> = [],
@@ -10,9 +11,9 @@ pub type KeyTable {
 
 type Shift = Int where 0 <= it < 64
 
-pub fn KeyTable.new() -> KeyTable { KeyTable {} }
+pub fn ResidueTable.new() -> ResidueTable { ResidueTable {} }
 
-pub spec fn KeyTable.is_linked(self) -> Bool {
+pub spec fn ResidueTable.is_linked(self) -> Bool {
   opaque
 
   @keys.size <= @links.size
@@ -30,7 +31,7 @@ spec fn is_link(keys: [u64], shift: Shift, link: Int, slot: Int, end: Int) -> Bo
 // Most lookups miss, and they're only quick if most buckets are empty.
 const spare_hash_bits = 3
 
-pub fn KeyTable.link_keys(edit self) {
+pub fn ResidueTable.link_keys(edit self) {
   claim @is_linked() and @keys == old @keys
 
   hash_bits = u64(@keys.size).bit_width() + spare_hash_bits
@@ -51,7 +52,7 @@ pub fn KeyTable.link_keys(edit self) {
 inline fn bucket(key: u64, shift: Shift) -> u64 { (key *% 0x9e37_79b9_7f4a_7c15) >> shift }
 
 // Returns the link to the last place that has this key.
-pub inline fn KeyTable.last_link_to(self, key: u64) -> Size {
+pub inline fn ResidueTable.last_link_to(self, key: u64) -> Size {
   proved require @is_linked()
   claim is_last_before(@keys, key, result, @keys.size)
 
@@ -59,7 +60,7 @@ pub inline fn KeyTable.last_link_to(self, key: u64) -> Size {
 }
 
 // Returns the link to the last place before `at` that has the same key.
-pub inline fn KeyTable.link_before(self, at: Size) -> Size {
+pub inline fn ResidueTable.link_before(self, at: Size) -> Size {
   proved require @is_linked()
   claim at < @keys.size and is_last_before(@keys, @keys[at], result, at)
 
@@ -72,7 +73,7 @@ pub spec fn is_last_before(keys: [u64], key: u64, link: Int, end: Int) -> Bool {
     and every i in link..end { keys[i] != key }
 }
 
-inline fn KeyTable.follow(self, start: u32, key: u64) -> Size {
+inline fn ResidueTable.follow(self, start: u32, key: u64) -> Size {
   proved require @is_linked() and is_link(@keys, @shift, start, bucket(key, @shift), start)
   claim is_last_before(@keys, key, result, start)
 
