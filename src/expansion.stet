@@ -1,9 +1,8 @@
 // An expansion and its working. The methods and the search only propose denominators, and nothing
 // that they propose can be printed until it has passed the check here.
 import big { Nat }
-import ./euclid
-import ./fraction { Fraction, quotient }
-import ./proofs/divisibility { divides }
+import ./arithmetic { least_common_multiple, quotient }
+import ./fraction { Fraction }
 import ./proofs/splits { Split }
 import ./rest as remainder { Rest }
 import ./whole
@@ -102,26 +101,6 @@ pub fn Expansion.working(self) -> Working {
 
   proof @split().is_of_over(@target.numerator.value(), @target.denominator.value(), common.value())
   Working { common, parts, total }
-}
-
-fn least_common_multiple(numbers: [Nat]) -> Nat {
-  proved require every n in numbers { n.value() > 0 }
-  claim result.value() > 0 and every n in numbers { divides(n.value(), result.value()) }
-
-  var common = Nat.from_u64(1)
-  for done, number in numbers {
-    missing = quotient(number, euclid.long_gcd(common, number))
-    proof divisibility.completes_a_multiple(common.value(), number.value())
-    prove every i in 0..done {
-      divides(numbers[i].value(), common.value() * missing.value())
-    } by {
-      divisibility.divides_product(numbers[i].value(), common.value(), missing.value())
-    }
-
-    common = common.mul(missing)
-  }
-
-  common
 }
 
 pub fn Expansion.length(self) -> Size { @denominators.size }

@@ -1,6 +1,7 @@
 // The fraction that is to be expanded.
 import big { Nat }
 import system
+import ./arithmetic { one, quotient }
 import ./euclid
 import ./proofs/divisibility { are_coprime, canceling_leaves_coprime }
 import ./proofs/splits { Split }
@@ -60,10 +61,19 @@ pub fn Fraction.lowest_terms(self) -> Fraction {
   Fraction { numerator: quotient(@numerator, common), denominator: quotient(@denominator, common) }
 }
 
-// Divides, and rounds down.
-pub fn quotient(dividend: Nat, divisor: Nat) -> Nat {
-  require not divisor.is_zero()
-  claim result.value() == dividend.value() / divisor.value()
+// Adds up unit fractions by halves, so that few of the numbers are long.
+pub fn add_up_units(denominators: [Nat]) -> Fraction {
+  require denominators.size > 0
 
-  (dividend.div_rem(divisor) else panic("the divisor isn't zero")).quotient
+  if denominators is [denominator] { return Fraction { numerator: one, denominator } }
+
+  half = denominators.size / 2
+  (first, second) = (add_up_units(denominators[..half]), add_up_units(denominators[half..]))
+  common = first.denominator.gcd(second.denominator)
+  first_scale = quotient(second.denominator, common)
+  second_scale = quotient(first.denominator, common)
+  Fraction {
+    numerator: first.numerator.mul(first_scale).add(second.numerator.mul(second_scale)),
+    denominator: first.denominator.mul(first_scale),
+  }
 }

@@ -1,7 +1,8 @@
 // Sums of the largest unit fractions: 1/1 + 1/2 + 1/3 and so on.
+import ./arithmetic { factorial }
 import ./proofs/divisibility { divides }
 import ./proofs/splits { Split }
-import ./restrictions { Bound, factorial }
+import ./restrictions { Bound }
 import ./whole { Whole }
 
 // Returns how many of them it takes to reach a/b, or `most` + 1 if `most` don't. No sum of fewer

@@ -1,4 +1,5 @@
 // An answer key, which counts every expansion of each length and shows those that rank first.
+import ./arithmetic { max_factorial }
 import ./budget { Budget, OutOfBudget }
 import ./fraction { Fraction }
 import ./harmonic
@@ -7,7 +8,7 @@ import ./proofs/primality { theorems_hold }
 import ./proofs/splits { Split }
 import ./ranking { Order }
 import ./rest as remainder { Rest }
-import ./restrictions { Bound, Restrictions, max_factorial }
+import ./restrictions { Bound, Restrictions }
 import ./tally { Sum, Tally, ranks_before }
 import ./walk { Walk, is_sought }
 import ./whole { one }

@@ -1,5 +1,5 @@
 import tasks
-import ./fraction
+import ./arithmetic { quotient }
 import ./helpers { Small, ample, key_of, nat, sum_of }
 import ./model
 
@@ -96,8 +96,8 @@ test "a fraction just above its largest pieces' sum has a finished, empty key" (
 
   // The excess is the least that keeps to the pieces' common denominator.
   var common = nat(1), above = nat(1)
-  for d in largest { common = common.mul(fraction.quotient(d, d.gcd(common))) }
-  for d in largest { above = above.add(fraction.quotient(common, d)) }
+  for d in largest { common = common.mul(quotient(d, d.gcd(common))) }
+  for d in largest { above = above.add(quotient(common, d)) }
 
   key = key_of("{above}/{common}", max_terms, most, parts, with_budget(100_000))
   expect key.rows() == [Row { first: 1, last: max_terms, count: 0, is_stopped: false }]

@@ -1,7 +1,8 @@
 // The methods that write a fraction down directly, with no search.
 import big { Nat }
+import ./arithmetic { ceiling, difference, one, quotient }
 import ./expansion { Expansion, is_rising }
-import ./fraction { Fraction, quotient }
+import ./fraction { Fraction, add_up_units }
 import ./proofs/divisibility { divides, divides_multiple }
 
 pub type Method = greedy | odd_greedy | engel | binary | golomb
@@ -55,8 +56,6 @@ pub fn expand(method: Method, target: Fraction, limits: Limits) -> Expansion {
   Expansion.of(target, draft.denominators)
 }
 
-const one = Nat.from_u64(1)
-
 // The denominators that have been written, and the fraction above/below that a method works on.
 type Draft { above: Nat, below: Nat, left: Limits, denominators: List<Nat> = [] }
 
@@ -101,23 +100,6 @@ fn Draft.take_leading(edit self, step: Int) {
 }
 
 fn leading_term(at: Int, step: Int) -> Nat { Nat.from_u64(u64(1 + at * step)) }
-
-// Adds up unit fractions by halves, so that few of the numbers are long.
-fn add_up_units(denominators: [Nat]) -> Fraction {
-  require denominators.size > 0
-
-  if denominators is [denominator] { return Fraction { numerator: one, denominator } }
-
-  half = denominators.size / 2
-  (first, second) = (add_up_units(denominators[..half]), add_up_units(denominators[half..]))
-  common = first.denominator.gcd(second.denominator)
-  first_scale = quotient(second.denominator, common)
-  second_scale = quotient(first.denominator, common)
-  Fraction {
-    numerator: first.numerator.mul(first_scale).add(second.numerator.mul(second_scale)),
-    denominator: first.denominator.mul(first_scale),
-  }
-}
 
 // The least denominator above those written so far whose unit fraction fits in what's left.
 fn Draft.first_fit(self) -> Nat {
@@ -237,16 +219,4 @@ fn Draft.golomb(edit self) {
     lower = next
     @above = difference(@above, gap)
   }
-}
-
-fn difference(larger: Nat, smaller: Nat) -> Nat {
-  larger.checked_sub(smaller) else panic("a method took more than was left")
-}
-
-fn ceiling(dividend: Nat, divisor: Nat) -> Nat {
-  claim (result.value() - 1) * divisor.value()
-    < dividend.value()
-    <= result.value() * divisor.value()
-
-  quotient(difference(dividend.add(divisor), one), divisor)
 }

@@ -1,7 +1,8 @@
 // Which denominators a key may use.
+import ./arithmetic { factorial, max_factorial, product_up_to }
 import ./proofs/divisibility { are_coprime, divides }
 import ./proofs/splits { Split }
-import ./whole { Whole, one }
+import ./whole { Whole }
 
 pub type Bound = Int where 1 <= it <= 1_000_000_000
 
@@ -126,9 +127,6 @@ pub inline fn Restrictions.step(self, denominator: Whole, stride: Whole) -> Whol
   whole.of(next).ceil_div(stride).mul(stride)
 }
 
-// A factorial up to this takes well under a millisecond, so it needs no budget.
-pub const max_factorial = 1000
-
 // Whether it's plain, without factoring b, that no allowed sum has it as its denominator in lowest
 // terms. That would divide every common multiple of the allowed denominators.
 pub fn Restrictions.rule_out(self, b: Whole) -> Bool {
@@ -149,26 +147,4 @@ pub fn Restrictions.rule_out(self, b: Whole) -> Bool {
 
   (@parts is some(count) and not b.divides(whole.of(count)))
     or (@max_denominator is some(most) and most <= max_factorial and not b.divides(factorial(most)))
-}
-
-pub spec fn product_up_to(n: Int) -> Int {
-  claim result > 0 and every d in 1..=n { divides(d, result) }
-
-  if n <= 0 { return 1 }
-  earlier = product_up_to(n - 1)
-  prove every d in 1..n { divides(d, earlier * n) } by {
-    divisibility.divides_product(d, earlier, n)
-  }
-
-  divisibility.divides_multiple(n, earlier, earlier * n)
-  earlier * n
-}
-
-pub fn factorial(n: Bound) -> Whole {
-  claim result.value() == product_up_to(n)
-
-  var product = one
-  for factor in 1..n + 1 { product = product.mul(whole.of(factor)) }
-
-  product
 }

@@ -18,7 +18,7 @@ test "both restrictions apply together" {
 }
 
 test "a step skips what can't divide the parts" {
-  expect Restrictions(none, 60).step(whole.of(30), one) == whole.of(60)
+  expect Restrictions(none, 60).step(whole.of(30), whole.one) == whole.of(60)
   expect Restrictions(none, 60).step(whole.of(12), whole.of(4)) == whole.of(16)
   expect Restrictions(60, none).step(whole.of(30), whole.of(3)) == whole.of(33)
 }
