@@ -1,5 +1,4 @@
 // An answer key, which counts every expansion of each length and shows those that rank first.
-import ./arithmetic { max_factorial }
 import ./budget { Budget, OutOfBudget }
 import ./fraction { Fraction }
 import ./harmonic
@@ -157,7 +156,7 @@ fn lengths_to_walk(question: Question, rest: Rest) -> (Int, Int)? {
   var shortest = rest.a.ceil_div(rest.b).max(whole.of(2))
 
   // Nor is the nth term above 1/n. A bar's pieces are smaller still, which the walk sees at once.
-  needed = harmonic.terms_to_reach(rest.a, rest.b, min(question.max_terms, max_factorial))
+  needed = harmonic.terms_to_reach(rest.a, rest.b, question.max_terms)
   shortest = shortest.max(whole.of(needed))
 
   var longest = whole.of(question.max_terms)

@@ -3,6 +3,7 @@ import big { Nat }
 import ./arithmetic { ceiling, difference, one, quotient }
 import ./expansion { Expansion, is_rising }
 import ./fraction { Fraction, add_up_units }
+import ./harmonic { leading_term }
 import ./proofs/divisibility { divides, divides_multiple }
 
 pub type Method = greedy | odd_greedy | engel | binary | golomb
@@ -71,35 +72,20 @@ fn Draft.take_off(edit self, denominator: Nat) {
   @below = @below.mul(denominator)
 }
 
-// The binary places to which leading terms are rounded. Fewer would only be slower.
-const places_kept = 64
-
 // Begins the sum with those of 1/1, 1/(1 + step) and so on that surely fit, and leaves a close call
-// to the caller. Taking each off in turn would make the rest longer every time. So it counts them
-// with each rounded up, and only adds them up exactly if they're within the limits.
+// to the caller. Taking each off in turn would make the rest longer every time, so it counts them
+// first, and only adds them up if they're within the limits.
 fn Draft.take_leading(edit self, step: Int) {
   claim if (old @above).value() < (old @below).value() { succeeds and self == old self }
 
   if @above.compare(@below) < 0 { return }
 
-  unit = one.shl(places_kept)
-  room = quotient(@above.shl(places_kept), @below)
-  var count = 0, total = Nat.zero()
-  loop {
-    next = leading_term(count, step)
-    total = total.add(ceiling(unit, next))
-    if total.compare(room) > 0 { break }
-    @left.spend(next)
-    count += 1
-  }
-
+  count = harmonic.terms_that_fit(@above, @below, step, next => @left.spend(next))
   @denominators = List.filled_by(count, at => leading_term(at, step))
   taken = add_up_units(@denominators)
   @above = difference(@above.mul(taken.denominator), taken.numerator.mul(@below))
   @below = @below.mul(taken.denominator)
 }
-
-fn leading_term(at: Int, step: Int) -> Nat { Nat.from_u64(u64(1 + at * step)) }
 
 // The least denominator above those written so far whose unit fraction fits in what's left.
 fn Draft.first_fit(self) -> Nat {
