@@ -3,6 +3,7 @@ import big { Nat }
 import ./expansion { Expansion }
 import ./fraction { Fraction }
 import ./proofs/splits { Split }
+import ./rows { Row, covers }
 
 // The search tries each length in turn, and looks for an expansion that's gentler than any that it
 // has already found. So a length that it finished with no find has none of those.
@@ -122,60 +123,19 @@ pub proof fn shortest_matches_the_summary(findings: Findings, expansion: Expansi
     == every length in 1..expansion.length() { findings.outcome(length) is :ruled_out }
 }
 
-// The lengths from `first` to `last` all had this outcome.
-pub data Row { first: Int, last: Int, outcome: Outcome }
-
-pub spec fn Row.is_stopped(self) -> Bool { @outcome is :stopped | :found_then_stopped(_) }
+pub spec fn Outcome.is_stopped(self) -> Bool { self is :stopped | :found_then_stopped(_) }
 
 // Each length that had a find or was stopped gets a row, and so does each run of the others.
-pub fn Findings.summary(self) -> List<Row> {
-  claim covers(result, @lengths_tried)
+pub fn Findings.summary(self) -> List<Row<Outcome>> {
+  claim covers(result, 1, @lengths_tried)
   claim every row in result {
     every length in row.first..=row.last { @outcome(length) == row.outcome }
   }
 
   claim if @has_stop() {
-    any row in result { row.is_stopped() }
+    any row in result { row.outcome.is_stopped() }
   }
 
-  var rows = List<Row>(), first = 1
-  while first <= @lengths_tried {
-    invariant every length in @stopped {
-      if 1 <= length < first {
-        any row in rows { row.is_stopped() }
-      }
-    }
-
-    last = @end_of_row(first)
-    rows.push(Row { first, last, outcome: @outcome(first) })
-    first = last + 1
-  }
-
-  rows
-}
-
-// A large fraction rules out millions of lengths, so this doesn't look at each.
-fn Findings.end_of_row(self, first: Int) -> Int {
-  require first <= @lengths_tried
-  claim first <= result <= @lengths_tried
-  claim result == first or every length in @stopped { not first <= length <= result }
-  claim result == first or every find in @finds { not first <= find.length() <= result }
-
-  var last = @lengths_tried
-  for length in @stopped {
-    if length >= first { last = min(last, length - 1) }
-  }
-
-  for find in @finds {
-    if find.length() >= first { last = min(last, find.length() - 1) }
-  }
-
-  max(first, last)
-}
-
-// The rows have each length from 1 to `most` once, in order.
-spec fn covers(rows: [Row], most: Int) -> Bool {
-  (rows.last()?.last else 0) == most and every i, row in rows {
-    row.first <= row.last and row.first == if i == 0 { 1 } else { rows[i - 1].last + 1 }
-  }
+  alone = @stopped.map(length => Int(length)) + @finds.map(find => Int(find.length()))
+  rows.group(1, @lengths_tried, alone, length => @outcome(length))
 }

@@ -8,6 +8,7 @@ import ./proofs/splits { Split }
 import ./ranking { Order }
 import ./rest as remainder { Rest }
 import ./restrictions { Bound, Restrictions }
+import ./rows { Row, covers }
 import ./tally { Sum, Tally, ranks_before }
 import ./walk { Walk, is_sought }
 import ./whole { one }
@@ -52,14 +53,16 @@ pub type Key {
   }
 
 // If a row isn't stopped, its count is the size of a list that has each answer of that length once.
-pub proof fn counts_are_true(key: Key, row: Row, length: Int, other: Split) {
+pub proof fn counts_are_true(key: Key, row: Row<Count>, length: Int, other: Split) {
   spec answers = key.tally.counted.filter(sum => sum.denominators.size == length)
 
   require theorems_hold(), key.rows().has(row), row.first <= length <= row.last
 
-  claim row.count == answers.size and answers.all_distinct(sum => sum.values())
+  claim row.outcome.found == answers.size and answers.all_distinct(sum => sum.values())
   claim every sum in answers { key.question.is_answered_by(sum) }
-  claim if not row.is_stopped and key.question.has_answer(other) and other.length() == length {
+  claim if not row.outcome.is_stopped
+      and key.question.has_answer(other)
+      and other.length() == length {
     any sum in answers { sum.values() == other.denominators }
   }
 }
@@ -168,48 +171,26 @@ fn lengths_to_walk(question: Question, rest: Rest) -> (Int, Int)? {
 
 pub fn Key.is_stopped(self) -> Bool { @lengths_finished < @question.max_terms }
 
-// Each length from `first` to `last` had this many finds.
-pub data Row { first: Int, last: Int, count: Int, is_stopped: Bool }
+// How many sums of one length were found.
+pub data Count { found: Int, is_stopped: Bool }
 
 // Each length that had a find gets a row, and so does each run of the others that ended alike.
-pub fn Key.rows(self) -> List<Row> {
-  claim covers(result, @question.max_terms)
+pub fn Key.rows(self) -> List<Row<Count>> {
+  claim covers(result, 1, @question.max_terms)
   claim every row in result {
     every length in row.first..=row.last {
-      row.count == @tally.counted.count(sum => sum.denominators.size == length)
-        and row.is_stopped == (length > @lengths_finished)
+      row.outcome.found == @tally.counted.count(sum => sum.denominators.size == length)
+        and row.outcome.is_stopped == (length > @lengths_finished)
     }
   }
 
-  var rows = List<Row>(), first = 1
-  while first <= @question.max_terms {
-    last = @end_of_row(first)
-    count = @tally.count_of_length(first)
-    rows.push(Row { first, last, count, is_stopped: first > @lengths_finished })
-    first = last + 1
-  }
-
-  rows
+  alone = @tally.counts.keys()
+  finished = rows.group(1, @lengths_finished, alone, length => @count_of(length))
+  stopped =
+    rows.group(@lengths_finished + 1, @question.max_terms, alone, length => @count_of(length))
+  finished + stopped
 }
 
-// There may be a billion lengths, so this doesn't look at each.
-fn Key.end_of_row(self, first: Int) -> Int {
-  require first <= @question.max_terms
-  claim first <= result <= @question.max_terms
-    and (first > @lengths_finished) == (result > @lengths_finished)
-  claim result == first or every length in first..=result { not @tally.counts.has(length) }
-
-  var last = if first <= @lengths_finished { @lengths_finished } else { Int(@question.max_terms) }
-  for length, _ in @tally.counts {
-    if length >= first { last = min(last, length - 1) }
-  }
-
-  max(first, last)
-}
-
-// The rows have each length from 1 to `most` once, in order.
-spec fn covers(rows: [Row], most: Int) -> Bool {
-  (rows.last()?.last else 0) == most and every i, row in rows {
-    row.first <= row.last and row.first == if i == 0 { 1 } else { rows[i - 1].last + 1 }
-  }
+fn Key.count_of(self, length: Int) -> Count {
+  Count { found: @tally.count_of_length(length), is_stopped: length > @lengths_finished }
 }

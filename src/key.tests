@@ -6,7 +6,7 @@ import ./model
 fn with_budget(budget: Size) -> Settings { Settings { order: :length, max_shown: 3, budget } }
 
 test "the counts for 1 are the published ones (OEIS A006585)" {
-  expect key_of("1", 7).rows().map(row => row.count) == [1, 0, 1, 6, 72, 2320, 245765]
+  expect key_of("1", 7).rows().map(row => row.outcome.found) == [1, 0, 1, 6, 72, 2320, 245765]
 }
 
 test "a key agrees with a plain search, as far as its budget went" (
@@ -26,7 +26,12 @@ test "a key agrees with a plain search, as far as its budget went" (
   for row in key.rows() {
     for length in row.first..=row.last {
       sums = model.every_sum(p, q, length, most, parts else 0)
-      expect if row.is_stopped { row.count <= sums.size } else { row.count == sums.size }
+      expect if row.outcome.is_stopped {
+        row.outcome.found <= sums.size
+      } else {
+        row.outcome.found == sums.size
+      }
+
       answers.append(sums)
     }
   }
@@ -51,8 +56,8 @@ test "a bar's key takes steps in proportion to its answers" (share: u16) {
 
 test "a finished length and a stopped one don't share a row" {
   expect key_of("3/7", 9, settings: with_budget(0)).rows() == [
-    Row { first: 1, last: 1, count: 0, is_stopped: false },
-    Row { first: 2, last: 9, count: 0, is_stopped: true },
+    Row { first: 1, last: 1, outcome: Count { found: 0, is_stopped: false } },
+    Row { first: 2, last: 9, outcome: Count { found: 0, is_stopped: true } },
   ]
 }
 
@@ -100,7 +105,8 @@ test "a fraction just above its largest pieces' sum has a finished, empty key" (
   for d in largest { above = above.add(quotient(common, d)) }
 
   key = key_of("{above}/{common}", max_terms, most, parts, with_budget(100_000))
-  expect key.rows() == [Row { first: 1, last: max_terms, count: 0, is_stopped: false }]
+  expect key.rows()
+    == [Row { first: 1, last: max_terms, outcome: Count { found: 0, is_stopped: false } }]
 }
 
 // Trying every number would take four million steps for the first term alone.

@@ -1,7 +1,8 @@
 // Prints an answer key.
 import ./expansion { Expansion }
-import ./key { Key, Row }
+import ./key { Count, Key }
 import ./report
+import ./rows { Row }
 import ./shortest { Shortest }
 
 // There may be millions of entries, so each is printed as soon as it's worded.
@@ -57,17 +58,19 @@ pub fn why_unlabelled(labelled: Shortest) -> Text? {
   }
 }
 
-fn count_line(row: Row) -> Text { "  {report.lengths(row.first, row.last)}: {verdict(row)}" }
+fn count_line(row: Row<Count>) -> Text {
+  "  {report.lengths(row.first, row.last)}: {verdict(row.outcome)}"
+}
 
-fn verdict(row: Row) -> Text {
-  claim result.starts_with("stopped by its budget") == row.is_stopped
+fn verdict(count: Count) -> Text {
+  claim result.starts_with("stopped by its budget") == count.is_stopped
 
-  count = row.count.with_commas()
-  if row.is_stopped {
-    return "stopped by its budget (--budget) after finding {count}"
+  found = count.found.with_commas()
+  if count.is_stopped {
+    return "stopped by its budget (--budget) after finding {found}"
   }
 
-  if row.count == 0 { "none" } else { count }
+  if count.found == 0 { "none" } else { found }
 }
 
 fn total_line(key: Key, shown: Size) -> Text {

@@ -3,10 +3,11 @@ import big { Nat }
 import ./budget { Budget }
 import ./comparison { Comparison, Settings }
 import ./expansion { Expansion, Working }
-import ./findings { Findings, Outcome, Row }
+import ./findings { Findings, Outcome }
 import ./fraction { Fraction }
 import ./methods { Limits, Refusal }
 import ./ranking { Entry, Order }
+import ./rows { Row }
 
 pub data Report { text: Text, has_expansion: Bool }
 
@@ -119,8 +120,8 @@ fn summarize(findings: Findings) -> Text {
   "Search:\n{lines.join("\n")}"
 }
 
-fn summary_line(row: Row, is_factored: Bool) -> Text {
-  claim if row.is_stopped() { result.contains("stopped by its budget") }
+fn summary_line(row: Row<Outcome>, is_factored: Bool) -> Text {
+  claim if row.outcome.is_stopped() { result.contains("stopped by its budget") }
 
   "  {lengths(row.first, row.last)}: {verdict(row.outcome, is_factored)}"
 }

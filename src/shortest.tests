@@ -67,7 +67,7 @@ fn agrees_with_model(
   key = key_of("{p}/{q}", 4, most.map(n => Bound(n)), parts, each_view(budget))
   verdict = decide(key, steps.map(n => Int(n)) else ample)
 
-  if key.rows().first_where(row => row.count > 0) is some(row) {
+  if key.rows().first_where(row => row.outcome.found > 0) is some(row) {
     is_beaten = [1, 2, 3].any(n => n < row.first and model.least_largest(p, q, n) is not none)
     if verdict == :stopped {
       expect steps is not none and (most is not none or dozens is not none)
