@@ -243,7 +243,7 @@ In the comparison:
 src/methods.stet has the direct methods. src/search.stet tries each length with src/walk.stet, which
 leaves the last two terms to src/pairs.stet. src/expansion.stet has the check, which like the walk
 takes terms off with src/rest.stet. src/findings.stet decides the labels and the summary,
-src/comparison.stet gathers the results, and src/report.stet words them.
+src/comparison.stet gathers the results, and src/comparison_page.stet words them.
 
 For a key, src/key.stet gives the same walk src/restrictions.stet to obey and src/tally.stet to
 count its finds and keep the first. src/harmonic.stet says which lengths are too short to try, and

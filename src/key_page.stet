@@ -1,9 +1,9 @@
 // Prints an answer key.
 import ./expansion { Expansion }
 import ./key { Count, Key }
-import ./report
 import ./rows { Row }
 import ./shortest { Shortest }
+import ./wording { budget_stop }
 
 // There may be millions of entries, so each is printed as soon as it's worded.
 pub fn print(key: Key, labelled: Shortest, shows_working: Bool) {
@@ -27,19 +27,19 @@ pub fn print(key: Key, labelled: Shortest, shows_working: Bool) {
 
 fn title(key: Key) -> Text {
   question = key.question
-  var clauses: List<Text> = ["up to {report.terms(question.max_terms)}"]
+  var clauses: List<Text> = ["up to {wording.terms(question.max_terms)}"]
   if question.restrictions.max_denominator is some(most) {
     clauses.push("denominators up to {most}")
   }
 
   if question.restrictions.parts is some(parts) { clauses.push("denominators dividing {parts}") }
   clauses.push("ranked by {key.tally.order.title}")
-  "Answer key for {report.with_lowest_terms(question.target)}: {clauses.join(", ")}"
+  "Answer key for {wording.with_lowest_terms(question.target)}: {clauses.join(", ")}"
 }
 
 fn entry(rank: Int, expansion: Expansion, labelled: Shortest, shows_working: Bool) -> Text {
-  heading = "{rank}. {report.size_of(expansion)}{label(expansion, labelled)}"
-  "{heading}\n{report.write_out(expansion, shows_working).join("\n")}\n"
+  heading = "{rank}. {wording.size_of(expansion)}{label(expansion, labelled)}"
+  "{heading}\n{wording.write_out(expansion, shows_working).join("\n")}\n"
 }
 
 fn label(expansion: Expansion, labelled: Shortest) -> Str {
@@ -53,22 +53,20 @@ fn label(expansion: Expansion, labelled: Shortest) -> Str {
 pub fn why_unlabelled(labelled: Shortest) -> Text? {
   match labelled {
     :length(_) | :no_answer => none
-    :beaten(shorter) => "your restrictions forbid a shorter sum: {report.equation(shorter)}"
-    :stopped => "the search for a shorter sum was stopped by its budget (--budget)"
+    :beaten(shorter) => "your restrictions forbid a shorter sum: {wording.equation(shorter)}"
+    :stopped => "the search for a shorter sum was {budget_stop}"
   }
 }
 
 fn count_line(row: Row<Count>) -> Text {
-  "  {report.lengths(row.first, row.last)}: {verdict(row.outcome)}"
+  wording.row_line(row.first, row.last, verdict(row.outcome))
 }
 
 fn verdict(count: Count) -> Text {
   claim result.starts_with("stopped by its budget") == count.is_stopped
 
   found = count.found.with_commas()
-  if count.is_stopped {
-    return "stopped by its budget (--budget) after finding {found}"
-  }
+  if count.is_stopped { return "{budget_stop} after finding {found}" }
 
   if count.found == 0 { "none" } else { found }
 }

@@ -5,12 +5,12 @@
 import cli
 import io
 import ./comparison
+import ./comparison_page
 import ./fraction { Fraction }
 import ./key { Key, Question }
 import ./key_page
 import ./methods
 import ./ranking { Order }
-import ./report
 import ./restrictions { Bound, Restrictions }
 import ./shortest
 
@@ -55,17 +55,17 @@ Options is cli.Cli {
 
 fn main() -> u8 {
   // It compares the fraction that was typed, in the order that was asked for, and prints that.
-  claim before report.compare(target, settings, _) {
+  claim before comparison_page.compare(target, settings, _) {
     any cli.read<Options>(_, _, _, _, _) returned options {
       settings.order == options.rank and fraction.parse(options.fraction) == target
     }
   }
 
   claim before Console.print(text) {
-    Key.of called or (last report.compare returned output and text == output.text)
+    Key.of called or (last comparison_page.compare returned output and text == output.text)
   }
 
-  claim after report.compare(_, _, _) returned output { Console.print(output.text) called }
+  claim after comparison_page.compare(_, _, _) returned output { Console.print(output.text) called }
 
   // With --all, it answers the question that was typed instead, and prints that key.
   claim before Key.of(question, settings) {
@@ -114,7 +114,7 @@ fn print_comparison(target: Fraction, options: Options) -> Bool {
     extra_terms: options.extra_terms else default_extra_terms,
   }
 
-  output = report.compare(target, settings, not options.no_working)
+  output = comparison_page.compare(target, settings, not options.no_working)
   Console.print(output.text)
   output.has_expansion
 }

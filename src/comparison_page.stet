@@ -1,17 +1,17 @@
-// Words the comparison of a fraction's expansions, and the pieces that a key shares with it.
-import big { Nat }
+// Words the comparison of a fraction's expansions.
 import ./budget { Budget }
 import ./comparison { Comparison, Settings }
-import ./expansion { Expansion, Working }
+import ./expansion { Expansion }
 import ./findings { Findings, Outcome }
 import ./fraction { Fraction }
 import ./methods { Limits, Refusal }
 import ./ranking { Entry, Order }
 import ./rows { Row }
+import ./wording { brief, budget_stop, size_of, terms, with_lowest_terms, write_out }
 
-pub data Report { text: Text, has_expansion: Bool }
+pub data Page { text: Text, has_expansion: Bool }
 
-pub fn compare(target: Fraction, settings: Settings, shows_working: Bool) -> Report {
+pub fn compare(target: Fraction, settings: Settings, shows_working: Bool) -> Page {
   // It describes each entry of this fraction's ranking in turn, and nothing else.
   claim last Comparison.of returned made and describe.calls.size == made.entries.size
   claim before describe(rank, entry, findings, _) {
@@ -39,16 +39,11 @@ pub fn compare(target: Fraction, settings: Settings, shows_working: Bool) -> Rep
 
   paragraphs.push(summarize(compared.findings))
 
-  Report { text: paragraphs.join("\n\n"), has_expansion: not compared.entries.is_empty() }
+  Page { text: paragraphs.join("\n\n"), has_expansion: not compared.entries.is_empty() }
 }
 
 fn heading(target: Fraction, order: Order) -> Text {
   "Expansions of {with_lowest_terms(target)}, ranked by {order.title}"
-}
-
-pub fn with_lowest_terms(target: Fraction) -> Text {
-  lowest = target.lowest_terms()
-  if lowest == target { "{target}" } else { "{target} = {lowest}" }
 }
 
 fn explain(refusal: Refusal, limits: Limits) -> Text {
@@ -65,21 +60,6 @@ fn describe(rank: Int, entry: Entry, findings: Findings, shows_working: Bool) ->
   var lines = write_out(expansion, shows_working)
   lines.insert(0, title)
   lines.join("\n")
-}
-
-pub fn size_of(expansion: Expansion) -> Text {
-  "{terms(expansion.length())}, largest denominator {brief(expansion.largest_denominator())}"
-}
-
-pub fn equation(expansion: Expansion) -> Text {
-  "{expansion.target} = {expansion.denominators.map(n => "1/{n}").join(" + ")}"
-}
-
-// Returns the lines of the sum and its working.
-pub fn write_out(expansion: Expansion, shows_working: Bool) -> List<Text> {
-  var lines: List<Text> = ["   {equation(expansion)}"]
-  if shows_working and expansion.length() > 1 { lines.append(working(expansion)) }
-  lines
 }
 
 fn labels(expansion: Expansion, findings: Findings) -> Text {
@@ -99,20 +79,6 @@ fn labels(expansion: Expansion, findings: Findings) -> Text {
   if earned.is_empty() { "" } else { " [{earned.join(", ")}]" }
 }
 
-fn working(expansion: Expansion) -> List<Text> {
-  target = "{expansion.target}"
-  margin = " ".repeat("   {target}".size)
-  Working { common, parts, total } = expansion.working()
-  sum = "{total}/{common}"
-  var lines: List<Text> = [
-    "{margin} = ({parts.map(n => "{n}").join(" + ")})/{common}",
-    "{margin} = {sum}",
-  ]
-
-  if sum != target { lines.push("{margin} = {target}") }
-  lines
-}
-
 fn summarize(findings: Findings) -> Text {
   claim if findings.has_stop() { result.contains("stopped by its budget") }
 
@@ -123,11 +89,7 @@ fn summarize(findings: Findings) -> Text {
 fn summary_line(row: Row<Outcome>, is_factored: Bool) -> Text {
   claim if row.outcome.is_stopped() { result.contains("stopped by its budget") }
 
-  "  {lengths(row.first, row.last)}: {verdict(row.outcome, is_factored)}"
-}
-
-pub fn lengths(first: Int, last: Int) -> Text {
-  if first == last { terms(last) } else { "{first.with_commas()} to {terms(last)}" }
+  wording.row_line(row.first, row.last, verdict(row.outcome, is_factored))
 }
 
 fn verdict(outcome: Outcome, is_factored: Bool) -> Text {
@@ -139,21 +101,12 @@ fn verdict(outcome: Outcome, is_factored: Bool) -> Text {
   }
 
   found = "found one with largest denominator"
-  stop = "stopped by its budget (--budget)"
   activity = if is_factored { "" } else { " while factoring the denominator" }
   match outcome {
     :ruled_out => "ruled out"
     :nothing_gentler => "nothing gentler"
     :found(largest) => "{found} {brief(largest)}"
-    :found_then_stopped(largest) => "{found} {brief(largest)}, then {stop}"
-    :stopped => "{stop}{activity}, so not ruled out"
+    :found_then_stopped(largest) => "{found} {brief(largest)}, then {budget_stop}"
+    :stopped => "{budget_stop}{activity}, so not ruled out"
   }
-}
-
-pub fn terms(count: Int) -> Text { count.with_noun("term", "terms") }
-
-// A heading gives only the size of a long number. The sum below it has every digit.
-fn brief(number: Nat) -> Text {
-  digits = number.decimal()
-  if digits.size <= 15 { digits } else { "of {digits.size.with_commas()} digits" }
 }
