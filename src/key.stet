@@ -1,5 +1,6 @@
 // An answer key, which counts every expansion of each length and shows those that rank first.
 import ./budget { Budget, OutOfBudget }
+import ./counting_walk { CountingWalk, is_sought }
 import ./fraction { Fraction }
 import ./harmonic
 import ./primes
@@ -10,7 +11,6 @@ import ./rest as remainder { Rest }
 import ./restrictions { Bound, Restrictions }
 import ./rows { Row, covers }
 import ./tally { Sum, Tally, ranks_before }
-import ./walk { Walk, is_sought }
 import ./whole { one }
 
 // The exercise that was set.
@@ -119,13 +119,13 @@ pub fn Key.of(question: Question, settings: Settings) -> Key {
     return Key { question, tally, lengths_finished: shortest - 1 }
   }
 
-  var walk = Walk.with_tally(budget, question.restrictions, tally)
+  var walk = CountingWalk(budget, question.restrictions, tally)
   spec at_start = walk
   for length in shortest..longest + 1 {
     invariant walk.continues(at_start) and Budget.spend never failed
     invariant if theorems_hold() {
-      question.is_settled_by(walk.counted(), length - 1)
-        and every sum in walk.counted() { sum.values().size < length }
+      question.is_settled_by(walk.tally.counted, length - 1)
+        and every sum in walk.tally.counted { sum.values().size < length }
     }
 
     walk.count(rest, factors, length) catch OutOfBudget {} {

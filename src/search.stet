@@ -3,11 +3,11 @@ import ./budget { Budget, OutOfBudget }
 import ./expansion { Expansion }
 import ./findings { Findings }
 import ./fraction { Fraction }
+import ./gentlest_walk { GentlestWalk }
 import ./primes
 import ./proofs/primality { theorems_hold }
 import ./proofs/splits { Split }
 import ./rest as remainder { Rest }
-import ./walk { Walk }
 import ./whole { Whole, one }
 
 // One length may use only a share of the budget. If it can't be settled, there's then enough left
@@ -32,11 +32,11 @@ pub fn search(
   }
 
   // Running out of budget is always recorded, and a walk that finished never counts as stopped.
-  claim every Walk.run(length: length) failed {
+  claim every GentlestWalk.run(length: length) failed {
     any stop in result.stopped { stop == length } and length <= result.lengths_tried
   }
 
-  claim every Walk.run(length: length) returned _ { result.is_finished(length) }
+  claim every GentlestWalk.run(length: length) returned _ { result.is_finished(length) }
   claim if Budget.spend failed _ { result.has_stop() }
   claim if not result.is_factored { result.stopped == [2] and result.lengths_tried == 2 }
 
@@ -75,16 +75,16 @@ pub fn search(
 
     invariant if max_length is some(most) and most >= 1 { findings.lengths_tried < most }
     invariant every stop in findings.stopped { stop <= findings.lengths_tried }
-    invariant every Walk.run(length: tried) failed {
+    invariant every GentlestWalk.run(length: tried) failed {
       any stop in findings.stopped { stop == tried } and tried <= findings.lengths_tried
     }
 
-    invariant every Walk.run(length: tried) returned _ { findings.is_finished(tried) }
+    invariant every GentlestWalk.run(length: tried) returned _ { findings.is_finished(tried) }
 
     length = findings.lengths_tried + 1
     allowance = min(steps_left, steps.ceil_div(shares))
 
-    var walk = Walk.new(Budget { steps_left: allowance })
+    var walk = GentlestWalk.new(Budget { steps_left: allowance })
     walk.run(rest, factors, length, cap_to_improve_on(findings)) catch OutOfBudget {} {
       findings.stopped.push(length)
     }
@@ -94,7 +94,7 @@ pub fn search(
     }
 
     findings.lengths_tried = length
-    steps_left -= allowance - walk.budget.steps_left
+    steps_left -= allowance - walk.steps_left()
 
     is_far_enough = max_length == length
       or (findings.finds.first() is some(first) and length - first.length() >= extra_terms)

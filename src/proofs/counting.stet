@@ -1,5 +1,92 @@
-// Why each sum that the walk counts is an expansion, and is counted only once.
-part of walk
+// Why the walk counts each expansion once, and nothing else.
+part of counting_walk
+
+// These denominators are those of the path and the others together, in rising order.
+spec fn joins(denominators: [Int], path: [Choice], others: [Int]) -> Bool {
+  opaque
+
+  splits.is_rising(denominators)
+    and every d in denominators {
+      others.has(d) or any choice in path { choice.denominator.value() == d }
+    }
+    and every d in others { denominators.has(d) }
+    and every choice in path { denominators.has(choice.denominator.value()) }
+}
+
+// The split is allowed, and its sum with the path hasn't been counted.
+spec fn is_missing(split: Split, path: [Choice], allowed: Restrictions, counted: [Sum]) -> Bool {
+  allowed.allow_all(split.denominators)
+    and every sum in counted { not joins(sum.values(), path, split.denominators) }
+}
+
+// The walk would be wrong to skip this way of finishing its path.
+spec fn CountingWalk.wants(self, split: Split, rest: Rest, terms_left: Int) -> Bool {
+  completes(split, rest, terms_left, @walk.path, @walk.cap)
+    and is_missing(split, @walk.path, @restrictions, @tally.counted)
+}
+
+spec fn CountingWalk.is_exhausted(self, rest: Rest, terms_left: Int) -> Bool {
+  every split: Split { not @wants(split, rest, terms_left) }
+}
+
+// Whatever it still wants goes through one of the candidates, and has no denominator below `least`.
+spec fn CountingWalk.wants_only(
+  self,
+  candidates: Candidates,
+  least: Whole,
+  rest: Rest,
+  terms_left: Int,
+) -> Bool {
+  every split: Split {
+    if theorems_hold() and @wants(split, rest, terms_left) {
+      candidates.lead_to(split) and every d in split.denominators { least.value() <= d }
+    }
+  }
+}
+
+// Its path is tidy, and the stock has every piece that the path and the restrictions leave.
+spec fn CountingWalk.can_go_on_with(self, pieces: Stock) -> Bool {
+  is_tidy(@walk.path) and every split: Split {
+    if every d in split.denominators { leaves_open(@walk.path, d) and @restrictions.allow(d) } {
+      pieces.supplies(split)
+    }
+  }
+}
+
+// `untried` has all of the pieces, except perhaps for the stride's multiples below the limit.
+spec fn keeps_untried(untried: Stock, pieces: Stock, stride: Int, limit: Int) -> Bool {
+  every split: Split {
+    if pieces.supplies(split) and every d in split.denominators {
+      if divides(stride, d) { limit <= d }
+    } {
+      untried.supplies(split)
+    }
+  }
+}
+
+// Since `earlier`, it has counted only sums that finish that walk's path, and none twice.
+spec fn CountingWalk.counts_only_below(
+  self,
+  earlier: CountingWalk,
+  rest: Rest,
+  terms_left: Int,
+) -> Bool {
+  @continues(earlier)
+    and @walk.cap == earlier.walk.cap
+    and if theorems_hold() {
+      earlier.node(rest, terms_left).explains(@tally.counted, earlier.tally.counted.size)
+    }
+}
+
+// It's back on the earlier path, and has counted every way to finish it.
+spec fn CountingWalk.has_finished(
+  self,
+  earlier: CountingWalk,
+  rest: Rest,
+  terms_left: Int,
+) -> Bool {
+  @walk.path == earlier.walk.path and if theorems_hold() { @is_exhausted(rest, terms_left) }
+}
 
 // Each choice is a multiple of its stride, and none is made twice.
 spec fn is_tidy(path: [Choice]) -> Bool {
@@ -22,6 +109,43 @@ proof fn choice_changes_sides(all: [Int], path: [Choice], choice: Choice, others
   claim if joins(all, path + [choice], others.without(at)) { joins(all, path, others) }
 }
 
+// A split that has this choice as its least multiple of the stride was counted down that branch.
+proof fn CountingWalk.branch_covers(
+  self,
+  below: CountingWalk,
+  split: Split,
+  rest: Rest,
+  terms_left: Int,
+  choice: Choice,
+  next: Rest,
+) {
+  spec d = choice.denominator.value()
+
+  require @wants(split, rest, terms_left), rest.is_lowest()
+  require every other in split.denominators {
+    if divides(choice.stride.value(), other) { d <= other }
+  }
+
+  require next.a.value() * (rest.b.value() * d)
+    == (rest.a.value() * d - rest.b.value()) * next.b.value()
+  require below.walk.path == @walk.path + [choice], below.walk.cap == @walk.cap
+  require below.restrictions == @restrictions, below.tally.counted == @tally.counted
+  require below.is_exhausted(next, terms_left - 1)
+
+  claim every other in split.denominators { other != d }
+
+  if split.denominators.find_where(other => other == d) is some(at) {
+    @walk.branch_covers(split, at, rest, choice, next)
+    prove every sum in @tally.counted {
+      not joins(sum.values(), below.walk.path, split.without(at).denominators)
+    } by {
+      choice_changes_sides(sum.values(), @walk.path, choice, split.denominators, at)
+    }
+
+    prove below.wants(split.without(at), next, terms_left - 1)
+  }
+}
+
 proof fn empty_path_adds_nothing(path: [Choice]) {
   require path.size == 0
   claim every sum: Sum {
@@ -38,8 +162,8 @@ proof fn empty_path_adds_nothing(path: [Choice]) {
 // A point in the walk.
 spec data Node { rest: Rest, terms_left: Int, path: List<Choice>, allowed: Restrictions }
 
-spec fn Walk.node(self, rest: Rest, terms_left: Int) -> Node {
-  Node { rest, terms_left, path: @path, allowed: @restrictions }
+spec fn CountingWalk.node(self, rest: Rest, terms_left: Int) -> Node {
+  Node { rest, terms_left, path: @walk.path, allowed: @restrictions }
 }
 
 spec fn Node.can_use(self, denominator: Int) -> Bool {
@@ -134,12 +258,12 @@ proof fn Node.branch_is_new(self, child: Node, choice: Choice, sums: [Sum], from
   require @has_branch(child, choice), from <= sums.size
   require @explains(sums, from), @branched_below(sums, from, stride, d)
 
-  claim every later: Walk {
-    if sums.is_prefix_of(later.counted()) and child.explains(later.counted(), sums.size) {
-      @explains(later.counted(), from) and @branched_below(later.counted(), from, stride, d + 1)
+  claim every later: Tally {
+    if sums.is_prefix_of(later.counted) and child.explains(later.counted, sums.size) {
+      @explains(later.counted, from) and @branched_below(later.counted, from, stride, d + 1)
     }
   } by {
-    all = later.counted()
+    all = later.counted
     prove every i in sums.size..all.size {
       @leads_to(all[i])
         and @has_multiple_below(all[i], stride, d + 1)

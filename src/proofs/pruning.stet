@@ -1,4 +1,4 @@
-// Why what the walk skips can't be an expansion.
+// Why what a walk skips can't be an expansion.
 part of walk
 
 spec fn is_in_bounds(least: Int, a: Int, b: Int, count: Int, cap: Whole?) -> Bool {
@@ -40,45 +40,33 @@ proof fn prime_powers_are_strides(split: Split, a: Int, b: Int, factors: [Factor
 }
 
 // A split that has this choice as its least multiple of the stride goes on down that branch.
-proof fn Walk.branch_covers(
+pub proof fn Walk.branch_covers(
   self,
-  below: Walk,
   split: Split,
+  at: Int,
   rest: Rest,
-  terms_left: Int,
   choice: Choice,
   next: Rest,
 ) {
   spec d = choice.denominator.value()
 
-  require @wants(split, rest, terms_left), rest.is_lowest()
+  require completes(split, rest, split.length(), @path, @cap), rest.is_lowest()
+  require 0 <= at < split.length(), split.denominators[at] == d
   require every other in split.denominators {
     if divides(choice.stride.value(), other) { d <= other }
   }
 
   require next.a.value() * (rest.b.value() * d)
     == (rest.a.value() * d - rest.b.value()) * next.b.value()
-  require below.path == @path + [choice], below.cap == @cap
-  require below.restrictions == @restrictions, below.counted() == @counted()
-  require below.is_exhausted(next, terms_left - 1)
 
-  claim every other in split.denominators { other != d }
+  claim completes(split.without(at), next, split.length() - 1, @path + [choice], @cap)
 
-  if split.denominators.find_where(other => other == d) is some(at) {
-    (a, b) = (rest.a.value(), rest.b.value())
-    split.takes_off(a, b, at)
-    split.without(at).is_of_equal(a * d - b, b * d, next.a.value(), next.b.value())
-    prove every sum in @counted() {
-      not joins(sum.values(), below.path, split.without(at).denominators)
-    } by {
-      choice_changes_sides(sum.values(), @path, choice, split.denominators, at)
-    }
-
-    prove below.wants(split.without(at), next, terms_left - 1)
-  }
+  (a, b) = (rest.a.value(), rest.b.value())
+  split.takes_off(a, b, at)
+  split.without(at).is_of_equal(a * d - b, b * d, next.a.value(), next.b.value())
 }
 
-proof fn two_terms_solve(split: Split, a: Int, b: Int) {
+pub proof fn two_terms_solve(split: Split, a: Int, b: Int) {
   require split.is_of(a, b), split.denominators.size == 2
   claim Solution { x: split.denominators[0], y: split.denominators[1] }.solves(a, b)
 

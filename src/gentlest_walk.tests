@@ -4,12 +4,12 @@ import ./expansion { Expansion }
 import ./fraction { Fraction }
 import ./helpers { ample_budget, nat }
 import ./model
-import ./restrictions { Bound }
 
 // Returns the largest denominator of what the walk finds, after checking that it's an expansion.
 fn walked(p: Int, q: Int, length: Int, cap: Int? = none) -> Int? {
-  var walk = Walk.new(ample_budget())
-  factors = primes.factorize(whole.of(q), edit walk.budget)
+  var budget = ample_budget()
+  factors = primes.factorize(whole.of(q), edit budget)
+  var walk = GentlestWalk(budget)
   walk.run(Rest { a: whole.of(p), b: whole.of(q) }, factors, length, cap.map(n => whole.of(n)))
 
   found = try walk.best
@@ -47,13 +47,13 @@ test "up to seven terms under a cap agree with a plain search" (p: u8, q: u8, ca
 test "a walk that runs out of budget fails" {
   expect walked(5, 121, 3) == 363
 
-  var walk = Walk.new(Budget { steps_left: 200 })
+  var walk = GentlestWalk(Budget { steps_left: 200 })
   factors = [Factor { prime: whole.of(11), exponent: 2 }]
   expect walk.run(Rest { a: whole.of(5), b: whole.of(121) }, factors, 3, none) fails OutOfBudget {}
 }
 
 test "a large prime in the denominator cuts a capped walk short" {
-  var walk = Walk.new(Budget { steps_left: 100_000 })
+  var walk = GentlestWalk(Budget { steps_left: 100_000 })
   factors = [Factor { prime: whole.of(997), exponent: 1 }]
   walk.run(Rest { a: whole.of(3), b: whole.of(997) }, factors, 5, whole.of(12960))
   expect walk.best is none
@@ -83,12 +83,13 @@ fn walked_to(planted: [Nat], cap: Nat?) -> Nat? {
   target = add_up(planted)
   rest = Rest { a: whole.from_nat(target.numerator), b: whole.from_nat(target.denominator) }
 
-  var walk = Walk.new(ample_budget()), known = List<Whole>(), factors = List<Factor>()
+  var budget = ample_budget(), known = List<Whole>(), factors = List<Factor>()
   for n in planted {
-    primes.add_primes(whole.from_nat(n), edit known, edit walk.budget)
+    primes.add_primes(whole.from_nat(n), edit known, edit budget)
   }
 
-  primes.factorize_over(rest.b, edit known, edit factors, edit walk.budget)
+  primes.factorize_over(rest.b, edit known, edit factors, edit budget)
+  var walk = GentlestWalk(budget)
   walk.run(rest, factors, planted.size, cap.map(n => whole.from_nat(n)))
 
   found = try walk.best
@@ -139,33 +140,4 @@ test "a stride may be longer than a word" {
     expect walked_to(planted, prime.mul(nat(most)))
       == model.least_largest_among(numerator, denominator, planted.size, allowed)
   }
-}
-
-fn counts_as_model(length: Int, max_q: Int, most: Bound?, parts: Bound?) {
-  for q in 1..=max_q {
-    for p in 1..=2 * q {
-      if p.gcd(q) != 1 { continue }
-
-      var walk = Walk.with_tally(ample_budget(), Restrictions(most, parts), Tally(:length, 1 << 30))
-      factors = primes.factorize(whole.of(q), edit walk.budget)
-      walk.count(Rest { a: whole.of(p), b: whole.of(q) }, factors, length)
-
-      sums = model.every_sum(p, q, length, most else Int.max_value(), parts else 0)
-      expect (p, q, walk.tally?.ranked())
-        == (p, q, model.ranked(sums, :length).map(sum => helpers.sum_of(sum)))
-    }
-  }
-}
-
-test "a tally gets each sum that a plain search finds, once" {
-  counts_as_model(2, 40, none, none)
-  counts_as_model(3, 16, none, none)
-  counts_as_model(4, 4, none, none)
-}
-
-test "a tally gets just the sums that meet the restrictions" {
-  length = each(2..=7)
-  counts_as_model(length, 14, 28, none)
-  counts_as_model(length, 14, none, 180)
-  counts_as_model(length, 14, 45, 2520)
 }
