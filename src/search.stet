@@ -4,7 +4,7 @@ import ./expansion { Expansion }
 import ./findings { Findings }
 import ./fraction { Fraction }
 import ./gentlest_walk { GentlestWalk }
-import ./primes
+import ./primes { Factor, is_factorization }
 import ./proofs/primality { theorems_hold }
 import ./proofs/splits { Split }
 import ./rest as remainder { Rest }
@@ -14,31 +14,65 @@ import ./whole { Whole, one }
 // to find something longer.
 const shares = 3
 
-// Stops `extra_terms` lengths after the first find, after `max_length`, or when it has used
-// `steps`.
-pub fn search(
-  target: Fraction,
-  steps: Size,
-  extra_terms: Size,
-  max_length: Int? = none,
-) -> Findings {
+// Goes on for `extra_terms` lengths after the first find, or until it has used `steps`.
+pub fn search(target: Fraction, steps: Size, extra_terms: Size) -> Findings {
   claim every find in result.finds { find.target == target }
   claim if theorems_hold() { result.misses_nothing(target) }
-
-  // It reaches `max_length` unless it has a find or a stop, and doesn't go beyond it.
-  claim if max_length is some(most) and most >= 1 {
-    every find in result.finds { find.length() <= most }
-      and (result.lengths_tried == most or result.finds.size > 0 or result.stopped.size > 0)
-  }
-
-  // Running out of budget is always recorded, and a walk that finished never counts as stopped.
-  claim every GentlestWalk.run(length: length) failed {
-    any stop in result.stopped { stop == length } and length <= result.lengths_tried
-  }
-
-  claim every GentlestWalk.run(length: length) returned _ { result.is_finished(length) }
+  claim records_each_walk(result)
   claim if Budget.spend failed _ { result.has_stop() }
   claim if not result.is_factored { result.stopped == [2] and result.lengths_tried == 2 }
+
+  var progress = Search(target, steps)
+  while progress.can_go_on() and not is_far_enough(progress.findings, extra_terms) {
+    invariant progress.target == target and records_each_walk(progress.findings)
+    invariant if Budget.spend failed _ { progress.findings.has_stop() }
+
+    progress.try_next_length()
+  }
+
+  progress.findings
+}
+
+fn is_far_enough(findings: Findings, extra_terms: Size) -> Bool {
+  findings.finds.first() is some(first) and findings.lengths_tried - first.length() >= extra_terms
+}
+
+// Running out of budget is always recorded, and a walk that finished never counts as stopped.
+spec fn records_each_walk(findings: Findings) -> Bool {
+  every GentlestWalk.run(length: length) failed {
+    any stop in findings.stopped { stop == length } and length <= findings.lengths_tried
+  } and every GentlestWalk.run(length: length) returned _ { findings.is_finished(length) }
+}
+
+// A search that's under way. Its caller decides how many lengths to try.
+pub type Search {
+  pub readonly target: Fraction,
+  pub readonly findings: Findings,
+  rest: Rest,
+  factors: List<Factor>? = none,  // One term doesn't need them.
+  steps_left: Int,
+  steps_per_length: Int,
+}
+  claim if theorems_hold() { @findings.misses_nothing(@target) }
+  claim every find in @findings.finds {
+    find.target == @target and find.length() <= @findings.lengths_tried
+  }
+  claim @findings.lengths_tried >= 1
+    and every stop in @findings.stopped { 1 <= stop <= @findings.lengths_tried }
+  claim @rest.is_lowest() and every split: Split {
+    @target.has_split(split) == split.is_of(@rest.a.value(), @rest.b.value())
+  }
+  claim if @factors is some(known) {
+    is_factorization(known, @rest.b.value()) and @findings.is_factored
+  } else if @findings.is_factored {
+    @findings.stopped.size == 0 and @findings.lengths_tried == 1
+  } else {
+    @findings.stopped == [2] and @findings.lengths_tried == 2
+  }
+
+// It begins with a single term settled, which takes no steps.
+pub fn Search.new(target: Fraction, steps: Size) -> Search {
+  claim result.target == target and result.findings.lengths_tried == 1
 
   rest = Rest.of(target)
 
@@ -52,54 +86,56 @@ pub fn search(
     split.short_cases(rest.a.value(), rest.b.value())
   }
 
-  // One term needs no search. If it's enough, every other term would be smaller, and so less
-  // gentle.
-  if rest.a == one {
-    return Findings { lengths_tried: 1, finds: [Expansion.of(target, [rest.b.to_nat()])] }
+  var findings = Findings { lengths_tried: 1 }
+  if rest.a == one { findings.finds.push(Expansion.of(target, [rest.b.to_nat()])) }
+
+  Search { target, findings, rest, steps_left: steps, steps_per_length: steps.ceil_div(shares) }
+}
+
+// If one term is enough, every other term would be smaller, and so less gentle.
+pub fn Search.can_go_on(self) -> Bool {
+  is_spent = @steps_left == 0 and @findings.stopped.has(@findings.lengths_tried)
+  @rest.a != one and @findings.is_factored and not is_spent
+}
+
+pub fn Search.try_next_length(edit self) {
+  proved require @can_go_on()
+  claim @target == old @target and @findings.lengths_tried == old @findings.lengths_tried + 1
+  claim @findings.stopped == old @findings.stopped
+    or @findings.stopped == old @findings.stopped + [@findings.lengths_tried]
+  claim records_each_walk(@findings)
+  claim if Budget.spend failed _ { @findings.has_stop() }
+
+  if @factors is none { @factorize() }
+  factors = @factors else return
+
+  length = @findings.lengths_tried + 1
+  allowance = min(@steps_left, @steps_per_length)
+
+  var walk = GentlestWalk(Budget { steps_left: allowance })
+  walk.run(@rest, factors, length, cap_to_improve_on(@findings)) catch OutOfBudget {} {
+    @findings.stopped.push(length)
   }
 
-  if max_length == 1 { return Findings { lengths_tried: 1 } }
-
-  var budget = Budget { steps_left: steps }
-  factors = primes.factorize(rest.b, edit budget) catch OutOfBudget {} {
-    return Findings { lengths_tried: 2, stopped: [2], is_factored: false }
+  if walk.best is some(best) {
+    @findings.finds.push(Expansion.of(@target, best.map(n => n.to_nat())))
   }
 
-  var findings = Findings { lengths_tried: 1 }, steps_left = budget.steps_left
-  loop {
-    invariant if Budget.spend failed _ { findings.has_stop() }
-    invariant if theorems_hold() { findings.misses_nothing(target) }
-    invariant every find in findings.finds {
-      find.target == target and find.length() <= findings.lengths_tried
-    }
+  @findings.lengths_tried = length
+  @steps_left -= allowance - walk.steps_left()
+}
 
-    invariant if max_length is some(most) and most >= 1 { findings.lengths_tried < most }
-    invariant every stop in findings.stopped { stop <= findings.lengths_tried }
-    invariant every GentlestWalk.run(length: tried) failed {
-      any stop in findings.stopped { stop == tried } and tried <= findings.lengths_tried
-    }
+// This may use the whole budget. If that's not enough, it counts as stopping two terms.
+fn Search.factorize(edit self) {
+  proved require @factors is none and @findings.is_factored
 
-    invariant every GentlestWalk.run(length: tried) returned _ { findings.is_finished(tried) }
-
-    length = findings.lengths_tried + 1
-    allowance = min(steps_left, steps.ceil_div(shares))
-
-    var walk = GentlestWalk.new(Budget { steps_left: allowance })
-    walk.run(rest, factors, length, cap_to_improve_on(findings)) catch OutOfBudget {} {
-      findings.stopped.push(length)
-    }
-
-    if walk.best is some(best) {
-      findings.finds.push(Expansion.of(target, best.map(n => n.to_nat())))
-    }
-
-    findings.lengths_tried = length
-    steps_left -= allowance - walk.steps_left()
-
-    is_far_enough = max_length == length
-      or (findings.finds.first() is some(first) and length - first.length() >= extra_terms)
-    if is_far_enough or (steps_left == 0 and findings.stopped.has(length)) { return findings }
+  var budget = Budget { steps_left: @steps_left }
+  @factors = primes.factorize(@rest.b, edit budget) catch OutOfBudget {} {
+    @findings = Findings { ..@findings, lengths_tried: 2, stopped: [2], is_factored: false }
+    return
   }
+
+  @steps_left = budget.steps_left
 }
 
 fn cap_to_improve_on(findings: Findings) -> Whole? {

@@ -32,13 +32,6 @@ test "more terms are reported only if they're gentler" {
   expect finds("3/7", 1) == ["4 7 28", "6 7 14 21"]
 }
 
-test "it goes no further than its greatest length" {
-  target = fraction.parse("8/11")
-  expect search(target, 0, 0, 1) == Findings { lengths_tried: 1 }
-  expect search(target, billion, 0, 3) == Findings { lengths_tried: 3 }
-  expect search(target, billion, 0, each(4, 9)) == search(target, billion, 0)
-}
-
 test "a denominator that can't be factored rules out only one term" {
   findings = search(fraction.parse("2/1000000000000000012000000000000000027"), 10_000, 2)
   expect not findings.is_factored and findings.finds.is_empty()

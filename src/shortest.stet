@@ -2,10 +2,12 @@
 // out every shorter sum, even one that the key's restrictions forbid.
 import ./budget { Budget }
 import ./expansion { Expansion }
+import ./findings { Findings }
+import ./fraction { Fraction }
 import ./key { Key }
 import ./proofs/primality { theorems_hold }
 import ./proofs/splits { Split }
-import ./search
+import ./search { Search }
 
 pub type Shortest =
   | length(Int)  // No sum has fewer terms, so the answers of this length get the label.
@@ -55,8 +57,29 @@ pub fn decide(key: Key, steps: Size) -> Shortest {
   // Even a stopped key has finished each length before the last that it tried.
   if fewest == 1 or key.question.restrictions.allow_everything() { return :length(fewest) }
 
-  findings = search.search(key.question.target, steps, extra_terms: 0, max_length: fewest - 1)
+  findings = search_up_to(key.question.target, steps, fewest - 1)
   if findings.finds.first() is some(shorter) { return :beaten(shorter) }
 
   if findings.stopped.is_empty() { :length(fewest) } else { :stopped }
+}
+
+// Runs the comparison's search as far as its first find, but not beyond `most` terms.
+fn search_up_to(target: Fraction, steps: Size, most: Int) -> Findings {
+  require most >= 1
+  claim every find in result.finds { find.target == target and find.length() <= most }
+  claim if theorems_hold() { result.misses_nothing(target) }
+  claim result.lengths_tried == most or result.finds.size > 0 or result.stopped.size > 0
+  claim if Budget.spend failed _ { result.has_stop() }
+
+  var progress = Search(target, steps)
+  while progress.can_go_on()
+      and progress.findings.finds.is_empty()
+      and progress.findings.lengths_tried < most {
+    invariant progress.target == target and progress.findings.lengths_tried <= most
+    invariant if Budget.spend failed _ { progress.findings.has_stop() }
+
+    progress.try_next_length()
+  }
+
+  progress.findings
 }

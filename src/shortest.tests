@@ -38,6 +38,13 @@ test "a restricted key needs a budget only to rule out two terms or more" {
   expect decide(key_of("4/5", 4, parts: 20, settings: each_view()), ample) == :length(3)
 }
 
+test "the search goes no further than its greatest length" {
+  target = fraction.parse("8/11")
+  expect search_up_to(target, 0, 1) == Findings { lengths_tried: 1 }
+  expect search_up_to(target, ample, 3) == Findings { lengths_tried: 3 }
+  expect search_up_to(target, ample, each(4, 9)) == search.search(target, ample, 0)
+}
+
 test "the label agrees with a plain search, whatever the budget" (
   p: Small,
   q: Small,
