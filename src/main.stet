@@ -14,7 +14,8 @@ import ./ranking { Order }
 import ./restrictions { Bound, Restrictions }
 import ./shortest
 
-// These options are optional below, so that one that's given in the wrong place can be refused.
+// These options are optional below, so that one that's given in the wrong place can be refused. So
+// the help can't show their defaults by itself, and main.tests checks that its words match these.
 const default_extra_terms = 2
 const default_max_terms = 100
 const default_max_digits = 10_000
@@ -54,42 +55,19 @@ Options is cli.Cli {
 }
 
 fn main() -> u8 {
-  // It compares the fraction that was typed, in the order that was asked for, and prints that.
-  claim before comparison_page.compare(target, settings, _) {
-    any cli.read<Options>(_, _, _, _, _) returned options {
-      settings.order == options.rank and fraction.parse(options.fraction) == target
-    }
+  // It does the job that the command line asks for, on the fraction that was typed.
+  claim before print_comparison(target, options) {
+    was_typed(target, options) and options.all is none
   }
 
-  claim before Console.print(text) {
-    Key.of called or (last comparison_page.compare returned output and text == output.text)
+  claim before print_key(target, max_terms, options) {
+    was_typed(target, options) and options.all == max_terms
   }
 
-  claim after comparison_page.compare(_, _, _) returned output { Console.print(output.text) called }
-
-  // With --all, it answers the question that was typed instead, and prints that key.
-  claim before Key.of(question, settings) {
-    any cli.read<Options>(_, _, _, _, _) returned options {
-      fraction.parse(options.fraction) == question.target
-        and options.all == question.max_terms
-        and options.max_denominator == question.restrictions.max_denominator
-        and options.parts == question.restrictions.parts
-        and options.rank == settings.order
-        and (options.show else 100) == settings.max_shown
-    }
-  }
-
-  claim before key_page.print(printed, _, _) {
-    last Key.of returned made and identical(printed, made)
-  }
-
-  claim before key_page.print(printed, labelled, _) {
-    last shortest.decide(judged, _) returned decided
-      and identical(printed, judged)
-      and identical(labelled, decided)
-  }
-
-  claim after Key.of(_, _) returned _ { key_page.print called }
+  // Nothing else makes a page, and nothing else is printed but the help.
+  claim never uses comparison_page.compare except [print_comparison]
+  claim never uses Key.of except [print_key]
+  claim never uses Console.print except [print_comparison, print_key, cli.read, cli.report]
 
   options = cli.read<Options>("unitsum") catch e { return cli.report(e) }
   target = fraction.parse(options.fraction) catch e { return io.report(2, "unitsum: {e.message}") }
@@ -102,8 +80,25 @@ fn main() -> u8 {
   if has_expansion { 0 } else { io.report(1, "unitsum: no expansion within the limits") }
 }
 
+spec fn was_typed(target: Fraction, options: Options) -> Bool {
+  any cli.read<Options>(_, _, _, _, _) returned typed {
+    typed == options and fraction.parse(typed.fraction) == target
+  }
+}
+
 // Returns whether there was any expansion.
 fn print_comparison(target: Fraction, options: Options) -> Bool {
+  // It compares this fraction, in the order that was asked for, and prints just that.
+  claim before comparison_page.compare(compared, settings, _) {
+    compared == target and settings.order == options.rank
+  }
+
+  claim before Console.print(text) {
+    last comparison_page.compare returned page and text == page.text
+  }
+
+  claim after comparison_page.compare(_, _, _) returned page { Console.print(page.text) called }
+
   settings = comparison.Settings {
     order: options.rank,
     limits: methods.Limits {
@@ -114,13 +109,35 @@ fn print_comparison(target: Fraction, options: Options) -> Bool {
     extra_terms: options.extra_terms else default_extra_terms,
   }
 
-  output = comparison_page.compare(target, settings, not options.no_working)
-  Console.print(output.text)
-  output.has_expansion
+  page = comparison_page.compare(target, settings, not options.no_working)
+  Console.print(page.text)
+  page.has_expansion
 }
 
 // Returns whether it found any expansion, even if none was shown.
 fn print_key(target: Fraction, max_terms: Bound, options: Options) -> Bool {
+  // It answers the question that was asked.
+  claim before Key.of(question, settings) {
+    question.target == target
+      and question.max_terms == max_terms
+      and question.restrictions.max_denominator == options.max_denominator
+      and question.restrictions.parts == options.parts
+      and settings.order == options.rank
+      and settings.max_shown == (options.show else 100)
+  }
+
+  // It prints that key, with the label that was decided for it.
+  claim before key_page.print(printed, labelled, _) {
+    last Key.of returned made
+      and identical(printed, made)
+      and last shortest.decide(judged, _) returned decided
+      and identical(printed, judged)
+      and identical(labelled, decided)
+  }
+
+  claim after Key.of(_, _) returned _ { key_page.print called }
+  claim never uses Console.print except [key_page.print]
+
   // A key that has an answer never loses its label without a word.
   claim after shortest.decide(_, _) returned verdict {
     verdict is :length(_) | :no_answer or io.print_error called

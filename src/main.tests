@@ -1,4 +1,4 @@
-// Command lines that are refused. The files named *_command.tests have those that print a page.
+// The help, and command lines that are refused. The files *_command.tests have those with a page.
 import server/scenarios { CommandResult, run_command }
 import ./commands { with_tool }
 
@@ -10,6 +10,20 @@ fn expect_mistake(arguments: Str, message: Str) {
   with_tool(() => {
     outcome = run_command(arguments)
     expect outcome.exit_code == 2 and outcome.stdout == "" and outcome.stderr.contains(message)
+  })
+}
+
+test "the help gives the defaults that are used" with scenarios {
+  (option, value) = each(
+    ("--extra-terms", default_extra_terms),
+    ("--max-terms", default_max_terms),
+    ("--max-digits", default_max_digits),
+    ("--show", default_show),
+  )
+  with_tool(() => {
+    help = run_command("--help").stdout
+    expect help.lines()
+      .any(line => line.starts_with("  {option} ") and line.contains("({value} by default)"))
   })
 }
 
