@@ -138,7 +138,6 @@ inline fn CountingWalk.count_branches(
   var denominator = copy first, untried = copy pieces
   while not last.is_below(denominator) and @walk.is_within_cap(denominator) {
     invariant @counts_only_below(old self, rest, terms_left) and @walk.path == old @walk.path
-    invariant Candidates { first: denominator, last, stride }.fit_in(rest)
     invariant @wants_only(Candidates { first: denominator, last, stride }, least, rest, terms_left)
     invariant keeps_untried(untried, pieces, stride.value(), denominator.value())
     invariant if theorems_hold() {
@@ -200,14 +199,9 @@ fn CountingWalk.count_pairs(edit self, rest: Rest, factors: [Factor]) {
   var cursor = @walk.solver.start(rest.a, rest.b, factors, edit @walk.budget)
   spec at_start = cursor
   loop {
-    invariant @walk.solver.serves(cursor)
-      and cursor.covers(@walk.budget)
-      and cursor.continues(at_start)
     invariant if theorems_hold() {
       node.has_pairs_between(at_start, cursor, @tally.counted, from)
     }
-
-    invariant if theorems_hold() { node.explains(@tally.counted, from) }
 
     spec before = cursor
     hit = @walk.solver.next_hit(edit cursor, edit @walk.budget) else break

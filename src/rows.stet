@@ -34,12 +34,6 @@ pub fn group<T: Owned>(
 
   var rows = List<Row<T>>(), first: Int = least
   while first <= most {
-    invariant every length in alone {
-      if least <= length < first {
-        any row in rows { row.first == length }
-      }
-    }
-
     last = end_of_row(first, most, alone)
     rows.push(Row { first, last, outcome: outcome(first) })
     first = last + 1

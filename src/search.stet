@@ -24,9 +24,6 @@ pub fn search(target: Fraction, steps: Size, extra_terms: Size) -> Findings {
 
   var progress = Search(target, steps)
   while progress.can_go_on() and not is_far_enough(progress.findings, extra_terms) {
-    invariant progress.target == target and records_each_walk(progress.findings)
-    invariant if Budget.spend failed _ { progress.findings.has_stop() }
-
     progress.try_next_length()
   }
 

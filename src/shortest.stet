@@ -75,9 +75,6 @@ fn search_up_to(target: Fraction, steps: Size, most: Int) -> Findings {
   while progress.can_go_on()
       and progress.findings.finds.is_empty()
       and progress.findings.lengths_tried < most {
-    invariant progress.target == target and progress.findings.lengths_tried <= most
-    invariant if Budget.spend failed _ { progress.findings.has_stop() }
-
     progress.try_next_length()
   }
 

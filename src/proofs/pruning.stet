@@ -62,6 +62,8 @@ pub proof fn Walk.branch_covers(
   claim completes(split.without(at), next, split.length() - 1, @path + [choice], @cap)
 
   (a, b) = (rest.a.value(), rest.b.value())
+
+  // Without that term, the split makes a/b - 1/d, which `next` has in lowest terms.
   split.takes_off(a, b, at)
   split.without(at).is_of_equal(a * d - b, b * d, next.a.value(), next.b.value())
 }
