@@ -4,7 +4,7 @@ import big { Nat }
 import ./arithmetic { least_common_multiple, quotient }
 import ./fraction { Fraction }
 import ./proofs/splits { Split }
-import ./rest as remainder { Rest }
+import ./rest { Rest }
 import ./whole
 
 // Distinct unit fractions that add up to the target, by their denominators in rising order.

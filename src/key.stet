@@ -7,7 +7,7 @@ import ./primes
 import ./proofs/primality { theorems_hold }
 import ./proofs/splits { Split }
 import ./ranking { Order }
-import ./rest as remainder { Rest }
+import ./rest { Rest }
 import ./restrictions { Bound, Restrictions }
 import ./rows { Row, covers }
 import ./tally { Sum, Tally, ranks_before }

@@ -11,10 +11,10 @@ part proofs/numbering, proofs/solutions
 
 import big
 import ./budget { Budget }
-import ./residue_table { ResidueTable }
 import ./primes { Factor, are_prime_powers, product_of }
 import ./proofs/divisibility { are_coprime, divides, divides_exactly, divides_multiple }
 import ./proofs/primality
+import ./residue_table { ResidueTable }
 import ./whole { Whole, one }
 
 pub data Pair { smaller: Whole, larger: Whole }

@@ -7,7 +7,7 @@ import ./gentlest_walk { GentlestWalk }
 import ./primes { Factor, is_factorization }
 import ./proofs/primality { theorems_hold }
 import ./proofs/splits { Split }
-import ./rest as remainder { Rest }
+import ./rest { Rest }
 import ./whole { Whole, one }
 
 // One length may use only a share of the budget. If it can't be settled, there's then enough left
@@ -89,7 +89,8 @@ pub fn Search.new(target: Fraction, steps: Size) -> Search {
   Search { target, findings, rest, steps_left: steps, steps_per_length: steps.ceil_div(shares) }
 }
 
-// If one term is enough, every other term would be smaller, and so less gentle.
+// It ends when the budget does. A unit fraction ends it at once, since the terms of any longer sum
+// would be smaller, and so less gentle.
 pub fn Search.can_go_on(self) -> Bool {
   is_spent = @steps_left == 0 and @findings.stopped.has(@findings.lengths_tried)
   @rest.a != one and @findings.is_factored and not is_spent

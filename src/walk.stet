@@ -81,6 +81,7 @@ pub spec fn completes(
 
 pub fn Walk.new(budget: Budget) -> Walk { Walk { budget } }
 
+// Begins again with an empty path, on what's left of the budget.
 pub fn Walk.restart(edit self, cap: Whole?) {
   @cap = cap
   @path.clear()
