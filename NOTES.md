@@ -21,8 +21,8 @@
 
 ## Other rules
 
-- The fraction is `p/q` or a whole number, in decimal digits. Zero, signs, decimals and mixed numbers
-  are refused.
+- The fraction is `p/q` or a whole number, in decimal digits. Zero, signs, decimals and mixed
+  numbers are refused.
 - The sums show the fraction unreduced, with a whole number as n/1, but every method works on its
   lowest terms.
 - The working is over the least common denominator of the terms, and is left out for a single term.

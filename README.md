@@ -159,9 +159,9 @@ These runs have raised limits, and `--no-working`:
 | Command | Result | Rough time |
 |-|-|-|
 | `8 --max-terms 20000 --max-digits 10000000` | A sum of 18,280 terms | 7 seconds |
-| `20 --max-terms 1000000 --max-digits 10000000` | Every method is stopped | 1 second, and the search's 2 |
-| The same for `9` | Every method is stopped | 5 seconds, and the search's 2 |
-| The same for `14` | Every method is stopped | 15 seconds, and the search's 2 |
+| `20 --max-terms 1000000 --max-digits 10000000` | Every method is stopped | 2 seconds |
+| The same for `9` | Every method is stopped | 6 seconds |
+| The same for `14` | Every method is stopped | 16 seconds |
 | `1 --all 30 --parts 720 --budget 1000000000000` | 676,328 answers | 4 seconds |
 | `1 --all 36 --parts 1440 --budget 1000000000000` | 21,049,559 answers | 2 minutes |
 
@@ -179,12 +179,12 @@ exactly to your fraction, and repeats no denominator. A wrong one would end the 
 - The working rewrites each term exactly over a common denominator, and adds up to the fraction.
 - A comparison lists each method's sum under its name, or else its reason for having none, and each
   of the search's finds. They're in the order that you asked for, with none twice, and with every
-  label that the finished lengths justify. A sum that's listed as plain "Engel" meets Engel's
-  definition.
+  label that the finished lengths justify. "On the rest" is added to just the names given above, and
+  a sum that's listed as plain "Engel" meets Engel's definition.
 - A key is made for the fraction, lengths, restrictions and order that you asked for. Its label goes
   to the fewest terms that it counted, and is withheld only under restrictions, with a message.
-- If the budget runs out, a comparison says "stopped by its budget", and a key's total says "at
-  least". No label relies on a stopped length being empty.
+- Each length is in just one row of a summary or a count. If the budget stops a comparison, it says
+  so, and no label relies on a stopped length. If it stops a key's count, the total says "at least".
 
 **These are proved, given two published theorems about prime tests:**
 
@@ -192,7 +192,7 @@ exactly to your fraction, and repeats no denominator. A wrong one would end the 
   "gentlest", or contradicts "ruled out" or "nothing gentler".
 - Each sum that a key counts is a right answer, and is counted once. The count for a length that
   isn't stopped is the true one.
-- A key shows its sums in order. Unless it was stopped, they're the first K of all the right answers.
+- A key shows its sums in order. Unless it was stopped, they're the first K of all the answers.
 - If a shorter sum costs a key its label, your restrictions do forbid it.
 
 The theorems are needed for prime factors above 2^20. They are Sorenson and Webster's, that a number
@@ -215,8 +215,8 @@ includes:
   only on a sample.
 
 The times above were measured by hand, and scripts check most of those in the table to within a wide
-margin. The tests check the label of a restricted key of over 4 terms only against the program's own
-comparison.
+margin. To learn whether a restricted key of over 4 terms has a shorter sum, test/audit_key.py asks
+the program's own comparison.
 
 ## Working on the code
 
